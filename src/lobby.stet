@@ -1,0 +1,97 @@
+// The state that all connections share: the parties, and each client's outbox. A change runs on a
+// draft, so if it fails or panics, the state stays as it was and the other connections carry on.
+//
+// A party lasts only while it has a client, so the listener's limit on connections bounds all this.
+import shared_state { SharedState, Table, Tx, Visitor }
+import tasks
+import ./command { Command, Name, Refused }
+import ./party { ClientId, Party }
+
+pub const max_outbox_size = 64 << 10  // A client that falls further behind is disconnected.
+
+const output_added = tasks.Notify.new()
+
+pub shared port Shared = SharedState<Lobby>
+
+// What a client has yet to be sent. If `is_last` is set, its connection ends after that.
+pub data Outbox { text: Text = "", is_last: Bool = false }
+
+data Client { outbox: Outbox = Outbox {}, party: Name? = none }
+
+pub type Lobby {
+  clients: Table<ClientId, Client> = Table(),
+  parties: Table<Name, Party> = Table(),
+  connection_count: Int = 0,
+}
+
+fn Lobby.visit_tables(edit self, edit visitor: Visitor) {
+  @clients.visit(edit visitor)
+  @parties.visit(edit visitor)
+}
+
+pub fn new() -> SharedState<Lobby> { shared_state.new(Lobby {}, Lobby.visit_tables) }
+
+// Is woken when the client's outbox has something new.
+pub fn output_signal(id: ClientId) -> tasks.Notify { output_added.derive(Int(id)) }
+
+pub fn Lobby.connect(edit self) -> ClientId {
+  @connection_count += 1
+  id = ClientId(@connection_count)
+  @clients.put(id, Client {})
+  id
+}
+
+// This is safe to repeat, as a cleanup has to be.
+pub fn Lobby.disconnect(edit self, edit tx: Tx, id: ClientId) {
+  client = @clients.get(id) else return
+  if client.party is some(name) { @change_party(edit tx, name, party => party.leave(id)) }
+  @clients.remove(id)
+}
+
+pub fn Lobby.is_in_party(self, id: ClientId) -> Bool { @clients.at(id).party is not none }
+
+pub fn Lobby.has_output(self, id: ClientId) -> Bool { not @clients.at(id).outbox.text.is_empty() }
+
+pub fn Lobby.take_outbox(edit self, id: ClientId) -> Outbox {
+  replace(edit @clients.at_to_edit(id).outbox, Outbox {})
+}
+
+// Queues one or more lines for a client.
+pub fn Lobby.tell(edit self, edit tx: Tx, id: ClientId, text: Str) {
+  edit outbox = @clients.at_to_edit(id).outbox
+  if outbox.is_last { return }
+  outbox.is_last = outbox.text.size + text.size >= max_outbox_size
+  outbox.text.add(if outbox.is_last { "You fell too far behind.\n" } else { "{text}\n" })
+  tx.wake_all(output_signal(id))
+}
+
+// Queues a last line for a client, whose connection then ends.
+pub fn Lobby.dismiss(edit self, edit tx: Tx, id: ClientId, text: Str) {
+  @tell(edit tx, id, text)
+  @clients.at_to_edit(id).outbox.is_last = true
+}
+
+pub fn Lobby.run(edit self, edit tx: Tx, id: ClientId, command: Command) fails Refused {
+  match command {
+    :join(name, player) => {
+      @enter(id, name)
+      if not @parties.has(name) { @parties.put(name, Party.new()) }
+      @change_party(edit tx, name, party => party.join(id, player))
+    }
+    :quit => @dismiss(edit tx, id, "Goodbye.")
+  }
+}
+
+fn Lobby.enter(edit self, id: ClientId, name: Name) {
+  if @is_in_party(id) { fail Refused { reason: "You're already in a party." } }
+  @clients.at_to_edit(id).party = name
+}
+
+// Changes a party, and delivers what it has to say.
+fn Lobby.change_party<E>(edit self, edit tx: Tx, name: Name, change: fn(edit Party) fails E) {
+  edit party = @parties.at_to_edit(name)
+  change(edit party)
+  messages = party.take_messages()
+  if party.is_deserted() { @parties.remove(name) }
+  for message in messages { @tell(edit tx, message.to, message.text) }
+}

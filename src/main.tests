@@ -1,0 +1,75 @@
+// These tests run the real main on a simulated network and clock, so a wait takes no time and a
+// race can be repeated. A player's connection has that player's name.
+import tasks
+import server/scenarios { checkpoint, close, send_sigterm, write_bytes }
+
+fn with_server(scenario: fn()) {
+  scenarios.run(main, settings: ["--listen", "127.0.0.1:8090"], scenario)
+}
+
+// Sends text on the named connection, which stays open, and returns what arrives within a second.
+fn send(connection: Str, text: Str) -> Text {
+  write_bytes(connection, text, 1s).bytes().utf8_lossy()
+}
+
+fn receive(connection: Str) -> Text { send(connection, "") }
+
+// Connects a player to the party "den".
+fn join(name: Str) -> Text { send(name, "join den {name}\n") }
+
+test "a party hears who comes and goes, and other parties don't" with scenarios {
+  with_server(() => {
+    expect receive("ann").starts_with("Welcome to Ferrets Under the Sofa.")
+    expect send("ann", "\r\n  JOIN den Ann\r\n") == "Ann joins. Here now: Ann.\n"
+    _ = send("zed", "join attic zed\n")
+    _ = join("bob")
+    expect receive("ann") == "Bob joins. Here now: Ann, Bob.\n"
+    close("bob")
+    expect receive("ann") == "Bob leaves. Here now: Ann.\n"
+    expect receive("zed") == ""
+  })
+}
+
+test "a bad join is refused, and can be tried again" with scenarios {
+  with_server(() => {
+    _ = join("ann")
+    _ = receive("bob")
+    expect send("bob", "join den\n") == "Type it like this: join PARTY NAME\n"
+    expect send("bob", "join den ann\n") == "That name is taken.\n"
+    expect send("bob", "join den you\n") == "That name is taken.\n"
+    expect send("bob", "join den b\u{1b}b\n") == "A name is 1 to 12 letters or digits.\n"
+    expect send("bob", "join den abcdefghijklm\n") == "A name is 1 to 12 letters or digits.\n"
+    expect join("bob").starts_with("Bob joins.")
+    expect send("bob", "join attic bob\n") == "You're already in a party.\n"
+  })
+}
+
+test "of six who join at once, five get in" with scenarios {
+  with_server(() => {
+    replies = simulate(only: [], () => tasks.map_index(6, i => join("ferret{i}")))
+    expect replies.count(reply => reply.contains("That party is full.")) == 1
+    expect replies.count(reply => reply.contains("joins.")) == 5
+  })
+}
+
+test "nonsense closes a stranger's connection, but not a player's" with scenarios {
+  with_server(() => {
+    expect write_bytes("stranger", "EHLO there\njoin den eve\n", 1s).is_closed()
+    expect join("ann").contains("Here now: Ann.")
+    expect send("ann", "dook\n").starts_with("That isn't a command.")
+    goodbye = write_bytes("ann", "quit\n", 1s)
+    expect goodbye.bytes() == "Goodbye.\n"
+    expect goodbye.is_closed()
+  })
+}
+
+test "a shutdown doesn't wait for an idle player" with scenarios {
+  with_server(() => {
+    _ = join("ann")
+    since = checkpoint()
+    send_sigterm()
+    expect since.exit_codes() == [0]
+    expect checkpoint().at - since.at < 1000
+    expect receive("ann") == "The server is shutting down.\n"
+  })
+}

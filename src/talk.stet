@@ -1,0 +1,83 @@
+// Handles one connection: it runs each line as a command, and sends whatever reaches its outbox.
+import net
+import shared_state
+import tasks
+import server/listener
+import ./command { Refused, Unknown }
+import ./lobby { Shared }
+import ./party { ClientId }
+
+const max_line_size = 256
+
+const greeting = "Welcome to Ferrets Under the Sofa. Type: join PARTY NAME\n"
+
+pub const options: listener.Options = listener.Options {
+  idle_timeout: 1h,  // A player may have a long wait for friends.
+  read_timeout: 1m,
+  shutdown_timeout: 4s,
+  files_per_connection: 0,
+  memory_per_connection: 2 * lobby.max_outbox_size,
+  limits: tasks.Limits { cpu: :per_slice(10s), memory: 4 << 20 },
+}
+
+// However the connection ends, even in a panic, its Guest is dropped, and that runs the cleanup.
+unique type Guest { id: ClientId } cleanup disconnect(id)
+
+fn disconnect(id: ClientId) {
+  shared_state.change(Shared, (state, tx) => state.disconnect(edit tx, id))
+}
+
+pub fn handle_connection(edit connection: listener.Connection) {
+  guest = Guest { id: shared_state.change(Shared, (state, _) => state.connect()) }
+  connection.send(greeting)
+  loop {
+    outbox = shared_state.change(Shared, (state, _) => state.take_outbox(guest.id))
+    connection.send(outbox.text)
+    if outbox.is_last { return }
+
+    connection.mark_idle()
+    line = connection.read_line_or(
+      max_line_size,
+      lobby.output_signal(guest.id),
+      () => shared_state.read(Shared, state => state.has_output(guest.id)),
+    ) else continue
+
+    run_line(guest.id, line) catch e {
+      match e {
+        Refused(refused) => tell(guest.id, refused.reason)
+        Unknown(_) => reject_unknown(guest.id)
+      }
+    }
+  }
+}
+
+fn run_line(id: ClientId, line: [u8]) {
+  parsed = command.parse(line) else return
+  shared_state.change(Shared, (state, tx) => state.run(edit tx, id, parsed))
+}
+
+fn tell(id: ClientId, text: Str) {
+  shared_state.change(Shared, (state, tx) => state.tell(edit tx, id, text))
+}
+
+// A player's typo is forgiven, but a stranger may be speaking some other protocol.
+fn reject_unknown(id: ClientId) {
+  shared_state.change(Shared, (state, tx) => {
+    if state.is_in_party(id) {
+      state.tell(edit tx, id, "That isn't a command.")
+    } else {
+      state.dismiss(edit tx, id, "That isn't a command. Connect again, and type: join PARTY NAME")
+    }
+  })
+}
+
+// The listener calls this whenever a connection ends, unless handle_connection returned normally.
+pub fn send_goodbye(socket: net.Conn, reason: listener.EndReason) {
+  match reason {
+    :full => _ = Net.write(socket, "The server is full. Try again later.\n")
+    :draining => _ = Net.write(socket, "The server is shutting down.\n")
+    :idle => _ = Net.write(socket, "You were silent for too long.\n")
+    :too_long => _ = Net.write(socket, "That line is too long.\n")
+    :stopped(_) | :closed | :aborted => {}
+  }
+}
