@@ -1,4 +1,4 @@
-fn at(name: Str) -> Cell { Cell.from_name(name) else panic("no cell {name}") }
+import ./helpers { at }
 
 expect plan.size == height and plan.all(row => row.size == width)
 expect cells.all(cell => Cell.from_name(cell.name()) == cell)

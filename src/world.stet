@@ -1,0 +1,123 @@
+// Where every ferret and sock really is, and what a ferret can do about it.
+import random
+import ./house { Cell, Hideout }
+import ./socks { Color, Place, Seat, Side, Sock, Stash, Wish }
+
+pub const min_ferrets = 3
+pub const max_ferrets = 5
+pub const pairs_per_ferret = 2
+pub const max_carried = 2
+pub const steps_per_run = 5
+
+pub type FerretCount = Int where min_ferrets <= it <= max_ferrets
+
+pub data Ferret { at: Cell, is_lurking: Bool = false }
+
+// What a ferret tries to do.
+pub type Action =
+  | run(goal: Cell)
+  | pick_up(Wish)
+  | stash(Wish)
+  | pretend(Wish)
+  | raid(owner: Seat, wish: Wish)  // A ferret fetches from its own stash by raiding it.
+  | sniff
+  | lurk
+
+// What comes of an action.
+pub type Deed =
+  | ran(steps: List<Cell>)
+  | picked_up(Sock)
+  | stashed(sock: Sock, stash: Stash)
+  | pretended(sock: Sock, stash: Stash)
+  | raided(stash: Stash, loot: Sock?)
+  | sniffed(Hideout)
+  | lurked(Cell)
+
+// Why an action can't be tried. A refusal costs nothing, so each depends only on what the ferret
+// already knows.
+pub type Refusal =
+  | no_way_there
+  | already_there
+  | not_on_floor
+  | not_carried
+  | mouth_full
+  | no_hideout
+  | already_lurking
+
+// A sock's one entry in `places` is the only record of where it is.
+pub type World { pub readonly ferrets: List<Ferret>, pub readonly places: Map<Sock, Place> }
+
+pub fn World.new(ferrets: [Ferret], places: Map<Sock, Place>) -> World {
+  World { ferrets: copy ferrets, places }
+}
+
+// Puts each ferret and sock on a square of its own, away from the hiding places.
+pub fn World.scatter(ferret_count: FerretCount, edit rng: random.Rng) -> World {
+  var spots = house.floor.filter(cell => cell.hideout() is none), places = Map<Sock, Place>()
+  rng.shuffle(edit spots)
+  for color in Color.all[..ferret_count * pairs_per_ferret] {
+    for side in Side.all {
+      places[Sock { color, side }] = :floor(spots[ferret_count + places.size])
+    }
+  }
+
+  World(spots[..ferret_count].map(at => Ferret { at }), places)
+}
+
+pub fn World.socks_at(self, place: Place) -> List<Sock> {
+  @places.keys().filter(sock => @places.get(sock) == place)
+}
+
+fn World.find(self, place: Place, wish: Wish) -> Sock? {
+  @socks_at(place).first_where(sock => wish.matches(sock))
+}
+
+// Works out what an action would come to, without doing it.
+pub fn World.plan(self, seat: Seat, action: Action) -> Deed fails Refusal {
+  ferret = @ferrets[seat]
+  match action {
+    :run(goal) => {
+      steps = house.route(ferret.at, goal) else fail Refusal.no_way_there
+      if steps.is_empty() { fail Refusal.already_there }
+      :ran(copy steps.first_items(steps_per_run))
+    }
+    :pick_up(wish) => {
+      @check_room_in_mouth(seat)
+      :picked_up(@find(:floor(ferret.at), wish) else fail Refusal.not_on_floor)
+    }
+    :stash(wish) => :stashed(@carried_sock(seat, wish), ferret.stash_here(seat))
+    :pretend(wish) => :pretended(@carried_sock(seat, wish), ferret.stash_here(seat))
+    :raid(owner, wish) => {
+      stash = ferret.stash_here(owner)
+      @check_room_in_mouth(seat)
+      :raided(stash, @find(:stashed(stash), wish))
+    }
+    :sniff => :sniffed(ferret.hideout())
+    :lurk => if ferret.is_lurking { fail Refusal.already_lurking } else { :lurked(ferret.at) }
+  }
+}
+
+fn World.check_room_in_mouth(self, seat: Seat) {
+  if @places.values().count(place => place == :carried(seat)) >= max_carried {
+    fail Refusal.mouth_full
+  }
+}
+
+fn World.carried_sock(self, seat: Seat, wish: Wish) -> Sock {
+  @find(:carried(seat), wish) else fail Refusal.not_carried
+}
+
+fn Ferret.hideout(self) -> Hideout { @at.hideout() else fail Refusal.no_hideout }
+
+fn Ferret.stash_here(self, owner: Seat) -> Stash { Stash { owner, hideout: @hideout() } }
+
+// Carries out a deed that `plan` returned.
+pub fn World.apply(edit self, seat: Seat, deed: Deed) {
+  @ferrets[seat].is_lurking = deed is :lurked(_)
+  match deed {
+    :ran(steps) => @ferrets[seat].at = steps.last() else panic("a run has a step")
+    :picked_up(sock) | :raided(_, some(sock)) => @places[sock] = :carried(seat)
+    :stashed(sock, stash) => @places[sock] = :stashed(stash)
+    :pretended(_, _) | :raided(_, none) | :sniffed(_) | :lurked(_) => {}
+  }
+}
