@@ -25,13 +25,20 @@ pub type Action =
 
 // What comes of an action.
 pub type Deed =
-  | ran(steps: List<Cell>)
+  | ran(path: List<Cell>)  // The path begins where the ferret stood.
   | picked_up(Sock)
   | stashed(sock: Sock, stash: Stash)
   | pretended(sock: Sock, stash: Stash)
   | raided(stash: Stash, loot: Sock?)
   | sniffed(Hideout)
   | lurked(Cell)
+
+pub fn Deed.stash_used(self) -> Stash? {
+  match self {
+    :stashed(_, stash) | :pretended(_, stash) | :raided(stash, _) => stash
+    :ran(_) | :picked_up(_) | :sniffed(_) | :lurked(_) => none
+  }
+}
 
 // Why an action can't be tried. A refusal costs nothing, so each depends only on what the ferret
 // already knows.
@@ -79,7 +86,7 @@ pub fn World.plan(self, seat: Seat, action: Action) -> Deed fails Refusal {
     :run(goal) => {
       steps = house.route(ferret.at, goal) else fail Refusal.no_way_there
       if steps.is_empty() { fail Refusal.already_there }
-      :ran(copy steps.first_items(steps_per_run))
+      :ran([ferret.at] + steps.first_items(steps_per_run))
     }
     :pick_up(wish) => {
       @check_room_in_mouth(seat)
@@ -115,7 +122,7 @@ fn Ferret.stash_here(self, owner: Seat) -> Stash { Stash { owner, hideout: @hide
 pub fn World.apply(edit self, seat: Seat, deed: Deed) {
   @ferrets[seat].is_lurking = deed is :lurked(_)
   match deed {
-    :ran(steps) => @ferrets[seat].at = steps.last() else panic("a run has a step")
+    :ran(path) => @ferrets[seat].at = path.last() else panic("a path isn't empty")
     :picked_up(sock) | :raided(_, some(sock)) => @places[sock] = :carried(seat)
     :stashed(sock, stash) => @places[sock] = :stashed(stash)
     :pretended(_, _) | :raided(_, none) | :sniffed(_) | :lurked(_) => {}

@@ -1,0 +1,92 @@
+// What a ferret can tell about the world. All that a player learns of it passes through here.
+import ./house { Cell, Hideout }
+import ./socks { Place, Seat, Sock, Stash }
+import ./world { Deed, Ferret, World }
+
+// A lurking ferret can be seen from no more than this many squares away.
+pub const lurker_range = 2
+
+// One deed, as it appeared to one ferret.
+pub data Observation {
+  actor: Seat,
+  deed: Deed,
+  is_actor_in_view: Bool = true,  // False if it ended up out of sight.
+  watchers: List<Seat> = [],      // Who else could be seen watching, if a stash was used.
+  search: Search? = none,         // What it turned up. Only the actor learns this.
+}
+
+// Every sock that's in an area.
+pub data Search { area: Area, found: Map<Sock, Place> }
+
+pub type Area = floor_seen_from(Cell) | hideout(Hideout) | stash(Stash)
+
+pub fn Area.covers(self, place: Place) -> Bool {
+  match self {
+    :floor_seen_from(spot) => place is :floor(cell) and house.is_in_sight(spot, cell)
+    :hideout(hideout) => place is :stashed(stash) and stash.hideout == hideout
+    :stash(stash) => place == :stashed(stash)
+  }
+}
+
+pub fn search(world: World, area: Area) -> Search {
+  var found = copy world.places
+  found.retain((_, place) => area.covers(place))
+  Search { area, found }
+}
+
+fn can_see(viewer: Ferret, other: Ferret) -> Bool {
+  house.is_in_sight(viewer.at, other.at)
+    and (not other.is_lurking or house.squares_between(viewer.at, other.at) <= lurker_range)
+}
+
+// The other ferrets that one can see.
+pub fn ferrets_in_view(world: World, viewer: Seat) -> List<Seat> {
+  List
+    .filled_by(world.ferrets.size, seat => seat)
+    .filter(seat => seat != viewer and can_see(world.ferrets[viewer], world.ferrets[seat]))
+}
+
+// What `viewer` makes of a deed that has just been done, or none if it saw nothing.
+pub fn observe(world: World, viewer: Seat, actor: Seat, deed: Deed) -> Observation? {
+  watchers = if deed.stash_used() is none { [] } else { watchers_in_view(world, viewer, actor) }
+  if viewer == actor {
+    area = area_searched(deed, world.ferrets[actor].at)
+    return Observation { actor, deed, watchers, search: area.map(each => search(world, each)) }
+  }
+
+  Observation {
+    actor,
+    deed: try appearance(deed, world.ferrets[viewer].at, world.ferrets[actor].at),
+    is_actor_in_view: can_see(world.ferrets[viewer], world.ferrets[actor]),
+    watchers,
+  }
+}
+
+// How a deed looks from another spot. Any deed shows the ferret that does it, even one that was
+// lurking or is starting to.
+fn appearance(deed: Deed, spot: Cell, actor_at: Cell) -> Deed? {
+  match deed {
+    :ran(path) => {
+      seen = path.filter(cell => house.is_in_sight(spot, cell))
+      if seen.is_empty() { none } else { :ran(seen) }
+    }
+    _ if not house.is_in_sight(spot, actor_at) => none
+    :pretended(sock, stash) => :stashed(sock, stash)
+    :picked_up(_) | :stashed(_, _) | :raided(_, _) | :sniffed(_) | :lurked(_) => deed
+  }
+}
+
+fn watchers_in_view(world: World, viewer: Seat, actor: Seat) -> List<Seat> {
+  ferrets_in_view(world, viewer)
+    .filter(seat => seat != actor and can_see(world.ferrets[seat], world.ferrets[actor]))
+}
+
+// A running ferret has its nose down, and only looks around where it stops.
+fn area_searched(deed: Deed, actor_at: Cell) -> Area? {
+  match deed {
+    :ran(_) => :floor_seen_from(actor_at)
+    :sniffed(hideout) => :hideout(hideout)
+    :raided(stash, _) => :stash(stash)
+    :picked_up(_) | :stashed(_, _) | :pretended(_, _) | :lurked(_) => none
+  }
+}
