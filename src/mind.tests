@@ -1,0 +1,52 @@
+import ./helpers { ann, at, bob, cy, left, right }
+
+const anns_sofa = Stash { owner: ann, hideout: :sofa }
+const in_anns_sofa = Place.stashed(anns_sofa)
+
+// The mind of a ferret that saw Ann stash a sock in round 2, and saw Cy watching.
+fn after_watching_ann() -> Mind {
+  var mind = Mind()
+  mind.notice(Observation { actor: ann, deed: :stashed(left(:red), anns_sofa), watchers: [cy] }, 2)
+  mind
+}
+
+test "watching a stash teaches where it is, what's in it and who else knows" {
+  mind = after_watching_ann()
+  expect mind.sightings.get(left(:red)) == Sighting { place: in_anns_sofa, round: 2 }
+  expect mind.stashes.get(anns_sofa) == Set.of([ann, cy])
+  expect not mind.knows(Stash { owner: ann, hideout: :bed })
+  expect not mind.knows(Stash { owner: cy, hideout: :sofa })
+}
+
+test "watching a raid teaches the stash, and who has the sock now" {
+  var mind = Mind()
+  mind.notice(Observation { actor: bob, deed: :raided(anns_sofa, left(:red)) }, 3)
+  expect mind.stashes.get(anns_sofa) == Set.of([bob])
+  expect mind.socks_at(:carried(bob)) == [left(:red)]
+}
+
+test "a pretender knows that it still has the sock" {
+  var mind = Mind()
+  mind.notice(Observation { actor: ann, deed: :pretended(left(:red), anns_sofa) }, 1)
+  expect mind.socks_at(:carried(ann)) == [left(:red)]
+}
+
+test "a search keeps the last sighting of a sock that's gone, and marks it" {
+  var mind = after_watching_ann()
+  mind.note_search(Search { area: :hideout(:bed), found: Map() }, 3)
+  mind.note_search(Search { area: :floor_seen_from(at("d5")), found: Map() }, 3)
+  expect mind == after_watching_ann()
+
+  found = Map.of_pairs([(right(:blue), in_anns_sofa)])
+  mind.note_search(Search { area: :stash(anns_sofa), found }, 4)
+  expect mind.sightings.get(left(:red)) == Sighting { place: in_anns_sofa, round: 2, is_gone: true }
+  expect mind.socks_at(in_anns_sofa) == [right(:blue)]
+  expect mind.stashes.get(anns_sofa) == Set.of([ann, cy])
+}
+
+test "a sniff teaches only the stashes that have socks in them" {
+  var mind = Mind()
+  found = Map.of_pairs([(left(:red), in_anns_sofa)])
+  mind.note_search(Search { area: :hideout(:sofa), found }, 1)
+  expect mind.stashes.keys() == [anns_sofa]
+}
