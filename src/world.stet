@@ -43,6 +43,8 @@ pub fn Deed.stash_used(self) -> Stash? {
 // Why an action can't be tried. A refusal costs nothing, so each depends only on what the ferret
 // already knows.
 pub type Refusal =
+  | not_your_turn
+  | unknown_stash
   | no_way_there
   | already_there
   | not_on_floor

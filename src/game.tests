@@ -1,0 +1,80 @@
+import ./helpers { ann, at, bob, cy, left }
+import ./socks { Place, Stash, Wish }
+
+const any_sock = Wish {}
+const in_anns_sofa = Place.stashed(Stash { owner: ann, hideout: :sofa })
+
+// Ann is at the sofa, on top of a sock. Bob can see her, and Cy is behind the sofa.
+fn sofa_game() -> Game {
+  ferrets = ["d5", "h5", "c3"].map(name => Ferret { at: at(name) })
+  Game(World(ferrets, Map.of_pairs([(left(:red), Place.floor(at("d5")))])), last_round: 3)
+}
+
+// Plays a whole turn.
+fn Game.play(edit self, seat: Seat, actions: [Action]) {
+  for action in actions { _ = @act(seat, action) }
+  if @turn.seat == seat { @pass(seat) }
+}
+
+test "a turn is three actions, or ends at a lurk, and the last round ends the game" {
+  var game = sofa_game()
+  expect game.act(bob, :lurk) fails :not_your_turn
+  expect game.pass(bob) fails :not_your_turn
+  expect game.act(ann, :stash(any_sock)) fails :not_carried
+  for _ in 0..3 { _ = game.act(ann, :sniff) }
+  expect game.turn == Turn { round: 1, seat: bob }
+  _ = game.act(bob, :lurk)
+  expect game.turn == Turn { round: 1, seat: cy }
+
+  for _ in 0..7 {
+    expect game.final_world() is none
+    game.pass(game.turn.seat)
+  }
+
+  expect game.final_world() is not none
+  expect game.act(ann, :sniff) fails :not_your_turn
+}
+
+test "a ferret begins by knowing the socks in its view, and learns more where it stops" {
+  var game = sofa_game()
+  expect game.minds.map(mind => mind.sightings.size) == [1, 1, 0]
+  game.play(ann, [])
+  game.play(bob, [])
+  game.play(cy, [:run(at("c5"))])
+  expect game.minds[cy].socks_at(:floor(at("d5"))) == [left(:red)]
+}
+
+test "a witness may raid, but anyone else has to sniff first" {
+  var game = sofa_game()
+  game.play(ann, [:pick_up(any_sock), :stash(any_sock)])
+  game.play(bob, [:run(at("d5"))])
+  _ = game.act(cy, :run(at("d5")))
+  expect game.act(cy, :raid(ann, any_sock)) fails :unknown_stash
+  game.play(cy, [:sniff, :raid(ann, any_sock)])
+  expect game.world.places.get(left(:red)) == :carried(cy)
+  game.play(ann, [])
+  game.play(bob, [:raid(ann, any_sock)])
+}
+
+test "a memory goes stale when a sock is moved out of sight" {
+  var game = sofa_game()
+  game.play(ann, [:pick_up(any_sock), :stash(any_sock), :run(at("d3"))])
+  game.play(bob, [:run(at("d5")), :raid(ann, any_sock)])
+  expect game.world.places.get(left(:red)) == :carried(bob)
+  expect game.minds[ann].socks_at(in_anns_sofa) == [left(:red)]
+}
+
+test "a pretended stash fools an onlooker until it looks" {
+  var game = sofa_game()
+  game.play(ann, [:pick_up(any_sock), :pretend(any_sock)])
+  expect game.minds[bob].socks_at(in_anns_sofa) == [left(:red)]
+  game.play(bob, [:run(at("d5")), :raid(ann, any_sock)])
+  expect game.minds[bob].socks_at(in_anns_sofa).is_empty()
+  expect game.world.places.get(left(:red)) == :carried(ann)
+}
+
+test "the humans may come home after any round from 10 to 13" {
+  var rng = random.new(1)
+  expect Set.of(List.filled_by(60, _ => Game.deal(3, edit rng).last_round))
+    == Set.of([10, 11, 12, 13])
+}
