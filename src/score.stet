@@ -1,0 +1,25 @@
+// What each ferret has to show when the humans come home.
+import ./socks { Color, Seat, Sock }
+import ./world { World }
+
+// `socks` counts all that a ferret has stashed, matched or not, and only breaks a tie.
+pub data Score { pairs: Int, socks: Int }
+
+pub fn score(world: World, seat: Seat) -> Score {
+  Score {
+    pairs: Color.all.count(color => pair_owner(world, color) == seat),
+    socks: world.places.values().count(place => place is :stashed(stash) and stash.owner == seat),
+  }
+}
+
+// Who scores for a color, if anyone does.
+pub fn pair_owner(world: World, color: Color) -> Seat? {
+  place = try world.places.get(Sock { color, side: :left })
+  :stashed(stash) = place else return none
+  if world.places.get(Sock { color, side: :right }) == place { stash.owner } else { none }
+}
+
+// Those with the best score share the win, but nobody wins without a pair.
+pub fn is_winner(own: Score, all: [Score]) -> Bool {
+  own.pairs > 0 and all.all(other => (other.pairs, other.socks) <= (own.pairs, own.socks))
+}
