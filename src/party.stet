@@ -1,7 +1,7 @@
 // The players who share a house, and what each of them is told.
 import ./command { Name, Refused }
-
-const max_players = 5
+import ./narration { capitalized }
+import ./world { max_ferrets }
 
 // Identifies a connection, and is never used again.
 pub type ClientId = distinct Int
@@ -20,7 +20,7 @@ pub fn Party.is_deserted(self) -> Bool { @players.is_empty() }
 pub fn Party.take_messages(edit self) -> List<Message> { replace(edit @outgoing, []) }
 
 pub fn Party.join(edit self, client: ClientId, name: Name) {
-  if @players.size >= max_players { fail Refused { reason: "That party is full." } }
+  if @players.size >= max_ferrets { fail Refused { reason: "That party is full." } }
   if name == "you" or @players.any(player => player.name == name) {
     fail Refused { reason: "That name is taken." }
   }
@@ -49,5 +49,3 @@ fn Party.tell(edit self, seat: Int, text: Str) {
 fn Party.tell_everyone(edit self, text: Str) {
   for seat in 0..@players.size { @tell(seat, text) }
 }
-
-fn capitalized(name: Name) -> Text { name[..1].upper_ascii() + name[1..] }
