@@ -5,11 +5,15 @@ import ./socks { Color, Place, Seat, Side, Sock, Stash, Wish }
 
 pub const min_ferrets = 3
 pub const max_ferrets = 5
-pub const pairs_per_ferret = 2
+const pairs_per_ferret = 2
 pub const max_carried = 2
 pub const steps_per_run = 5
 
 pub type FerretCount = Int where min_ferrets <= it <= max_ferrets
+
+pub fn colors_in_play(ferret_count: Int) -> List<Color> {
+  copy Color.all[..ferret_count * pairs_per_ferret]
+}
 
 pub data Ferret { at: Cell, is_lurking: Bool = false }
 
@@ -64,7 +68,7 @@ pub fn World.new(ferrets: [Ferret], places: Map<Sock, Place>) -> World {
 pub fn World.scatter(ferret_count: FerretCount, edit rng: random.Rng) -> World {
   var spots = house.floor.filter(cell => cell.hideout() is none), places = Map<Sock, Place>()
   rng.shuffle(edit spots)
-  for color in Color.all[..ferret_count * pairs_per_ferret] {
+  for color in colors_in_play(ferret_count) {
     for side in Side.all {
       places[Sock { color, side }] = :floor(spots[ferret_count + places.size])
     }

@@ -1,0 +1,62 @@
+import ./game { Game }
+import ./helpers { ann, at, bob, cy, left, right }
+import ./socks { Place, Seat, Wish }
+import ./world { Ferret, World }
+
+fn narrator(listener: Seat) -> Narrator { Narrator { listener, names: ["Ann", "Bob", "Cy"] } }
+
+// Ann has stashed a sock under the sofa while Bob watched. Cy and a sock are behind the sofa.
+fn after_stash() -> Game {
+  ferrets = ["d5", "h5", "c3"].map(name => Ferret { at: at(name) })
+  places = Map.of_pairs([
+    (left(:red), Place.floor(at("d5"))),
+    (right(:red), Place.floor(at("a5"))),
+    (left(:blue), Place.floor(at("d3"))),
+  ])
+  var game = Game(World(ferrets, places), last_round: 3)
+  _ = game.act(ann, :pick_up(Wish {}))
+  _ = game.act(ann, :stash(Wish {}))
+  game
+}
+
+test "the map leaves out the ferrets and socks that are behind furniture" {
+  expect house_map(after_stash().view(ann)) == """
+        a b c d e f g h i j k l m    F fridge
+    1 | F #         #       W # # |  W wardrobe
+    2 |   #         #             |  P piano
+    3 |             P     # #     |  B bed
+    4 | .   # # #   . . . # # B   |  S sofa
+    5 | * . . @ . . . 2 . . . . . |  D dresser
+    6 | . . . . . . # #         . |  T television
+    7 | # # D . . . T #     #     |  A armchair
+    8 |     . . . . . .     # A   |  L laundry
+    9 |   . . # L . . . . C #     |  C curtain
+    @ you  1-5 ferret  * sock  # furniture  . in view
+    """
+}
+
+test "the surroundings name what's in view" {
+  game = after_stash()
+  expect surroundings(game.view(ann), narrator(ann)) == """
+    You're at d5 (the sofa), carrying nothing.
+    You see Bob (2) at h5.
+    Socks in view: right red at a5.
+    """
+}
+
+test "the sock report has a line for every sock in the game" {
+  lines = sock_report(after_stash().view(bob), narrator(bob)).lines().map(line => "{line}")
+  expect lines.size == 1 + 12
+  expect lines[1] == "  left red      in Ann's stash under the sofa in round 1"
+  expect lines[2] == "  right red     on the floor at a5 in round 1"
+  expect lines[3] == "  left blue     never seen"
+}
+
+test "the stash report says who was seen watching" {
+  game = after_stash()
+  expect stash_report(game.view(ann), narrator(ann))
+    .ends_with("\n  Your stash under the sofa: left red. Known to Bob.")
+  expect stash_report(game.view(bob), narrator(bob))
+    .ends_with("\n  Ann's stash under the sofa: left red.")
+  expect stash_report(game.view(cy), narrator(cy)) == "You know of no stashes."
+}
