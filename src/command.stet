@@ -1,4 +1,7 @@
 // Reads what a player typed.
+import ./house { Cell, Hideout }
+import ./socks { Color, Side, Wish }
+import ./world { Action }
 
 const max_name_size = 12
 
@@ -7,7 +10,13 @@ pub type Name = Text where 1 <= it.size <= max_name_size and it.bytes.all(is_nam
 
 fn is_name_byte(byte: u8) -> Bool { byte is 'a'..='z' | '0'..='9' }
 
-pub type Command = join(party: Name, player: Name) | quit
+pub type Command = join(party: Name, player: Name) | start | show(Report) | play(Move) | quit
+
+pub type Report = look | socks | stashes
+
+// What a player does on their turn. Some moves take the party's names or the player's memory to
+// turn into an Action.
+pub type Move = act(Action) | go_to_sock(Wish) | raid(owner: Name, wish: Wish) | fetch(Wish) | wait
 
 // The line's first word isn't a command.
 pub data Unknown {}
@@ -26,6 +35,22 @@ pub fn parse(line: [u8]) -> Command? fails Unknown | Refused {
       [party, player] = rest else fail usage("join PARTY NAME")
       :join(parse_name(party), parse_name(player))
     }
+    "start" => alone(verb, rest, :start)
+    "look" => alone(verb, rest, :show(:look))
+    "socks" => alone(verb, rest, :show(:socks))
+    "stashes" => alone(verb, rest, :show(:stashes))
+    "go" => :play(parse_destination(rest) else fail usage("go d5, go sofa or go left red"))
+    "take" => :play(:act(:pick_up(sock_argument(verb, rest))))
+    "stash" => :play(:act(:stash(sock_argument(verb, rest))))
+    "pretend" => :play(:act(:pretend(sock_argument(verb, rest))))
+    "fetch" => :play(:fetch(sock_argument(verb, rest)))
+    "raid" => {
+      owner = rest.first() else fail usage("raid NAME, raid NAME red or raid NAME left red")
+      :play(:raid(parse_name(owner), sock_argument("raid NAME", rest[1..])))
+    }
+    "sniff" => alone(verb, rest, :play(:act(:sniff)))
+    "lurk" => alone(verb, rest, :play(:act(:lurk)))
+    "wait" => alone(verb, rest, :play(:wait))
     "quit" => alone(verb, rest, :quit)
     else => fail Unknown {}
   }
@@ -41,4 +66,26 @@ fn alone(verb: Str, rest: [Str], take command: Command) -> Command {
 
 fn parse_name(word: Str) -> Name {
   Name.of(word) else fail Refused { reason: "A name is 1 to {max_name_size} letters or digits." }
+}
+
+fn parse_destination(words: [Str]) -> Move? {
+  if words is [word] {
+    if Cell.from_name(word) is some(cell) { return :act(:run(cell)) }
+    if Hideout.from_name(word) is some(hideout) { return :act(:run(hideout.cell())) }
+  }
+
+  if words.is_empty() { none } else { :go_to_sock(try parse_wish(words)) }
+}
+
+fn sock_argument(verb: Str, words: [Str]) -> Wish {
+  parse_wish(words) else fail usage("{verb}, {verb} red or {verb} left red")
+}
+
+fn parse_wish(words: [Str]) -> Wish? {
+  match words {
+    [] => Wish {}
+    [color] => Wish { color: try Color.from_name(color) }
+    [side, color] => Wish { color: try Color.from_name(color), side: try Side.from_name(side) }
+    else => none
+  }
 }

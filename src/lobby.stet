@@ -2,6 +2,7 @@
 // draft, so if it fails or panics, the state stays as it was and the other connections carry on.
 //
 // A party lasts only while it has a client, so the listener's limit on connections bounds all this.
+import random
 import shared_state { SharedState, Table, Tx, Visitor }
 import tasks
 import ./command { Command, Name, Refused }
@@ -78,6 +79,12 @@ pub fn Lobby.run(edit self, edit tx: Tx, id: ClientId, command: Command) fails R
       if not @parties.has(name) { @parties.put(name, Party.new()) }
       @change_party(edit tx, name, party => party.join(id, player))
     }
+    :start => {
+      var rng = random.new(Random.below(Int.max_value()))
+      @change_party(edit tx, @party_name(id), party => party.start(edit rng))
+    }
+    :show(report) => @tell(edit tx, id, @parties.at(@party_name(id)).report(id, report))
+    :play(move) => @change_party(edit tx, @party_name(id), party => party.play(id, move))
     :quit => @dismiss(edit tx, id, "Goodbye.")
   }
 }
@@ -85,6 +92,10 @@ pub fn Lobby.run(edit self, edit tx: Tx, id: ClientId, command: Command) fails R
 fn Lobby.enter(edit self, id: ClientId, name: Name) {
   if @is_in_party(id) { fail Refused { reason: "You're already in a party." } }
   @clients.at_to_edit(id).party = name
+}
+
+fn Lobby.party_name(self, id: ClientId) -> Name {
+  @clients.at(id).party else fail Refused { reason: "First type: join PARTY NAME" }
 }
 
 // Changes a party, and delivers what it has to say.

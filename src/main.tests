@@ -73,3 +73,52 @@ test "a shutdown doesn't wait for an idle player" with scenarios {
     expect receive("ann") == "The server is shutting down.\n"
   })
 }
+
+const players = ["ann", "bob", "cy"]
+
+// Starts a game, and returns the players in the order of play.
+fn start_game() -> List<Text> {
+  for name in players { _ = join(name) }
+  opening = send("ann", "start\n")
+  for name in players { _ = receive(name) }
+  order = opening.cut_text("The order of play is ").1 else panic("no game: {opening}")
+  order.cut('.').0.split(',').map(name => name.trim().lower_ascii())
+}
+
+test "a game takes three players" with scenarios {
+  with_server(() => {
+    expect send("ann", "start\n").ends_with("First type: join PARTY NAME\n")
+    _ = join("ann")
+    _ = join("bob")
+    expect send("bob", "start\n") == "A game takes at least 3 ferrets.\n"
+    expect send("bob", "look\n") == "No game has started. Here now: Ann, Bob.\n"
+  })
+}
+
+test "when everyone acts at once, just one game starts" with scenarios {
+  with_server(() => {
+    for name in players { _ = join(name) }
+    replies = simulate(only: [], () => tasks.map(players, name => send(name, "start\n")))
+    expect replies.all(reply => reply.count("The front door shuts.") == 1)
+    expect replies.count(reply => reply.contains("The game has already started.")) == 2
+  })
+}
+
+test "only the player whose turn it is can move, and anyone can look" with scenarios {
+  with_server(() => {
+    order = start_game()
+    expect send(order[1], "lurk\n") == "It isn't your turn.\n"
+    expect send(order[1], "look\n").contains("@ you")
+    expect send(order[1], "stashes\n") == "You know of no stashes.\n"
+    expect send(order[0], "lurk\n").starts_with("You slink into the shadows")
+    expect receive(order[1]).ends_with("Round 1: your turn, with 3 actions left.\n")
+  })
+}
+
+test "a game that everyone has left frees its party's name" with scenarios {
+  with_server(() => {
+    for name in start_game() { close(name) }
+    expect receive("di").starts_with("Welcome")
+    expect join("di") == "Di joins. Here now: Di.\n"
+  })
+}

@@ -1,6 +1,7 @@
 // What one ferret remembers. This module never sees the world, only what the ferret observed.
+import ./house { Cell }
 import ./senses { Observation, Search }
-import ./socks { Place, Seat, Sock, Stash }
+import ./socks { Place, Seat, Sock, Stash, Wish }
 
 // Where a sock was last seen, and in which round. `is_gone` means that the ferret has looked there
 // since, and not found it.
@@ -21,6 +22,16 @@ pub fn Mind.socks_at(self, place: Place) -> List<Sock> {
   @sightings.keys().filter(sock => {
     @sightings.get(sock) is some(sighting) and sighting.place == place and not sighting.is_gone
   })
+}
+
+// The closest square where this ferret believes such a sock to be lying.
+pub fn Mind.nearest_on_floor(self, wish: Wish, here: Cell) -> Cell? {
+  cells = @sightings.filter_map((sock, sighting) => {
+    :floor(cell) = sighting.place else return none
+    if wish.matches(sock) and not sighting.is_gone { cell } else { none }
+  })
+
+  cells.min_by(cell => house.route(here, cell)?.size else panic("all of the floor is connected"))
 }
 
 pub fn Mind.notice(edit self, observation: Observation, round: Int) {

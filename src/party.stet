@@ -1,25 +1,35 @@
 // The players who share a house, and what each of them is told.
-import ./command { Name, Refused }
-import ./narration { capitalized }
-import ./world { max_ferrets }
+import random
+import ./command { Move, Name, Refused, Report }
+import ./display
+import ./game { Game, Turn, View, min_rounds }
+import ./narration { Narrator, capitalized }
+import ./results
+import ./socks { Seat, Wish }
+import ./world { Action, FerretCount, max_ferrets, min_ferrets }
 
 // Identifies a connection, and is never used again.
 pub type ClientId = distinct Int
 
 pub data Message { to: ClientId, text: Text }
 
-data Player { name: Name, client: ClientId }
+// A player who drops out of a game has no client, and keeps the seat until the game ends.
+data Player { name: Name, client: ClientId? }
 
-pub type Party { players: List<Player> = [], outgoing: List<Message> = [] }
+pub type Party { players: List<Player> = [], game: Game? = none, outgoing: List<Message> = [] }
 
 pub fn Party.new() -> Party { Party {} }
 
-pub fn Party.is_deserted(self) -> Bool { @players.is_empty() }
+pub fn Party.is_deserted(self) -> Bool { @players.all(player => player.client is none) }
 
 // Returns what the players have to be sent, in order.
 pub fn Party.take_messages(edit self) -> List<Message> { replace(edit @outgoing, []) }
 
 pub fn Party.join(edit self, client: ClientId, name: Name) {
+  if @game is not none {
+    fail Refused { reason: "That party is in the middle of a game." }
+  }
+
   if @players.size >= max_ferrets { fail Refused { reason: "That party is full." } }
   if name == "you" or @players.any(player => player.name == name) {
     fail Refused { reason: "That name is taken." }
@@ -30,20 +40,151 @@ pub fn Party.join(edit self, client: ClientId, name: Name) {
 }
 
 pub fn Party.leave(edit self, client: ClientId) {
-  player = @players.remove(@seat_of(client))
-  @tell_everyone("{capitalized(player.name)} leaves. {@roll_call()}")
+  seat = @seat_of(client)
+  name = capitalized(@players[seat].name)
+  if @game is none {
+    _ = @players.remove(seat)
+    return @tell_everyone("{name} leaves. {@roll_call()}")
+  }
+
+  @players[seat].client = none
+  @tell_everyone("{name} has dropped out, and that ferret dozes where it is.")
+  if @game?.turn.seat == seat { @skip_turn() }
 }
 
-fn Party.seat_of(self, client: ClientId) -> Int {
+pub fn Party.start(edit self, edit rng: random.Rng) {
+  if @game is not none { fail Refused { reason: "The game has already started." } }
+  count = FerretCount.of(@players.size)
+    else fail Refused { reason: "A game takes at least {min_ferrets} ferrets." }
+
+  rng.shuffle(edit @players)
+  @begin(Game.deal(count, edit rng))
+}
+
+fn Party.begin(edit self, take dealt: Game) {
+  @game = dealt
+  @tell_everyone("The front door shuts. The order of play is {@names().join(", ")}.")
+  for seat in 1..@players.size { @tell(seat, @look(seat)) }  // Seat 0 looks as its turn begins.
+  @begin_turn()
+}
+
+pub fn Party.report(self, client: ClientId, report: Report) -> Text {
+  seat = @seat_of(client)
+  @check_started()
+  view = @running_game().view(seat)
+  match report {
+    :look => "{@look(seat)}\n{@prompt(seat)}"
+    :socks => display.sock_report(view, @narrator(seat))
+    :stashes => display.stash_report(view, @narrator(seat))
+  }
+}
+
+pub fn Party.play(edit self, client: ClientId, move: Move) fails Refused {
+  seat = @seat_of(client)
+  @check_started()
+  action = @action_for(@running_game().view(seat), move)
+  (if action is some(chosen) {
+    @act(seat, chosen)
+  } else {
+    @running_game().pass(seat)
+  }) catch refusal {
+    fail Refused { reason: narration.explain(refusal) }
+  }
+
+  if @running_game().turn.seat == seat { @tell(seat, @prompt(seat)) } else { @begin_turn() }
+}
+
+fn Party.act(edit self, actor: Seat, action: Action) {
+  observations = @running_game().act(actor, action)
+  for seat, observed in observations {
+    if observed is some(observation) { @tell(seat, @narrator(seat).narrate(observation)) }
+  }
+
+  if action is :run(_) {
+    @tell(actor, display.surroundings(@running_game().view(actor), @narrator(actor)))
+  }
+}
+
+// Returns none for a move that ends the turn without an action.
+fn Party.action_for(self, view: View, move: Move) -> Action? {
+  match move {
+    :act(action) => action
+    :go_to_sock(wish) => Action.run(
+      view.mind.nearest_on_floor(wish, view.ferret.at)
+        else fail Refused { reason: "You know of no such sock on the floor." }
+    )
+    :raid(name, wish) => {
+      owner = @players.find_where(player => player.name == name)
+        else fail Refused { reason: "No ferret here has that name." }
+      Action.raid(owner, wish)
+    }
+    :fetch(wish) => Action.raid(view.seat, wish)
+    :wait => none
+  }
+}
+
+fn Party.skip_turn(edit self) {
+  edit current = @running_game()
+  current.pass(current.turn.seat) catch _ { panic("a finished game isn't kept") }
+  @begin_turn()
+}
+
+// Follows every change of turn.
+fn Party.begin_turn(edit self) {
+  if @running_game().final_world() is some(final) {
+    return @finish(results.announce(final, @names()))
+  }
+
+  seat = @running_game().turn.seat
+  if @players[seat].client is none { return @skip_turn() }
+
+  @tell(seat, "\n{@look(seat)}")
+  for listener in 0..@players.size { @tell(listener, @prompt(listener)) }
+}
+
+fn Party.finish(edit self, announcement: Str) {
+  @game = none
+  @players.retain(player => player.client is not none)
+  @tell_everyone("\n{announcement}\n{@roll_call()}")
+}
+
+fn Party.check_started(self) {
+  if @game is none {
+    fail Refused { reason: "No game has started. {@roll_call()}" }
+  }
+}
+
+fn Party.running_game(self) -> edit Game { @game else panic("a game is running") }
+
+fn Party.look(self, seat: Seat) -> Text {
+  view = @running_game().view(seat)
+  "{display.house_map(view)}\n{display.surroundings(view, @narrator(seat))}"
+}
+
+// Says whose turn it is. Only that player is told how many actions are left, since counting them
+// would give away those that were taken out of sight.
+fn Party.prompt(self, listener: Seat) -> Text {
+  Turn { round, seat, actions_left } = @running_game().turn
+  warning = if round >= min_rounds { " (a car is pulling up)" } else { "" }
+  if listener != seat { return "Round {round}{warning}: {@names()[seat]}'s turn." }
+  "Round {round}{warning}: your turn, with {actions_left.with_noun("action", "actions")} left."
+}
+
+fn Party.seat_of(self, client: ClientId) -> Seat {
   @players.find_where(player => player.client == client) else panic("the client is in this party")
 }
 
 fn Party.names(self) -> List<Text> { @players.map(player => capitalized(player.name)) }
 
-fn Party.roll_call(self) -> Text { "Here now: {@names().join(", ")}." }
+fn Party.narrator(self, listener: Seat) -> Narrator { Narrator { listener, names: @names() } }
 
-fn Party.tell(edit self, seat: Int, text: Str) {
-  @outgoing.push(Message { to: @players[seat].client, text })
+fn Party.roll_call(self) -> Text {
+  hint = if @players.size >= min_ferrets { " Type start to play." } else { "" }
+  "Here now: {@names().join(", ")}.{hint}"
+}
+
+fn Party.tell(edit self, seat: Seat, text: Str) {
+  if @players[seat].client is some(to) { @outgoing.push(Message { to, text }) }
 }
 
 fn Party.tell_everyone(edit self, text: Str) {

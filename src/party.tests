@@ -1,0 +1,87 @@
+import ./helpers { ann, at, bob, cy, left, right }
+import ./socks { Place }
+import ./world { Ferret, World }
+
+// A game of two rounds. Ann is at the sofa with the red socks at her feet and beside her. Bob can
+// see her, and Cy is behind the sofa. A player's client has the number of that player's seat.
+fn sofa_party() -> Party {
+  var party = Party()
+  for seat, name in ["ann", "bob", "cy"] { party.join(ClientId(seat), Name(name)) }
+  ferrets = ["d5", "h5", "c3"].map(name => Ferret { at: at(name) })
+  places = Map.of_pairs([(left(:red), Place.floor(at("d5"))), (right(:red), Place.floor(at("c5")))])
+  party.begin(Game(World(ferrets, places), last_round: 2))
+  _ = party.take_messages()
+  party
+}
+
+// Returns all that each seat has been sent since the last call.
+fn Party.heard(edit self) -> List<Text> {
+  var texts: List<Text> = List.filled(max_ferrets, "")
+  for message in @take_messages() { texts[Int(message.to)].add("{message.text}\n") }
+  texts
+}
+
+// Plays the moves, which have semicolons between them.
+fn Party.enter(edit self, seat: Seat, lines: Str) -> List<Text> {
+  for line in lines.split(';') {
+    some(:play(move)) = command.parse(line) else panic("not a move: {line}")
+    @play(ClientId(seat), move)
+  }
+
+  @heard()
+}
+
+test "a deed is told to those who see it, and the rest hear nothing" {
+  var party = sofa_party()
+  heard = party.enter(ann, "take")
+  expect heard[ann] == "You pick up the left red sock.\nRound 1: your turn, with 2 actions left.\n"
+  expect heard[bob] == "Ann picks up the left red sock.\n"
+  expect heard[cy] == ""
+  expect party.enter(ann, "pretend; wait")[cy] == "Round 1: Bob's turn.\n"
+}
+
+test "a move that can't be made is refused, with a reason" {
+  var party = sofa_party()
+  expect party.enter(bob, "sniff") fails Refused { reason: "It isn't your turn." }
+  expect party.enter(ann, "raid di") fails Refused { reason: "No ferret here has that name." }
+  expect party.enter(ann, "go blue") fails Refused {
+    reason: "You know of no such sock on the floor.",
+  }
+
+  expect party.join(ClientId(3), "di") fails Refused {
+    reason: "That party is in the middle of a game.",
+  }
+}
+
+test "a stolen pair scores for the thief, and the party can play again" {
+  var party = sofa_party()
+  _ = party.enter(ann, "take; stash; go red")
+  _ = party.enter(bob, "go sofa; raid ann red; stash")
+  _ = party.enter(cy, "wait")
+  _ = party.enter(ann, "take; go sofa; stash")
+  _ = party.enter(bob, "raid ann; stash; wait")
+  expect party.enter(cy, "wait")[ann] == """
+
+    The humans are home!
+    Ann: 0 pairs, of 0 socks stashed.
+    Bob: 1 pair, of 2 socks stashed.
+      under the sofa: left red and right red
+    Cy: 0 pairs, of 0 socks stashed.
+    Bob wins!
+    Here now: Ann, Bob, Cy. Type start to play.
+
+    """
+
+  var rng = random.new(1)
+  party.start(edit rng)
+  expect party.heard()[ann].starts_with("The front door shuts.")
+}
+
+test "the turns of a player who drops out are skipped" {
+  var party = sofa_party()
+  party.leave(ClientId(bob))
+  party.leave(ClientId(ann))
+  expect party.heard()[cy].ends_with("Round 1: your turn, with 3 actions left.\n")
+  expect party.enter(cy, "wait")[cy].ends_with("Round 2: your turn, with 3 actions left.\n")
+  expect party.enter(cy, "wait")[cy].ends_with("so the humans win.\nHere now: Cy.\n")
+}
