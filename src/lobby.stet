@@ -106,3 +106,27 @@ fn Lobby.change_party<E>(edit self, edit tx: Tx, name: Name, change: fn(edit Par
   if party.is_deserted() { @parties.remove(name) }
   for message in messages { @tell(edit tx, message.to, message.text) }
 }
+
+// Keeps every game moving, until it's canceled.
+pub fn enforce_turn_limits() {
+  while tasks.sleep(1s) is :woke {
+    now = Clock.monotonic()
+    overdue = shared_state.read(
+      Shared,
+      state => state.parties.keys_where((_, party) => party.is_turn_overdue(now)),
+    )
+    for name in overdue {
+      tasks.isolated(() => skip_overdue_turn(name, now)) catch why {
+        Log.line("couldn't end an overdue turn: {why}")
+      }
+    }
+  }
+}
+
+// The player may have moved, or the party may have left, since the turn was found to be overdue.
+fn skip_overdue_turn(name: Name, now: MonotonicTime) {
+  shared_state.change(Shared, (state, tx) => {
+    if not state.parties.has(name) { return }
+    state.change_party(edit tx, name, party => party.skip_overdue_turn(now))
+  })
+}

@@ -1,7 +1,7 @@
 // These tests run the real main on a simulated network and clock, so a wait takes no time and a
 // race can be repeated. A player's connection has that player's name.
 import tasks
-import server/scenarios { checkpoint, close, send_sigterm, write_bytes }
+import server/scenarios { checkpoint, close, send_sigterm, wait, write_bytes }
 
 fn with_server(scenario: fn()) {
   scenarios.run(main, settings: ["--listen", "127.0.0.1:8090"], scenario)
@@ -120,5 +120,33 @@ test "a game that everyone has left frees its party's name" with scenarios {
     for name in start_game() { close(name) }
     expect receive("di").starts_with("Welcome")
     expect join("di") == "Di joins. Here now: Di.\n"
+  })
+}
+
+test "a turn ends after two minutes, however much the player types" with scenarios {
+  with_server(() => {
+    order = start_game()
+    wait(100s)
+    expect send(order[0], "look\ngo a3\n").contains("your turn")
+    expect not receive(order[1]).contains("ran out of time")
+    wait(20s)
+    news = receive(order[1])
+    expect news.count("ran out of time") == 1
+    expect news.ends_with("Round 1: your turn, with 3 actions left.\n")
+    expect send(order[0], "wait\n").ends_with("It isn't your turn.\n")
+  })
+}
+
+test "a game ends even if nobody moves, and then the clock stops" with scenarios {
+  with_server(() => {
+    _ = start_game()
+    var news = ""
+    for _ in 0..3 {
+      wait(30m)
+      for name in players { news = send(name, "\n") }  // A blank line keeps a connection open.
+    }
+
+    expect news.contains("The humans are home!")
+    expect news.ends_with("Type start to play.\n")
   })
 }

@@ -8,6 +8,8 @@ import ./results
 import ./socks { Seat, Wish }
 import ./world { Action, FerretCount, max_ferrets, min_ferrets }
 
+pub const turn_limit = 2m
+
 // Identifies a connection, and is never used again.
 pub type ClientId = distinct Int
 
@@ -16,7 +18,12 @@ pub data Message { to: ClientId, text: Text }
 // A player who drops out of a game has no client, and keeps the seat until the game ends.
 data Player { name: Name, client: ClientId? }
 
-pub type Party { players: List<Player> = [], game: Game? = none, outgoing: List<Message> = [] }
+pub type Party {
+  players: List<Player> = [],
+  game: Game? = none,
+  turn_began: MonotonicTime? = none,
+  outgoing: List<Message> = [],
+}
 
 pub fn Party.new() -> Party { Party {} }
 
@@ -123,6 +130,16 @@ fn Party.action_for(self, view: View, move: Move) -> Action? {
   }
 }
 
+pub fn Party.is_turn_overdue(self, now: MonotonicTime) -> Bool {
+  @turn_began is some(began) and now - began >= turn_limit
+}
+
+pub fn Party.skip_overdue_turn(edit self, now: MonotonicTime) {
+  if not @is_turn_overdue(now) { return }
+  @tell_everyone("{@names()[@running_game().turn.seat]} ran out of time.")
+  @skip_turn()
+}
+
 fn Party.skip_turn(edit self) {
   edit current = @running_game()
   current.pass(current.turn.seat) catch _ { panic("a finished game isn't kept") }
@@ -138,12 +155,14 @@ fn Party.begin_turn(edit self) {
   seat = @running_game().turn.seat
   if @players[seat].client is none { return @skip_turn() }
 
+  @turn_began = Clock.monotonic()
   @tell(seat, "\n{@look(seat)}")
   for listener in 0..@players.size { @tell(listener, @prompt(listener)) }
 }
 
 fn Party.finish(edit self, announcement: Str) {
   @game = none
+  @turn_began = none
   @players.retain(player => player.client is not none)
   @tell_everyone("\n{announcement}\n{@roll_call()}")
 }
