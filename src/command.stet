@@ -10,7 +10,13 @@ pub type Name = Text where 1 <= it.size <= max_name_size and it.bytes.all(is_nam
 
 fn is_name_byte(byte: u8) -> Bool { byte is 'a'..='z' | '0'..='9' }
 
-pub type Command = join(party: Name, player: Name) | start | show(Report) | play(Move) | quit
+pub type Command =
+  | join(party: Name, player: Name)
+  | rejoin(party: Name, key: Text)
+  | start
+  | show(Report)
+  | play(Move)
+  | quit
 
 pub type Report = look | socks | stashes
 
@@ -34,6 +40,10 @@ pub fn parse(line: [u8]) -> Command? fails Unknown | Refused {
     "join" => {
       [party, player] = rest else fail usage("join PARTY NAME")
       :join(parse_name(party), parse_name(player))
+    }
+    "rejoin" => {
+      [party, key] = rest else fail usage("rejoin PARTY KEY")
+      :rejoin(parse_name(party), key)
     }
     "start" => alone(verb, rest, :start)
     "look" => alone(verb, rest, :show(:look))

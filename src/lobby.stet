@@ -76,9 +76,10 @@ pub fn Lobby.run(edit self, edit tx: Tx, id: ClientId, command: Command) fails R
   match command {
     :join(name, player) => {
       @enter(id, name)
-      if not @parties.has(name) { @parties.put(name, Party.new()) }
+      if not @parties.has(name) { @parties.put(name, Party(name)) }
       @change_party(edit tx, name, party => party.join(id, player))
     }
+    :rejoin(name, key) => @rejoin(edit tx, id, name, key)
     :start => {
       var rng = random.new(Random.below(Int.max_value()))
       @change_party(edit tx, @party_name(id), party => party.start(edit rng))
@@ -87,6 +88,16 @@ pub fn Lobby.run(edit self, edit tx: Tx, id: ClientId, command: Command) fails R
     :play(move) => @change_party(edit tx, @party_name(id), party => party.play(id, move))
     :quit => @dismiss(edit tx, id, "Goodbye.")
   }
+}
+
+fn Lobby.rejoin(edit self, edit tx: Tx, id: ClientId, name: Name, key: Str) {
+  seat = @parties.get(name)?.seat_for_key(key)
+    else return @dismiss(edit tx, id, "That key doesn't fit any seat.")
+
+  @enter(id, name)
+  previous = @change_party(edit tx, name, party => party.rejoin(id, seat)) else return
+  @clients.at_to_edit(previous).party = none
+  @dismiss(edit tx, previous, "Your ferret has been taken over by a new connection.")
 }
 
 fn Lobby.enter(edit self, id: ClientId, name: Name) {
@@ -99,12 +110,18 @@ fn Lobby.party_name(self, id: ClientId) -> Name {
 }
 
 // Changes a party, and delivers what it has to say.
-fn Lobby.change_party<E>(edit self, edit tx: Tx, name: Name, change: fn(edit Party) fails E) {
+fn Lobby.change_party<R: Owned, E>(
+  edit self,
+  edit tx: Tx,
+  name: Name,
+  change: fn(edit Party) -> R fails E,
+) -> R {
   edit party = @parties.at_to_edit(name)
-  change(edit party)
+  outcome = change(edit party)
   messages = party.take_messages()
   if party.is_deserted() { @parties.remove(name) }
   for message in messages { @tell(edit tx, message.to, message.text) }
+  outcome
 }
 
 // Keeps every game moving, until it's canceled.

@@ -76,13 +76,24 @@ test "a shutdown doesn't wait for an idle player" with scenarios {
 
 const players = ["ann", "bob", "cy"]
 
-// Starts a game, and returns the players in the order of play.
-fn start_game() -> List<Text> {
+// Starts a game, and returns the players in the order of play, each with the line that rejoins.
+fn start_game_with_keys() -> List<(Text, Text)> {
   for name in players { _ = join(name) }
-  opening = send("ann", "start\n")
-  for name in players { _ = receive(name) }
-  order = opening.cut_text("The order of play is ").1 else panic("no game: {opening}")
-  order.cut('.').0.split(',').map(name => name.trim().lower_ascii())
+  openings =
+    Map.of(players, name => ("{name}", send(name, if name == "ann" { "start\n" } else { "" })))
+  order = between(openings.get("ann") else "", "The order of play is ", '.')
+  order.split(',').map(shown => {
+    name = shown.trim().lower_ascii()
+    opening = openings.get(name) else panic("{name} isn't a player")
+    (name, "{between(opening, "connect again and type: ", '\n')}\n")
+  })
+}
+
+fn start_game() -> List<Text> { start_game_with_keys().map(((name, _)) => name) }
+
+fn between(text: Str, start: Str, end: Char) -> Text {
+  rest = text.cut_text(start).1 else panic("no {start} in {text}")
+  rest.cut_text("{end}").0
 }
 
 test "a game takes three players" with scenarios {
@@ -148,5 +159,42 @@ test "a game ends even if nobody moves, and then the clock stops" with scenarios
 
     expect news.contains("The humans are home!")
     expect news.ends_with("Type start to play.\n")
+  })
+}
+
+test "a player who is cut off can come back to the same ferret" with scenarios {
+  with_server(() => {
+    seats = start_game_with_keys()
+    (second, rejoin) = seats[1]
+    memory = send(second, "socks\n")
+    close(second)
+    expect receive(seats[0].0).contains("has dropped out")
+    expect send("new", rejoin).contains("@ you")
+    expect send("new", "socks\n") == memory
+    _ = send(seats[0].0, "wait\n")
+    expect receive("new").ends_with("Round 1: your turn, with 3 actions left.\n")
+  })
+}
+
+test "a wrong key gets no seat, and no second guess" with scenarios {
+  with_server(() => {
+    (first, rejoin) = start_game_with_keys()[0]
+    wrong =
+      each("rejoin den {"0".repeat(32)}\n", "rejoin den 0\n", rejoin.replace(" den ", " attic "))
+    reply = write_bytes("eve", wrong + rejoin, 1s)
+    expect reply.bytes().ends_with("That key doesn't fit any seat.\n")
+    expect reply.is_closed()
+    expect receive(first) == ""
+  })
+}
+
+test "when several connections claim a seat at once, just one keeps it" with scenarios {
+  with_server(() => {
+    (first, rejoin) = start_game_with_keys()[0]
+    replies = simulate(only: [], () => tasks.map_index(3, i => write_bytes("new{i}", rejoin, 1s)))
+    expect write_bytes(first, "", 1s).is_closed()
+    expect replies.count(reply => not reply.is_closed()) == 1
+    keeper = replies.find_where(reply => not reply.is_closed()) else panic("counted above")
+    expect send("new{keeper}", "lurk\n").starts_with("You slink")
   })
 }

@@ -1,5 +1,7 @@
 // The players who share a house, and what each of them is told.
+import codec
 import random
+import sha256
 import ./command { Move, Name, Refused, Report }
 import ./display
 import ./game { Game, Turn, View, min_rounds }
@@ -15,17 +17,19 @@ pub type ClientId = distinct Int
 
 pub data Message { to: ClientId, text: Text }
 
-// A player who drops out of a game has no client, and keeps the seat until the game ends.
-data Player { name: Name, client: ClientId? }
+// A player who drops out of a game has no client, and keeps the seat until the game ends. Whoever
+// has the key can take it back.
+data Player { name: Name, client: ClientId?, key: Text }
 
 pub type Party {
+  name: Name,
   players: List<Player> = [],
   game: Game? = none,
   turn_began: MonotonicTime? = none,
   outgoing: List<Message> = [],
 }
 
-pub fn Party.new() -> Party { Party {} }
+pub fn Party.new(name: Name) -> Party { Party { name } }
 
 pub fn Party.is_deserted(self) -> Bool { @players.all(player => player.client is none) }
 
@@ -42,7 +46,7 @@ pub fn Party.join(edit self, client: ClientId, name: Name) {
     fail Refused { reason: "That name is taken." }
   }
 
-  @players.push(Player { name, client })
+  @players.push(Player { name, client, key: codec.hex(Random.bytes(16)) })
   @tell_everyone("{capitalized(name)} joins. {@roll_call()}")
 }
 
@@ -59,6 +63,19 @@ pub fn Party.leave(edit self, client: ClientId) {
   if @game?.turn.seat == seat { @skip_turn() }
 }
 
+pub fn Party.seat_for_key(self, key: Str) -> Seat? {
+  @players.find_where(player => sha256.constant_time_eq(player.key, key))
+}
+
+// Gives a seat to a new connection. Returns the one that had it, which may be dead without the
+// server knowing yet.
+pub fn Party.rejoin(edit self, client: ClientId, seat: Seat) -> ClientId? {
+  previous = replace(edit @players[seat].client, client)
+  @tell_everyone("{@names()[seat]} is back.")
+  @tell(seat, if @game is none { @roll_call() } else { @report(client, :look) })
+  previous
+}
+
 pub fn Party.start(edit self, edit rng: random.Rng) {
   if @game is not none { fail Refused { reason: "The game has already started." } }
   count = FerretCount.of(@players.size)
@@ -71,7 +88,11 @@ pub fn Party.start(edit self, edit rng: random.Rng) {
 fn Party.begin(edit self, take dealt: Game) {
   @game = dealt
   @tell_everyone("The front door shuts. The order of play is {@names().join(", ")}.")
-  for seat in 1..@players.size { @tell(seat, @look(seat)) }  // Seat 0 looks as its turn begins.
+  for seat in 0..@players.size {
+    @tell(seat, "If you're cut off, connect again and type: rejoin {@name} {@players[seat].key}")
+    if seat > 0 { @tell(seat, @look(seat)) }  // Seat 0 looks as its turn begins.
+  }
+
   @begin_turn()
 }
 

@@ -5,7 +5,7 @@ import ./world { Ferret, World }
 // A game of two rounds. Ann is at the sofa with the red socks at her feet and beside her. Bob can
 // see her, and Cy is behind the sofa. A player's client has the number of that player's seat.
 fn sofa_party() -> Party {
-  var party = Party()
+  var party = Party("den")
   for seat, name in ["ann", "bob", "cy"] { party.join(ClientId(seat), Name(name)) }
   ferrets = ["d5", "h5", "c3"].map(name => Ferret { at: at(name) })
   places = Map.of_pairs([(left(:red), Place.floor(at("d5"))), (right(:red), Place.floor(at("c5")))])
