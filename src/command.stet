@@ -16,6 +16,7 @@ pub type Command =
   | start
   | show(Report)
   | play(Move)
+  | help
   | quit
 
 pub type Report = look | socks | stashes
@@ -61,6 +62,7 @@ pub fn parse(line: [u8]) -> Command? fails Unknown | Refused {
     "sniff" => alone(verb, rest, :play(:act(:sniff)))
     "lurk" => alone(verb, rest, :play(:act(:lurk)))
     "wait" => alone(verb, rest, :play(:wait))
+    "help" => alone(verb, rest, :help)
     "quit" => alone(verb, rest, :quit)
     else => fail Unknown {}
   }

@@ -6,6 +6,7 @@ import random
 import shared_state { SharedState, Table, Tx, Visitor }
 import tasks
 import ./command { Command, Name, Refused }
+import ./help
 import ./party { ClientId, Party }
 
 pub const max_outbox_size = 64 << 10  // A client that falls further behind is disconnected.
@@ -86,6 +87,7 @@ pub fn Lobby.run(edit self, edit tx: Tx, id: ClientId, command: Command) fails R
     }
     :show(report) => @tell(edit tx, id, @parties.at(@party_name(id)).report(id, report))
     :play(move) => @change_party(edit tx, @party_name(id), party => party.play(id, move))
+    :help => @tell(edit tx, id, help.text())
     :quit => @dismiss(edit tx, id, "Goodbye.")
   }
 }

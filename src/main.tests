@@ -30,6 +30,14 @@ test "a party hears who comes and goes, and other parties don't" with scenarios 
   })
 }
 
+test "help is there before joining" with scenarios {
+  with_server(() => {
+    text = send("ann", "help\n")
+    expect text.contains("A turn is 3 actions, and ends after 120 seconds.")
+    expect text.contains("pretend SOCK")
+  })
+}
+
 test "a bad join is refused, and can be tried again" with scenarios {
   with_server(() => {
     _ = join("ann")

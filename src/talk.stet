@@ -9,7 +9,7 @@ import ./party { ClientId }
 
 const max_line_size = 256
 
-const greeting = "Welcome to Ferrets Under the Sofa. Type: join PARTY NAME\n"
+const greeting = "Welcome to Ferrets Under the Sofa. Type help, or join PARTY NAME to play.\n"
 
 pub const options: listener.Options = listener.Options {
   idle_timeout: 1h,  // A player may have a long wait for friends.
@@ -64,7 +64,7 @@ fn tell(id: ClientId, text: Str) {
 fn reject_unknown(id: ClientId) {
   shared_state.change(Shared, (state, tx) => {
     if state.is_in_party(id) {
-      state.tell(edit tx, id, "That isn't a command.")
+      state.tell(edit tx, id, "That isn't a command. Type help for a list.")
     } else {
       state.dismiss(edit tx, id, "That isn't a command. Connect again, and type: join PARTY NAME")
     }

@@ -1,0 +1,36 @@
+// The rules and commands, as a player reads them.
+import ./game { actions_per_turn, max_rounds, min_rounds }
+import ./party { turn_limit }
+import ./senses { lurker_range }
+import ./world { max_carried, max_ferrets, min_ferrets, steps_per_run }
+
+pub fn text() -> Text {
+  """
+    Hide matching pairs of socks before the humans come home, at the end of a round
+    from {min_rounds} to {max_rounds}. Each pair in one stash of yours scores. Furniture blocks the view,
+    so mind who's watching: a ferret can raid any stash that it has seen used or has
+    sniffed out. A turn is {actions_per_turn} actions, and ends after {turn_limit.seconds()} seconds.
+
+    Actions (SOCK is red, left red, or nothing for any sock):
+      go PLACE        run up to {steps_per_run} steps toward d5, sofa or a sock that you've seen
+      take SOCK       pick up a sock at your feet; you can carry {max_carried}, out of sight
+      stash SOCK      put a sock in your own stash in this hiding place
+      pretend SOCK    look exactly as if you did that, but keep the sock
+      fetch SOCK      pull a sock out of your own stash here
+      raid NAME SOCK  pull a sock out of that ferret's stash here
+      sniff           find every stash in this hiding place, and what's in it
+      lurk            end your turn, unseen from over {lurker_range} squares away until you next act
+      wait            end your turn
+
+    At any time:
+      look            the map, and what you can see
+      socks           where you last saw each sock
+      stashes         the stashes that you know of, and who else knows
+      help, quit
+
+    To get a game:
+      join PARTY NAME   gather {min_ferrets} to {max_ferrets} players under any party name
+      start             begin the game
+      rejoin PARTY KEY  take back your ferret after you were cut off
+    """
+}
