@@ -22,15 +22,15 @@ fn after_stash() -> Game {
 test "the map leaves out the ferrets and socks that are behind furniture" {
   expect house_map(after_stash().view(ann)) == """
         a b c d e f g h i j k l m    F fridge
-    1 | F #         #       W # # |  W wardrobe
-    2 |   #         #             |  P piano
-    3 |             P     # #     |  B bed
+    1 | F #       # P #     W # # |  W wardrobe
+    2 |   #       #   #           |  P piano
+    3 |                   # #     |  B bed
     4 | .   # # #   . . . # # B   |  S sofa
     5 | * . . @ . . . 2 . . . . . |  D dresser
-    6 | . . . . . . # #         . |  T television
-    7 | # # D . . . T #     #     |  A armchair
-    8 |     . . . . . .     # A   |  L laundry
-    9 |   . . # L . . . . C #     |  C curtain
+    6 |   # . . . # # #       # # |  T television
+    7 |   # D # . . T #           |  A armchair
+    8 |     . # . . .     # # A   |  L laundry
+    9 |   .   # L . . #   C       |  C curtain
     @ you  1-5 ferret  * sock  # furniture  . in view
     """
 }

@@ -5,15 +5,15 @@ pub const height = 9
 
 // Furniture is #. A letter is a hiding place, which is floor that a ferret can stand on.
 const plan: List<Text> = [
-  "F#....#...W##",
-  ".#....#......",
-  "......P..##..",
+  "F#...#P#..W##",
+  ".#...#.#.....",
+  ".........##..",
   "..###....##B.",
   "...S.........",
-  "......##.....",
-  "##D...T#..#..",
-  "..........#A.",
-  "...#L....C#..",
+  ".#...###...##",
+  ".#D#..T#.....",
+  "...#.....##A.",
+  "...#L..#.C...",
 ]
 
 pub type Column = Int where 0 <= it < width

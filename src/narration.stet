@@ -49,7 +49,7 @@ fn Narrator.run_sentence(self, actor: Seat, path: [Cell], is_in_view: Bool) -> T
     (true, true) => "{runs} from {first} to {last}."
     (true, false) => "{runs} from {first} to {last}, and out of sight."
     (false, true) => "{runs} into view at {last}."
-    (false, false) => "{runs} out of sight at {last}."
+    (false, false) => "{runs} out of sight from {last}."
   }
 }
 

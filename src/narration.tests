@@ -26,7 +26,7 @@ test "a run is told as far as it was seen" {
     == "Ann scampers from d5 to f5, and out of sight."
   expect told_to(bob, glimpse) == "Ann scampers into view at f5."
   expect told_to(bob, Observation { ..glimpse, is_actor_in_view: false })
-    == "Ann scampers out of sight at f5."
+    == "Ann scampers out of sight from f5."
 }
 
 test "a raid is told with what came out, and to the raider with what's left" {
