@@ -1,4 +1,5 @@
 import ./helpers { ann, at, bob, cy, left }
+import ./house
 import ./socks { Place, Stash, Wish }
 
 const any_sock = Wish {}
@@ -77,4 +78,44 @@ test "the humans may come home after any round from 10 to 13" {
   var rng = random.new(1)
   expect Set.of(List.filled_by(60, _ => Game.deal(3, edit rng).last_round))
     == Set.of([10, 11, 12, 13])
+}
+
+// Mostly heads for a sock or one of two hiding places, so that a random game has plenty of raids.
+fn random_action(game: Game, edit rng: random.Rng) -> Action {
+  places = game.world.places.values()
+  match rng.below(11) {
+    0 | 1 => :run(at(["d5", "c7"][rng.below(2)]))
+    2 => if places[rng.below(places.size)] is :floor(cell) { :run(cell) } else { :lurk }
+    3 | 4 => :pick_up(any_sock)
+    5 => :stash(any_sock)
+    6 => :pretend(any_sock)
+    7 | 8 => :raid(rng.below(game.minds.size), any_sock)
+    9 => :sniff
+    else => :lurk
+  }
+}
+
+// The map and the reports show these from memory, so memory must never be stale about them.
+fn expect_knows_the_obvious(game: Game, seat: Seat) {
+  here = game.world.ferrets[seat].at
+  visible = house.floor.filter(cell => house.is_in_sight(here, cell)).map(cell => Place.floor(cell))
+  for place in visible + [Place.carried(seat)] {
+    expect Set.of(game.minds[seat].socks_at(place)) == Set.of(game.world.socks_at(place))
+  }
+}
+
+test "in a random game, a ferret always knows what's in its mouth and on the floor in its view" {
+  var rng = random.new(each(0..3)), theft_count = 0
+  var game = Game(World.scatter(each(3, 5), edit rng), last_round: 1000)
+  for _ in 0..1500 {
+    actor = game.turn.seat
+    observations = game.act(actor, random_action(game, edit rng)) catch _ { continue }
+    if observations[actor]?.deed is some(:raided(stash, some(_))) and stash.owner != actor {
+      theft_count += 1
+    }
+
+    for seat in 0..game.minds.size { expect_knows_the_obvious(game, seat) }
+  }
+
+  expect theft_count >= 3
 }

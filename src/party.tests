@@ -1,5 +1,6 @@
 import ./helpers { ann, at, bob, cy, left, right }
-import ./socks { Place }
+import ./house
+import ./socks { Color, Place }
 import ./world { Ferret, World }
 
 // A game of two rounds. Ann is at the sofa with the red socks at her feet and beside her. Bob can
@@ -84,4 +85,88 @@ test "the turns of a player who drops out are skipped" {
   expect party.heard()[cy].ends_with("Round 1: your turn, with 3 actions left.\n")
   expect party.enter(cy, "wait")[cy].ends_with("Round 2: your turn, with 3 actions left.\n")
   expect party.enter(cy, "wait")[cy].ends_with("so the humans win.\nHere now: Cy.\n")
+}
+
+const cast: List<Text> = ["ann", "bob", "cy", "di", "ed"]
+
+// A long game, with the usual random deal.
+fn random_party(count: FerretCount, edit rng: random.Rng) -> Party {
+  var party = Party("den")
+  for seat in 0..count { party.join(ClientId(seat), Name(cast[seat])) }
+  party.begin(Game(World.scatter(count, edit rng), last_round: 1000))
+  _ = party.take_messages()
+  party
+}
+
+// Few hiding places are used, so that the ferrets keep running into each other's stashes.
+fn random_move(edit rng: random.Rng) -> Text {
+  match rng.below(14) {
+    0..=2 => "go {["sofa", "dresser"][rng.below(2)]}"
+    3 => "go {house.floor[rng.below(house.floor.size)].name()}"
+    4 => "go {Color.all[rng.below(6)].name}"
+    5 | 6 => "take"
+    7 => "stash"
+    8 => "pretend"
+    9 => "fetch"
+    10 | 11 => "raid {cast[rng.below(3)]}"
+    12 => "sniff"
+    else => "lurk"
+  }
+}
+
+// Plays a move for whoever's turn it is. Returns what each player is told, including a refusal and
+// every report that they could then ask for.
+fn Party.all_that_shows(edit self, line: Str) -> List<Text> {
+  mover = @running_game().turn.seat
+  var texts = @enter(mover, line) catch refused {
+    List.filled_by(max_ferrets, seat => if seat == mover { "{refused}" } else { "" })
+  }
+
+  for seat in 0..@players.size {
+    for report in Report.all { texts[seat].add(@report(ClientId(seat), report)) }
+  }
+
+  texts
+}
+
+// Plays on in two games that differ only in whether the current player's stash was real. The
+// stasher doesn't touch a sock again, and nobody searches that hiding place.
+fn expect_no_difference(party: Party, edit rng: random.Rng) {
+  stasher = party.running_game().turn.seat
+  spot = party.running_game().view(stasher).ferret.at
+  var real = copy party, pretended = copy party
+  var lines: (Text, Text) = ("stash", "pretend")
+  for _ in 0..15 {
+    shown = (real.all_that_shows(lines.0), pretended.all_that_shows(lines.1))
+    expect List
+      .filled_by(max_ferrets, seat => seat)
+      .all(seat => seat == stasher or shown.0[seat] == shown.1[seat])
+
+    mover = real.running_game().turn.seat
+    line = random_move(edit rng)
+    is_search = line == "sniff" or line.starts_with("raid")
+    tells = if mover == stasher {
+      not line.starts_with("go")
+    } else {
+      is_search and real.running_game().view(mover).ferret.at == spot
+    }
+
+    lines = if tells { ("wait", "wait") } else { (line, line) }
+  }
+}
+
+test "nothing that the others can read tells a pretended stash from a real one" {
+  var rng = random.new(each(0..3)), stash_count = 0
+  var party = random_party(each(3, 5), edit rng)
+  for _ in 0..1500 {
+    line = random_move(edit rng)
+    before = copy party
+    _ = party.enter(party.running_game().turn.seat, line) catch _ { continue }
+    if line == "stash" {
+      stash_count += 1
+      expect_no_difference(before, edit rng)
+    }
+  }
+
+  expect stash_count >= 3
 }
