@@ -2,7 +2,8 @@
 import random
 import ./mind { Mind }
 import ./senses { Observation }
-import ./socks { Seat }
+import ./house { Cell }
+import ./socks { Place, Seat, Sock, Stash }
 import ./world { Action, Ferret, FerretCount, Refusal, World }
 
 pub const actions_per_turn = 3
@@ -18,6 +19,20 @@ pub type Game {
   world: World,
   minds: List<Mind>,
   last_round: Int,
+}
+  claim @minds.size == @world.ferrets.size
+  // No sock is ever lost or added. Each has one entry, so it's in exactly one place.
+  claim every method {
+    every sock: Sock { @world.places.has(sock) == (old @world).places.has(sock) }
+  }
+
+// Whether a ferret standing `at` could touch a sock in that place.
+spec fn is_within_reach(place: Place, seat: Seat, at: Cell) -> Bool {
+  match place {
+    :floor(cell) => cell == at
+    :carried(carrier) => carrier == seat
+    :stashed(stash) => at.hideout() == stash.hideout
+  }
 }
 
 // All that one player may be shown while the game goes on.
@@ -56,6 +71,39 @@ pub fn Game.view(self, seat: Seat) -> View {
 
 // Takes one action, and returns what each ferret observed of it.
 pub fn Game.act(edit self, actor: Seat, action: Action) -> List<Observation?> fails Refusal {
+  claim if fails { identical(self, old self) }
+
+  // A ferret acts only on its own turn, and can't move another.
+  claim if succeeds { actor == old @turn.seat and old @turn.round <= @last_round }
+  claim every seat, ferret in @world.ferrets {
+    seat == actor or ferret == (old @world).ferrets[seat]
+  }
+
+  // A sock moves only between places that the actor can reach, and only into or out of its mouth.
+  claim every sock: Sock {
+    if (old @world).places.get(sock) is some(was)
+        and @world.places.get(sock) is some(now)
+        and was != now {
+      is_within_reach(was, actor, (old @world).ferrets[actor].at)
+        and is_within_reach(now, actor, (old @world).ferrets[actor].at)
+        and (was == :carried(actor) or now == :carried(actor))
+    }
+  }
+
+  // No sock leaves a stash that the actor didn't know of, and it can't even try to raid one.
+  claim every sock: Sock {
+    if succeeds
+        and (old @world).places.get(sock) is some(:stashed(stash))
+        and not (old @minds)[actor].knows(stash) {
+      @world.places.get(sock) == (old @world).places.get(sock)
+    }
+  }
+
+  claim if succeeds and action is :raid(owner, _) {
+    @world.ferrets[actor].at.hideout() is some(hideout)
+      and (old @minds)[actor].knows(Stash { owner, hideout })
+  }
+
   @check_turn(actor)
   deed = @world.plan(actor, action)
   if deed is :raided(stash, _) and not @minds[actor].knows(stash) { fail Refusal.unknown_stash }
@@ -78,6 +126,9 @@ pub fn Game.act(edit self, actor: Seat, action: Action) -> List<Observation?> fa
 
 // Gives up the rest of a turn.
 pub fn Game.pass(edit self, seat: Seat) fails Refusal {
+  claim succeeds == (seat == old @turn.seat and old @turn.round <= @last_round)
+  claim identical(self, Game { ..old self, turn: @turn })
+
   @check_turn(seat)
   @turn = @turn.next(@minds.size)
 }

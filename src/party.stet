@@ -162,20 +162,26 @@ pub fn Party.skip_overdue_turn(edit self, now: MonotonicTime) {
 }
 
 fn Party.skip_turn(edit self) {
-  edit current = @running_game()
-  current.pass(current.turn.seat) catch _ { panic("a finished game isn't kept") }
+  @pass_current_turn()
   @begin_turn()
+}
+
+fn Party.pass_current_turn(edit self) {
+  edit current = @running_game()
+  current.pass(current.turn.seat) catch _ { panic("the game isn't over") }
 }
 
 // Follows every change of turn.
 fn Party.begin_turn(edit self) {
+  while not @running_game().is_over() and @players[@running_game().turn.seat].client is none {
+    @pass_current_turn()
+  }
+
   if @running_game().final_world() is some(final) {
     return @finish(results.announce(final, @names()))
   }
 
   seat = @running_game().turn.seat
-  if @players[seat].client is none { return @skip_turn() }
-
   @turn_began = Clock.monotonic()
   @tell(seat, "\n{@look(seat)}")
   for listener in 0..@players.size { @tell(listener, @prompt(listener)) }

@@ -5,7 +5,17 @@ import ./world { World }
 // `socks` counts all that a ferret has stashed, matched or not, and only breaks a tie.
 pub data Score { pairs: Int, socks: Int }
 
+spec fn is_pair_hidden_by(world: World, color: Color, seat: Seat) -> Bool {
+  world.places.get(Sock { color, side: :left }) is some(:stashed(left))
+    and world.places.get(Sock { color, side: :right }) is some(:stashed(right))
+    and left.owner == seat
+    and right.owner == seat
+    and left.hideout == right.hideout
+}
+
 pub fn score(world: World, seat: Seat) -> Score {
+  claim result.pairs == Color.all.count(color => is_pair_hidden_by(world, color, seat))
+
   Score {
     pairs: Color.all.count(color => pair_owner(world, color) == seat),
     socks: world.places.values().count(place => place is :stashed(stash) and stash.owner == seat),
@@ -13,7 +23,7 @@ pub fn score(world: World, seat: Seat) -> Score {
 }
 
 // Who scores for a color, if anyone does.
-pub fn pair_owner(world: World, color: Color) -> Seat? {
+fn pair_owner(world: World, color: Color) -> Seat? {
   place = try world.places.get(Sock { color, side: :left })
   :stashed(stash) = place else return none
   if world.places.get(Sock { color, side: :right }) == place { stash.owner } else { none }
