@@ -104,6 +104,22 @@ pub fn Game.act(edit self, actor: Seat, action: Action) -> List<Observation?> fa
       and (old @minds)[actor].knows(Stash { owner, hideout })
   }
 
+  // Each ferret observes what it could of the one deed, and its memory changes only by that.
+  claim if succeeds {
+    result.size == @minds.size and result[actor] is some(own) and every seat, observed in result {
+      identical(observed, senses.observe(@world, seat, actor, own.deed))
+    }
+  }
+
+  claim if succeeds {
+    every seat, observed in result {
+      match observed {
+        some(observation) => mind.explains(observation, (old @minds)[seat], @minds[seat])
+        none => identical(@minds[seat], (old @minds)[seat])
+      }
+    }
+  }
+
   @check_turn(actor)
   deed = @world.plan(actor, action)
   if deed is :raided(stash, _) and not @minds[actor].knows(stash) { fail Refusal.unknown_stash }

@@ -2,6 +2,7 @@
 import ./house { Cell }
 import ./senses { Observation, Search }
 import ./socks { Place, Seat, Sock, Stash, Wish }
+import ./world { Deed }
 
 // Where a sock was last seen, and in which round. `is_gone` means that the ferret has looked there
 // since, and not found it.
@@ -34,7 +35,41 @@ pub fn Mind.nearest_on_floor(self, wish: Wish, here: Cell) -> Cell? {
   cells.min_by(cell => house.route(here, cell)?.size else panic("all of the floor is connected"))
 }
 
+// Whether the observation accounts for all that differs between two minds.
+pub spec fn explains(observation: Observation, before: Mind, after: Mind) -> Bool {
+  (every sock: Sock {
+    after.sightings.get(sock) == before.sightings.get(sock)
+      or is_handled(sock, observation.deed)
+      or (observation.search is some(search) and is_searched_for(sock, search, before))
+  })
+    and (every stash: Stash {
+      after.knows(stash) == before.knows(stash)
+        or observation.deed.stash_used() == stash
+        or (observation.search is some(search) and is_turned_up(stash, search))
+    })
+}
+
+pub spec fn is_handled(sock: Sock, deed: Deed) -> Bool {
+  match deed {
+    :picked_up(shown) | :stashed(shown, _) | :pretended(shown, _) | :raided(_, some(shown)) =>
+      shown == sock
+    else => false
+  }
+}
+
+// Whether a search found the sock, or looked where the ferret remembered it.
+pub spec fn is_searched_for(sock: Sock, search: Search, before: Mind) -> Bool {
+  search.found.has(sock)
+    or (before.sightings.get(sock) is some(sighting) and search.area.covers(sighting.place))
+}
+
+pub spec fn is_turned_up(stash: Stash, search: Search) -> Bool {
+  any _, place in search.found { place == :stashed(stash) }
+}
+
 pub fn Mind.notice(edit self, observation: Observation, round: Int) {
+  claim explains(observation, old self, self)
+
   if sock_shown(observation) is some((sock, place)) { @sightings[sock] = Sighting { place, round } }
   if observation.deed.stash_used() is some(stash) {
     edit witnesses = @stashes.get_or_insert(stash, Set())
@@ -57,6 +92,14 @@ fn sock_shown(observation: Observation) -> (Sock, Place)? {
 }
 
 pub fn Mind.note_search(edit self, search: Search, round: Int) {
+  claim every sock: Sock {
+    @sightings.get(sock) == (old @sightings).get(sock) or is_searched_for(sock, search, old self)
+  }
+
+  claim every stash: Stash {
+    @knows(stash) == (old self).knows(stash) or is_turned_up(stash, search)
+  }
+
   for _, edit sighting in @sightings {
     if search.area.covers(sighting.place) { sighting.is_gone = true }
   }

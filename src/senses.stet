@@ -29,6 +29,16 @@ pub fn Area.covers(self, place: Place) -> Bool {
 }
 
 pub fn search(world: World, area: Area) -> Search {
+  claim result.area == area
+  claim every sock: Sock {
+    result.found.get(sock)
+      == if world.places.get(sock) is some(place) and area.covers(place) {
+        world.places.get(sock)
+      } else {
+        none
+      }
+  }
+
   var found = copy world.places
   found.retain((_, place) => area.covers(place))
   Search { area, found }
@@ -39,8 +49,18 @@ fn can_see(viewer: Ferret, other: Ferret) -> Bool {
     and (not other.is_lurking or house.squares_between(viewer.at, other.at) <= lurker_range)
 }
 
+// Whether furniture or the shadows keep `other` from being seen at `spot`.
+pub spec fn is_hidden(other: Ferret, spot: Cell) -> Bool {
+  not house.is_in_sight(spot, other.at)
+    or (other.is_lurking and ((other.at.x - spot.x).abs() > 2 or (other.at.y - spot.y).abs() > 2))
+}
+
 // The other ferrets that one can see.
 pub fn ferrets_in_view(world: World, viewer: Seat) -> List<Seat> {
+  claim every seat in result {
+    0 <= seat < world.ferrets.size and not is_hidden(world.ferrets[seat], world.ferrets[viewer].at)
+  }
+
   List
     .filled_by(world.ferrets.size, seat => seat)
     .filter(seat => seat != viewer and can_see(world.ferrets[viewer], world.ferrets[seat]))
@@ -48,6 +68,33 @@ pub fn ferrets_in_view(world: World, viewer: Seat) -> List<Seat> {
 
 // What `viewer` makes of a deed that has just been done, or none if it saw nothing.
 pub fn observe(world: World, viewer: Seat, actor: Seat, deed: Deed) -> Observation? {
+  spec spot = world.ferrets[viewer].at
+
+  // An onlooker sees a deed just when nothing is in the way, and only that much of a run.
+  claim if viewer != actor and deed is not :ran(_) {
+    (result is not none) == house.is_in_sight(spot, world.ferrets[actor].at)
+  }
+
+  claim if viewer != actor and deed is :ran(path) and result is some(observation) {
+    observation.deed is :ran(seen)
+      and seen.size > 0
+      and every cell in seen { path.has(cell) and house.is_in_sight(spot, cell) }
+  }
+
+  // Nobody is told of a watcher that they can't see.
+  claim if result is some(observation) {
+    every seat in observation.watchers { not is_hidden(world.ferrets[seat], spot) }
+  }
+
+  // Only the actor learns what a search turned up, and only about the area that it searched.
+  claim if result?.search is some(made) {
+    viewer == actor and identical(made, search(world, made.area)) and match made.area {
+      :floor_seen_from(cell) => cell == spot
+      :hideout(hideout) => deed == :sniffed(hideout)
+      :stash(stash) => deed is :raided(raided, _) and raided == stash
+    }
+  }
+
   watchers = if deed.stash_used() is none { [] } else { watchers_in_view(world, viewer, actor) }
   if viewer == actor {
     area = area_searched(deed, world.ferrets[actor].at)
