@@ -3,7 +3,7 @@ import random
 import ./mind { Mind }
 import ./senses { Observation }
 import ./house { Cell }
-import ./socks { Place, Seat, Sock, Stash }
+import ./socks { Place, Seat, Sock, Stash, Wish }
 import ./world { Action, Ferret, FerretCount, Refusal, World }
 
 pub const actions_per_turn = 3
@@ -126,9 +126,7 @@ pub fn Game.act(edit self, actor: Seat, action: Action) -> List<Observation?> fa
 
   @world.apply(actor, deed)
   observations = List.filled_by(@minds.size, seat => senses.observe(@world, seat, actor, deed))
-  for seat, observed in observations {
-    if observed is some(observation) { @minds[seat].notice(observation, @turn.round) }
-  }
+  @minds = List.filled_by(@minds.size, seat => @minds[seat].after(observations[seat], @turn.round))
 
   // Anything else that a lurker did would give it away, so lurking ends its turn.
   if action is :lurk or @turn.actions_left == 1 {
@@ -138,6 +136,39 @@ pub fn Game.act(edit self, actor: Seat, action: Action) -> List<Observation?> fa
   }
 
   observations
+}
+
+// Plays a real stash and a pretended one from the same position, and compares all that an onlooker
+// could be shown. Nothing calls this, since it's here to be proved.
+pub fn is_pretense_perfect(game: Game, actor: Seat, wish: Wish, onlooker: Seat) -> ProofOnly<Bool> {
+  require onlooker != actor
+  claim result
+
+  var real = copy game, pretended = copy game
+  seen_real: List<Observation?>? = real.act(actor, :stash(wish)) catch _ { none }
+  seen_pretended: List<Observation?>? = pretended.act(actor, :pretend(wish)) catch _ { none }
+  prove identical(real.world.ferrets, pretended.world.ferrets)
+  prove real.turn == pretended.turn
+  prove (seen_real is none) == (seen_pretended is none)
+  prove if seen_real is some(a) and seen_pretended is some(b) and 0 <= onlooker < a.size {
+    identical(a[onlooker], b[onlooker])
+  }
+
+  prove if 0 <= onlooker < game.minds.size {
+    identical(real.minds[onlooker], pretended.minds[onlooker])
+  }
+
+  real_view = real.view(onlooker)
+  pretended_view = pretended.view(onlooker)
+  proof_only(
+    real.turn == pretended.turn
+      and identical(real_view, pretended_view)
+      and match (seen_real, seen_pretended) {
+        (some(a), some(b)) => identical(a[onlooker], b[onlooker])
+        (none, none) => true
+        else => false
+      }
+  )
 }
 
 // Gives up the rest of a turn.

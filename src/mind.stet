@@ -67,7 +67,14 @@ pub spec fn is_turned_up(stash: Stash, search: Search) -> Bool {
   any _, place in search.found { place == :stashed(stash) }
 }
 
-pub fn Mind.notice(edit self, observation: Observation, round: Int) {
+// This mind as it is after a deed, which the ferret may not have observed.
+pub fn Mind.after(self, observed: Observation?, round: Int) -> Mind {
+  var next = copy self
+  if observed is some(observation) { next.notice(observation, round) }
+  next
+}
+
+fn Mind.notice(edit self, observation: Observation, round: Int) {
   claim explains(observation, old self, self)
 
   if sock_shown(observation) is some((sock, place)) { @sightings[sock] = Sighting { place, round } }
