@@ -71,6 +71,16 @@ test "nonsense closes a stranger's connection, but not a player's" with scenario
   })
 }
 
+test "a line over the limit ends the connection" with scenarios {
+  with_server(() => {
+    _ = join("ann")
+    expect send("ann", "{"x".repeat(250)}\n").starts_with("That isn't a command.")
+    reply = write_bytes("ann", "{"x".repeat(300)}\n", 1s)
+    expect reply.bytes() == "That line is too long.\n"
+    expect reply.is_closed()
+  })
+}
+
 test "a shutdown doesn't wait for an idle player" with scenarios {
   with_server(() => {
     _ = join("ann")
