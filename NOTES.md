@@ -23,3 +23,26 @@ The spec is a brief, so these were decided without the owner.
 6. When the humans come home, I score for each matching pair in one stash of mine, and for nothing
    else.
 7. Only I move my ferret, only on my turn, and no other player can hold up the game for good.
+
+## Other rules
+- There are two pairs of socks for each ferret. Ferrets and socks begin on random squares of their
+  own, and the order of play is random.
+- A tie in pairs goes to the ferret with more socks stashed, and is otherwise shared. Nobody wins
+  without a pair.
+- Steps aren't diagonal. Ferrets can share a square, and block neither the way nor the view.
+- A running ferret looks around only where it stops, but can be seen anywhere along its path.
+- Any action shows a ferret to all who have a line of sight, even the action of starting to lurk.
+- A refused command costs nothing. A raid on a known stash costs an action even if it finds nothing,
+  and shows the raider all that's left there. Onlookers see only what comes out.
+- A sniff doesn't find an empty stash, but a stash that a ferret knows of stays known.
+- When a ferret looks where it remembers a sock and doesn't find it, the sighting is kept and marked.
+- Everyone is told whose turn it is, but not how many actions another ferret has taken.
+- A turn ends after two minutes.
+- A player who disconnects or quits keeps their ferret, whose turns are skipped at once. It still
+  sees, and its stashes still score. The key given at the start takes it back, even from a live
+  connection. A wrong key closes the connection.
+- Nobody can join a game that has begun. Afterward, those still connected can start another.
+- Games are kept only in memory, and one is dropped as soon as its last player disconnects.
+- Commands and names ignore case. A name is 1 to 12 ASCII letters or digits, and can't be "you".
+- A connection is closed after an hour's silence, a minute's pause within a line, a line over 256
+  bytes, or 64 KB of unsent news. Before joining, so is one that sends an unknown command.
