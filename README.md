@@ -50,8 +50,8 @@ These hold for every position and every action:
 - A ferret acts only on its own turn, and never moves another. A refused action changes nothing.
 - A ferret's memory of a sock changes only if it saw that sock handled, or searched and found it, or
   searched where it remembered it. It learns of a stash only by seeing it used or finding socks in it.
-- An onlooker observes nothing that's out of its line of sight, and nothing of what a search turns
-  up. No ferret is told of a watcher that it can't see.
+- An onlooker observes no deed, and no part of a run, that's out of its line of sight. Only the
+  searcher gets the list of what a search found. No ferret is told of a watcher that it can't see.
 - A real stash and a pretended one leave an onlooker with the same observation, memory, view and turn.
 - A ferret can't raid a stash that it doesn't know of.
 - A ferret's count of pairs is the number of colors with both socks in one stash of its own.

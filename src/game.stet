@@ -106,9 +106,12 @@ pub fn Game.act(edit self, actor: Seat, action: Action) -> List<Observation?> fa
 
   // Each ferret observes what it could of the one deed, and its memory changes only by that.
   claim if succeeds {
-    result.size == @minds.size and result[actor] is some(own) and every seat, observed in result {
-      identical(observed, senses.observe(@world, seat, actor, own.deed))
-    }
+    result.size == @minds.size
+      and result[actor] is some(own)
+      and own.deed == (old @world).plan(actor, action)
+      and every seat, observed in result {
+        identical(observed, senses.observe(@world, seat, actor, own.deed))
+      }
   }
 
   claim if succeeds {
