@@ -1,6 +1,6 @@
 // One game: whose turn it is, what an action changes, and who gets to know.
 import random
-import ./mind { Mind }
+import ./mind { Mind, Sighting }
 import ./senses { Observation }
 import ./house { Cell }
 import ./socks { Place, Seat, Sock, Stash, Wish }
@@ -21,6 +21,11 @@ pub type Game {
   last_round: Int,
 }
   claim @minds.size == @world.ferrets.size
+  // Nobody forgets a sock, a stash, or who they saw using or watching one.
+  claim every method {
+    @minds.size == (old @minds).size
+      and every seat, earlier in old @minds { mind.forgets_nothing(earlier, @minds[seat]) }
+  }
   // No sock is ever lost or added. Each has one entry, so it's in exactly one place.
   claim every method {
     every sock: Sock { @world.places.has(sock) == (old @world).places.has(sock) }
@@ -39,6 +44,17 @@ spec fn is_within_reach(place: Place, seat: Seat, at: Cell) -> Bool {
 pub data View { seat: Seat, ferret: Ferret, others_in_view: List<(Seat, Ferret)>, mind: Mind }
 
 pub fn Game.new(take start: World, last_round: Int) -> Game {
+  // A ferret begins by knowing of the socks on the floor in its view, and of nothing else.
+  claim every seat, first in result.minds {
+    every sock: Sock {
+      first.sightings.get(sock) == first_sighting(result.world, seat, sock)
+    }
+  }
+
+  claim every first in result.minds {
+    every stash: Stash { not first.knows(stash) }
+  }
+
   minds = start.ferrets.map(ferret => {
     var mind = Mind()
     mind.note_search(senses.search(start, :floor_seen_from(ferret.at)), 1)
@@ -46,6 +62,12 @@ pub fn Game.new(take start: World, last_round: Int) -> Game {
   })
 
   Game { world: start, minds, last_round }
+}
+
+spec fn first_sighting(start: World, seat: Seat, sock: Sock) -> Sighting? {
+  some(:floor(cell)) = start.places.get(sock) else return none
+  if not house.is_in_sight(try start.ferrets.get(seat)?.at, cell) { return none }
+  Sighting { place: :floor(cell), round: 1 }
 }
 
 pub fn Game.deal(ferret_count: FerretCount, edit rng: random.Rng) -> Game {
@@ -118,6 +140,7 @@ pub fn Game.act(edit self, actor: Seat, action: Action) -> List<Observation?> fa
     every seat, observed in result {
       match observed {
         some(observation) => mind.explains(observation, (old @minds)[seat], @minds[seat])
+          and mind.records(observation, old @turn.round, (old @minds)[seat], @minds[seat])
         none => identical(@minds[seat], (old @minds)[seat])
       }
     }

@@ -67,8 +67,74 @@ pub spec fn is_turned_up(stash: Stash, search: Search) -> Bool {
   any _, place in search.found { place == :stashed(stash) }
 }
 
+// Whether `after` is just what a ferret should remember, once it has made the observation.
+pub spec fn records(observation: Observation, round: Int, before: Mind, after: Mind) -> Bool {
+  (every sock: Sock {
+    after.sightings.get(sock)
+      == sighting_after(observation, round, sock, before.sightings.get(sock))
+  })
+    and (every stash: Stash {
+      after.knows(stash)
+        == (before.knows(stash)
+          or observation.deed.stash_used() == stash
+          or (observation.search is some(search) and is_turned_up(stash, search)))
+    })
+    and (every stash: Stash, seat: Seat {
+      is_witness(seat, stash, after)
+        == (is_witness(seat, stash, before)
+          or (observation.deed.stash_used() == stash
+            and (seat == observation.actor or observation.watchers.has(seat))))
+    })
+}
+
+pub spec fn forgets_nothing(before: Mind, after: Mind) -> Bool {
+  (every sock: Sock {
+    if before.sightings.has(sock) { after.sightings.has(sock) }
+  })
+    and (every stash: Stash {
+      if before.knows(stash) { after.knows(stash) }
+    })
+    and every stash: Stash, seat: Seat {
+      if is_witness(seat, stash, before) { is_witness(seat, stash, after) }
+    }
+}
+
+// Whether the mind's ferret has seen `seat` using or watching the stash.
+spec fn is_witness(seat: Seat, stash: Stash, mind: Mind) -> Bool {
+  mind.stashes.get(stash) is some(witnesses) and witnesses.has(seat)
+}
+
+spec fn sighting_after(
+  observation: Observation,
+  round: Int,
+  sock: Sock,
+  was: Sighting?,
+) -> Sighting? {
+  seen: Sighting? = if not is_handled(sock, observation.deed) {
+    was
+  } else if observation.deed is :stashed(_, stash) {
+    Sighting { place: :stashed(stash), round }
+  } else {
+    Sighting { place: :carried(observation.actor), round }
+  }
+
+  if observation.search is some(search) {
+    sighting_after_search(search, round, sock, seen)
+  } else {
+    seen
+  }
+}
+
+spec fn sighting_after_search(search: Search, round: Int, sock: Sock, was: Sighting?) -> Sighting? {
+  if search.found.get(sock) is some(place) { return Sighting { place, round } }
+  sighting = try was
+  Sighting { ..sighting, is_gone: sighting.is_gone or search.area.covers(sighting.place) }
+}
+
 // This mind as it is after a deed, which the ferret may not have observed.
 pub fn Mind.after(self, observed: Observation?, round: Int) -> Mind {
+  claim forgets_nothing(self, result)
+
   var next = copy self
   if observed is some(observation) { next.notice(observation, round) }
   next
@@ -76,6 +142,7 @@ pub fn Mind.after(self, observed: Observation?, round: Int) -> Mind {
 
 fn Mind.notice(edit self, observation: Observation, round: Int) {
   claim explains(observation, old self, self)
+  claim records(observation, round, old self, self)
 
   if sock_shown(observation) is some((sock, place)) { @sightings[sock] = Sighting { place, round } }
   if observation.deed.stash_used() is some(stash) {
@@ -105,6 +172,18 @@ pub fn Mind.note_search(edit self, search: Search, round: Int) {
 
   claim every stash: Stash {
     @knows(stash) == (old self).knows(stash) or is_turned_up(stash, search)
+  }
+
+  claim every sock: Sock {
+    @sightings.get(sock) == sighting_after_search(search, round, sock, (old @sightings).get(sock))
+  }
+
+  claim every stash: Stash {
+    @knows(stash) == ((old self).knows(stash) or is_turned_up(stash, search))
+  }
+
+  claim every stash: Stash, seat: Seat {
+    is_witness(seat, stash, self) == is_witness(seat, stash, old self)
   }
 
   for _, edit sighting in @sightings {

@@ -25,6 +25,13 @@ test "watching a raid teaches the stash, and who has the sock now" {
   expect mind.socks_at(:carried(bob)) == [left(:red)]
 }
 
+test "those who were seen at a stash are still remembered after it's used again" {
+  var mind = after_watching_ann()
+  deed = each(Deed.stashed(right(:red), anns_sofa), :raided(anns_sofa, none))
+  mind.notice(Observation { actor: ann, deed, watchers: [bob] }, 3)
+  expect mind.stashes.get(anns_sofa) == Set.of([ann, bob, cy])
+}
+
 test "a pretender knows that it still has the sock" {
   var mind = Mind()
   mind.notice(Observation { actor: ann, deed: :pretended(left(:red), anns_sofa) }, 1)
