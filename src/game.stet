@@ -78,10 +78,22 @@ pub fn Game.is_over(self) -> Bool { @turn.round > @last_round }
 
 // Where everything really is, which is secret until the humans come home.
 pub fn Game.final_world(self) -> World? {
+  claim identical(result, if @turn.round > @last_round { some(@world) } else { none })
+
   if @is_over() { @world } else { none }
 }
 
 pub fn Game.view(self, seat: Seat) -> View {
+  // A view has a ferret's own memory, and just those others that it can see.
+  claim result.seat == seat and result.ferret == @world.ferrets[seat]
+  claim identical(result.mind, @minds[seat])
+  claim every other: Seat, ferret: Ferret {
+    result.others_in_view.has((other, ferret))
+      == (other != seat
+        and @world.ferrets.get(other) == ferret
+        and not senses.is_hidden(ferret, result.ferret.at))
+  }
+
   View {
     seat,
     ferret: @world.ferrets[seat],

@@ -61,9 +61,24 @@ pub fn ferrets_in_view(world: World, viewer: Seat) -> List<Seat> {
     0 <= seat < world.ferrets.size and not is_hidden(world.ferrets[seat], world.ferrets[viewer].at)
   }
 
+  claim every seat, other in world.ferrets {
+    result.has(seat) == (seat != viewer and not is_hidden(other, world.ferrets[viewer].at))
+  }
+
   List
     .filled_by(world.ferrets.size, seat => seat)
     .filter(seat => seat != viewer and can_see(world.ferrets[viewer], world.ferrets[seat]))
+}
+
+// Whether a deed that ends at `spot` shows its doer the socks in a place. This doesn't use
+// `Area.covers`, so that a mistake there can't change the rule too.
+spec fn lays_bare(deed: Deed, spot: Cell, place: Place) -> Bool {
+  match place {
+    :floor(cell) => deed is :ran(_) and house.is_in_sight(spot, cell)
+    :stashed(stash) =>
+      deed == :sniffed(stash.hideout) or (deed is :raided(raided, _) and raided == stash)
+    :carried(_) => false
+  }
 }
 
 // What `viewer` makes of a deed that has just been done, or none if it saw nothing.
@@ -92,6 +107,48 @@ pub fn observe(world: World, viewer: Seat, actor: Seat, deed: Deed) -> Observati
       :floor_seen_from(cell) => cell == spot
       :hideout(hideout) => deed == :sniffed(hideout)
       :stash(stash) => deed is :raided(raided, _) and raided == stash
+    }
+  }
+
+  // What is in plain sight is seen, and seen as it was, except for a pretense.
+  claim if result is some(observation) {
+    observation.actor == actor
+      and observation.is_actor_in_view
+        == (viewer == actor or not is_hidden(world.ferrets[actor], spot))
+      and match deed {
+        _ if viewer == actor => observation.deed == deed
+        :ran(path) => observation.deed is :ran(seen)
+          and seen == path.filter(cell => house.is_in_sight(spot, cell))
+        :pretended(sock, stash) => observation.deed == :stashed(sock, stash)
+        else => observation.deed == deed
+      }
+  }
+
+  claim if result is none and deed is :ran(path) {
+    every cell in path { not house.is_in_sight(spot, cell) }
+  }
+
+  // The watchers of a stash are the other ferrets in view that can see it being used.
+  claim if result is some(observation) {
+    every seat: Seat {
+      observation.watchers.has(seat)
+        == (deed.stash_used() is not none
+          and seat != viewer
+          and seat != actor
+          and world.ferrets.get(seat) is some(other)
+          and not is_hidden(other, spot)
+          and not is_hidden(world.ferrets[actor], other.at))
+    }
+  }
+
+  // A run, a sniff or a raid always searches, and finds just the socks that it should.
+  claim if viewer == actor {
+    result is some(own) and match own.search {
+      some(made) => every sock: Sock {
+        made.found.has(sock)
+          == (world.places.get(sock) is some(place) and lays_bare(deed, spot, place))
+      }
+      none => deed is not :ran(_) and deed is not :sniffed(_) and deed is not :raided(_, _)
     }
   }
 
