@@ -21,6 +21,9 @@ pub type Game {
   last_round: Int,
 }
   claim @minds.size == @world.ferrets.size
+  claim 1 <= @turn.actions_left <= 3
+  // Nothing that a player does can put off the humans' return.
+  claim every method { @last_round == old @last_round }
   // Nobody forgets a sock, a stash, or who they saw using or watching one.
   claim every method {
     @minds.size == (old @minds).size
@@ -38,6 +41,16 @@ spec fn is_within_reach(place: Place, seat: Seat, at: Cell) -> Bool {
     :carried(carrier) => carrier == seat
     :stashed(stash) => at.hideout() == stash.hideout
   }
+}
+
+// Whether `now` is the start of the turn that comes after `was`.
+spec fn is_next_turn(was: Turn, now: Turn, seat_count: Int) -> Bool {
+  now.actions_left == 3
+    and if was.seat >= seat_count - 1 {
+      now.round == was.round + 1 and now.seat == 0
+    } else {
+      now.round == was.round and now.seat == was.seat + 1
+    }
 }
 
 // All that one player may be shown while the game goes on.
@@ -113,6 +126,15 @@ pub fn Game.act(edit self, actor: Seat, action: Action) -> List<Observation?> fa
     seat == actor or ferret == (old @world).ferrets[seat]
   }
 
+  // Each action is one of a turn's three, and lurking uses up the rest.
+  claim if succeeds {
+    if action is :lurk or old @turn.actions_left == 1 {
+      is_next_turn(old @turn, @turn, @minds.size)
+    } else {
+      @turn == Turn { ..old @turn, actions_left: old @turn.actions_left - 1 }
+    }
+  }
+
   // A sock moves only between places that the actor can reach, and only into or out of its mouth.
   claim every sock: Sock {
     if (old @world).places.get(sock) is some(was)
@@ -136,6 +158,11 @@ pub fn Game.act(edit self, actor: Seat, action: Action) -> List<Observation?> fa
   claim if succeeds and action is :raid(owner, _) {
     @world.ferrets[actor].at.hideout() is some(hideout)
       and (old @minds)[actor].knows(Stash { owner, hideout })
+  }
+
+  // The deed takes effect.
+  claim if succeeds {
+    result[actor] is some(own) and world.is_done(actor, own.deed, old @world, @world)
   }
 
   // Each ferret observes what it could of the one deed, and its memory changes only by that.
@@ -213,6 +240,7 @@ pub fn is_pretense_perfect(game: Game, actor: Seat, wish: Wish, onlooker: Seat) 
 pub fn Game.pass(edit self, seat: Seat) fails Refusal {
   claim succeeds == (seat == old @turn.seat and old @turn.round <= @last_round)
   claim identical(self, Game { ..old self, turn: @turn })
+  claim if succeeds { is_next_turn(old @turn, @turn, @minds.size) } else { @turn == old @turn }
 
   @check_turn(seat)
   @turn = @turn.next(@minds.size)

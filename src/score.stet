@@ -31,5 +31,10 @@ fn pair_owner(world: World, color: Color) -> Seat? {
 
 // Those with the best score share the win, but nobody wins without a pair.
 pub fn is_winner(own: Score, all: [Score]) -> Bool {
+  claim result
+    == (own.pairs >= 1 and every other in all {
+      own.pairs > other.pairs or (own.pairs == other.pairs and own.socks >= other.socks)
+    })
+
   own.pairs > 0 and all.all(other => (other.pairs, other.socks) <= (own.pairs, own.socks))
 }

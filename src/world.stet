@@ -85,8 +85,40 @@ fn World.find(self, place: Place, wish: Wish) -> Sock? {
   @socks_at(place).first_where(sock => wish.matches(sock))
 }
 
+// Whether the deed is what the ferret asked for, done where it stands and to a sock that's there.
+spec fn is_answer_to(action: Action, seat: Seat, deed: Deed, world: World) -> Bool {
+  here = world.ferrets.get(seat)?.at else return false
+  match (action, deed) {
+    (:run(_), :ran(path)) => path.first() == here and 1 <= path.size - 1 <= 5
+    (:pick_up(wish), :picked_up(sock)) => offers(world, :floor(here), wish, sock)
+    (:stash(wish), :stashed(sock, stash)) | (:pretend(wish), :pretended(sock, stash)) => offers(
+      world,
+      :carried(seat),
+      wish,
+      sock,
+    )
+      and stash.owner == seat
+      and here.hideout() == stash.hideout
+    (:raid(owner, wish), :raided(stash, loot)) => stash.owner == owner
+      and here.hideout() == stash.hideout
+      and match loot {
+        some(sock) => offers(world, :stashed(stash), wish, sock)
+        none => every sock: Sock { not offers(world, :stashed(stash), wish, sock) }
+      }
+    (:sniff, :sniffed(hideout)) => here.hideout() == hideout
+    (:lurk, :lurked(cell)) => cell == here
+    else => false
+  }
+}
+
+spec fn offers(world: World, place: Place, wish: Wish, sock: Sock) -> Bool {
+  world.places.get(sock) == place and wish.matches(sock)
+}
+
 // Works out what an action would come to, without doing it.
 pub fn World.plan(self, seat: Seat, action: Action) -> Deed fails Refusal {
+  claim if succeeds { is_answer_to(action, seat, result, self) }
+
   ferret = @ferrets[seat]
   match action {
     :run(goal) => {
@@ -124,8 +156,26 @@ fn Ferret.hideout(self) -> Hideout { @at.hideout() else fail Refusal.no_hideout 
 
 fn Ferret.stash_here(self, owner: Seat) -> Stash { Stash { owner, hideout: @hideout() } }
 
+// Whether the deed has had its effect on the ferret that did it, and on no sock but its own.
+pub spec fn is_done(seat: Seat, deed: Deed, before: World, after: World) -> Bool {
+  before.ferrets.get(seat) is some(was)
+    and after.ferrets.get(seat) is some(now)
+    and now.is_lurking == (deed is :lurked(_))
+    and (if deed is :ran(path) { path.last() == now.at } else { now.at == was.at })
+    and every sock: Sock {
+      match deed {
+        :picked_up(moved) | :raided(_, some(moved)) if moved == sock =>
+          after.places.get(sock) == :carried(seat)
+        :stashed(moved, stash) if moved == sock => after.places.get(sock) == :stashed(stash)
+        else => after.places.get(sock) == before.places.get(sock)
+      }
+    }
+}
+
 // Carries out a deed that `plan` returned.
 pub fn World.apply(edit self, seat: Seat, deed: Deed) {
+  claim is_done(seat, deed, old self, self)
+
   @ferrets[seat].is_lurking = deed is :lurked(_)
   match deed {
     :ran(path) => @ferrets[seat].at = path.last() else panic("a path isn't empty")
