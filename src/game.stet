@@ -22,6 +22,8 @@ pub type Game {
 }
   claim @minds.size == @world.ferrets.size
   claim 1 <= @turn.actions_left <= 3
+  // Memory never goes stale about a ferret's own mouth, or the floor in its view.
+  claim every seat, memory in @minds { knows_the_obvious(memory, seat, @world) }
   // Nothing that a player does can put off the humans' return.
   claim every method { @last_round == old @last_round }
   // Nobody forgets a sock, a stash, or who they saw using or watching one.
@@ -43,6 +45,15 @@ spec fn is_within_reach(place: Place, seat: Seat, at: Cell) -> Bool {
   }
 }
 
+spec fn knows_the_obvious(memory: Mind, seat: Seat, actual: World) -> Bool {
+  here = actual.ferrets.get(seat)?.at else return false
+  every sock: Sock, place: Place {
+    if place == :carried(seat) or (place is :floor(cell) and house.is_in_sight(here, cell)) {
+      memory.believes(sock, place) == (actual.places.get(sock) == place)
+    }
+  }
+}
+
 // Whether `now` is the start of the turn that comes after `was`.
 spec fn is_next_turn(was: Turn, now: Turn, seat_count: Int) -> Bool {
   now.actions_left == 3
@@ -57,6 +68,8 @@ spec fn is_next_turn(was: Turn, now: Turn, seat_count: Int) -> Bool {
 pub data View { seat: Seat, ferret: Ferret, others_in_view: List<(Seat, Ferret)>, mind: Mind }
 
 pub fn Game.new(take start: World, last_round: Int) -> Game {
+  require start.places.all((_, place) => place is not :carried(_))
+
   // A ferret begins by knowing of the socks on the floor in its view, and of nothing else.
   claim every seat, first in result.minds {
     every sock: Sock {

@@ -18,8 +18,14 @@ pub fn Mind.new() -> Mind { Mind {} }
 
 pub fn Mind.knows(self, stash: Stash) -> Bool { @stashes.has(stash) }
 
+pub spec fn Mind.believes(self, sock: Sock, place: Place) -> Bool {
+  @sightings.get(sock) is some(sighting) and sighting.place == place and not sighting.is_gone
+}
+
 // The socks that this ferret believes to be in a place.
 pub fn Mind.socks_at(self, place: Place) -> List<Sock> {
+  claim every sock: Sock { result.has(sock) == @believes(sock, place) }
+
   @sightings.keys().filter(sock => {
     @sightings.get(sock) is some(sighting) and sighting.place == place and not sighting.is_gone
   })
