@@ -1,10 +1,11 @@
 // One game: whose turn it is, what an action changes, and who gets to know.
 import random
 import ./mind { Mind, Sighting }
+import ./refusals
 import ./senses { Observation }
 import ./house { Cell }
 import ./socks { Place, Seat, Sock, Stash, Wish }
-import ./world { Action, Ferret, FerretCount, Refusal, World }
+import ./world { Action, Deed, Ferret, FerretCount, Refusal, World }
 
 pub const actions_per_turn = 3
 
@@ -133,6 +134,10 @@ pub fn Game.view(self, seat: Seat) -> View {
 pub fn Game.act(edit self, actor: Seat, action: Action) -> List<Observation?> fails Refusal {
   claim if fails { identical(self, old self) }
 
+  // Whether an action is refused, and why, follows from whose turn it is and what the ferret knows.
+  spec due = (old self).refusal_due(actor, action)
+  claim if fails refusal { due == refusal } else { due is none }
+
   // A ferret acts only on its own turn, and can't move another.
   claim if succeeds { actor == old @turn.seat and old @turn.round <= @last_round }
   claim every seat, ferret in @world.ferrets {
@@ -198,10 +203,14 @@ pub fn Game.act(edit self, actor: Seat, action: Action) -> List<Observation?> fa
     }
   }
 
-  @check_turn(actor)
-  deed = @world.plan(actor, action)
-  if deed is :raided(stash, _) and not @minds[actor].knows(stash) { fail Refusal.unknown_stash }
+  // Even the order of a ferret's memories depends on nothing else.
+  claim if succeeds {
+    every seat, observed in result {
+      identical(@minds[seat], (old @minds)[seat].after(observed, old @turn.round))
+    }
+  }
 
+  deed = @plan(actor, action)
   @world.apply(actor, deed)
   observations = List.filled_by(@minds.size, seat => senses.observe(@world, seat, actor, deed))
   @minds = List.filled_by(@minds.size, seat => @minds[seat].after(observations[seat], @turn.round))
@@ -214,6 +223,22 @@ pub fn Game.act(edit self, actor: Seat, action: Action) -> List<Observation?> fa
   }
 
   observations
+}
+
+// Works out what an action would come to, or refuses it.
+fn Game.plan(self, actor: Seat, action: Action) -> Deed fails Refusal {
+  spec due = @refusal_due(actor, action)
+  claim if fails refusal { due == refusal } else { due is none }
+
+  @check_turn(actor)
+  deed = @world.plan(actor, action)
+  if deed is :raided(stash, _) and not @minds[actor].knows(stash) { fail Refusal.unknown_stash }
+  deed
+}
+
+spec fn Game.refusal_due(self, actor: Seat, action: Action) -> Refusal? {
+  if actor != @turn.seat or @turn.round > @last_round { return :not_your_turn }
+  refusals.refusal(actor, try @world.ferrets.get(actor), try @minds.get(actor), action)
 }
 
 // Plays a real stash and a pretended one from the same position, and compares all that an onlooker

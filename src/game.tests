@@ -57,6 +57,14 @@ test "a witness may raid, but anyone else has to sniff first" {
   game.play(bob, [:raid(ann, any_sock)])
 }
 
+test "a raid on an unknown stash gets the same refusal, whether or not it holds a sock" {
+  var game = sofa_game()
+  game.play(ann, [:pick_up(any_sock), each(Action.stash(any_sock), :pretend(any_sock), :sniff)])
+  for seat in [bob, cy, ann, bob] { game.play(seat, []) }
+  _ = game.act(cy, :run(at("d5")))
+  expect game.act(cy, :raid(ann, any_sock)) fails :unknown_stash
+}
+
 test "a memory goes stale when a sock is moved out of sight" {
   var game = sofa_game()
   game.play(ann, [:pick_up(any_sock), :stash(any_sock), :run(at("d3"))])

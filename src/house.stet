@@ -65,7 +65,11 @@ pub fn Hideout.cell(self) -> Cell {
 // Counts a diagonal as one square, and ignores furniture.
 pub fn squares_between(a: Cell, b: Cell) -> Int { max((a.x - b.x).abs(), (a.y - b.y).abs()) }
 
-pub fn is_in_sight(a: Cell, b: Cell) -> Bool { not furniture.any(piece => blocks(piece, a, b)) }
+pub fn is_in_sight(a: Cell, b: Cell) -> Bool {
+  claim if a == b { result }
+
+  not furniture.any(piece => blocks(piece, a, b))
+}
 
 // Whether the line between the centers of `a` and `b` passes through `piece`. Grazing a corner
 // doesn't count.
@@ -86,6 +90,8 @@ fn Cell.neighbors(self) -> List<Cell> {
 
 // Returns each step of a shortest walk, which doesn't include `start`, or none if there's no way.
 pub fn route(start: Cell, goal: Cell) -> List<Cell>? {
+  claim (result is some(steps) and steps.is_empty()) == (start == goal)
+
   // This searches outward from the goal, so that each cell learns its next step toward it.
   var next_step = Map<Cell, Cell>(), frontier = Deque<Cell>()
   if not goal.is_furniture() { frontier.push_back(goal) }

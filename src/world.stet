@@ -82,6 +82,11 @@ pub fn World.socks_at(self, place: Place) -> List<Sock> {
 }
 
 fn World.find(self, place: Place, wish: Wish) -> Sock? {
+  claim match result {
+    some(sock) => offers(self, place, wish, sock)
+    none => every sock: Sock { not offers(self, place, wish, sock) }
+  }
+
   @socks_at(place).first_where(sock => wish.matches(sock))
 }
 
@@ -143,6 +148,10 @@ pub fn World.plan(self, seat: Seat, action: Action) -> Deed fails Refusal {
 }
 
 fn World.check_room_in_mouth(self, seat: Seat) {
+  claim fails == any a: Sock, b: Sock {
+    a != b and @places.get(a) == :carried(seat) and @places.get(b) == :carried(seat)
+  }
+
   if @places.values().count(place => place == :carried(seat)) >= max_carried {
     fail Refusal.mouth_full
   }
