@@ -1,4 +1,6 @@
 // One game: whose turn it is, what an action changes, and who gets to know.
+part game_secrecy
+
 import random
 import ./mind { Mind, Sighting }
 import ./refusals
@@ -236,7 +238,8 @@ fn Game.plan(self, actor: Seat, action: Action) -> Deed fails Refusal {
   deed
 }
 
-spec fn Game.refusal_due(self, actor: Seat, action: Action) -> Refusal? {
+// Why the action is refused, or none if it has to be allowed.
+pub spec fn Game.refusal_due(self, actor: Seat, action: Action) -> Refusal? {
   if actor != @turn.seat or @turn.round > @last_round { return :not_your_turn }
   refusals.refusal(actor, try @world.ferrets.get(actor), try @minds.get(actor), action)
 }

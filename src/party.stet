@@ -1,4 +1,6 @@
 // The players who share a house, and what each of them is told.
+part party_secrecy
+
 import codec
 import random
 import sha256
@@ -108,6 +110,25 @@ pub fn Party.report(self, client: ClientId, report: Report) -> Text {
 }
 
 pub fn Party.play(edit self, client: ClientId, move: Move) fails Refused {
+  // A move is refused only for what its player could have worked out, and the words say no more.
+  claim if old @game is some(was) {
+    mover = (old self).seat_of(client)
+    if (old self).action_for(was.view(mover), move) fails unclear {
+      fails unclear
+    } else if (old self).action_for(was.view(mover), move) returns some(action) {
+      if fails refused {
+        was.refusal_due(mover, action) is some(due) and refused.reason == narration.explain(due)
+      } else {
+        was.refusal_due(mover, action) is none
+      }
+    } else if fails refused {
+      (mover != was.turn.seat or was.is_over())
+        and refused.reason == narration.explain(:not_your_turn)
+    } else {
+      mover == was.turn.seat
+    }
+  }
+
   seat = @seat_of(client)
   @check_started()
   action = @action_for(@running_game().view(seat), move)

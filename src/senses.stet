@@ -55,6 +55,13 @@ pub spec fn is_hidden(other: Ferret, spot: Cell) -> Bool {
     or (other.is_lurking and ((other.at.x - spot.x).abs() > 2 or (other.at.y - spot.y).abs() > 2))
 }
 
+pub spec fn is_in_view(world: World, viewer: Seat, seat: Seat) -> Bool {
+  seat != viewer
+    and world.ferrets.get(viewer) is some(own)
+    and world.ferrets.get(seat) is some(other)
+    and not is_hidden(other, own.at)
+}
+
 // The other ferrets that one can see.
 pub fn ferrets_in_view(world: World, viewer: Seat) -> List<Seat> {
   claim every seat in result {
@@ -64,6 +71,11 @@ pub fn ferrets_in_view(world: World, viewer: Seat) -> List<Seat> {
   claim every seat, other in world.ferrets {
     result.has(seat) == (seat != viewer and not is_hidden(other, world.ferrets[viewer].at))
   }
+
+  // They're in the order of play, which gives nothing away.
+  claim result == range_list(0, world.ferrets.size).filter(seat => is_in_view(world, viewer, seat))
+
+  prove List.filled_by(world.ferrets.size, seat => seat) == range_list(0, world.ferrets.size)
 
   List
     .filled_by(world.ferrets.size, seat => seat)
