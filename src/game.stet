@@ -17,6 +17,10 @@ pub const max_rounds = 13
 
 pub data Turn { round: Int, seat: Seat, actions_left: Int = actions_per_turn }
 
+pub spec fn Turn.is_after(self, other: Turn) -> Bool {
+  @round > other.round or (@round == other.round and @seat > other.seat)
+}
+
 pub type Game {
   pub readonly turn: Turn = Turn { round: 1, seat: 0 },
   world: World,
@@ -275,6 +279,11 @@ pub fn is_pretense_perfect(game: Game, actor: Seat, wish: Wish, onlooker: Seat) 
         else => false
       }
   )
+}
+
+// Whether no ferret, sock or memory differs, and the humans are due at the same time.
+pub spec fn differ_only_in_turn(a: Game, b: Game) -> Bool {
+  identical(a.world, b.world) and identical(a.minds, b.minds) and a.last_round == b.last_round
 }
 
 // Gives up the rest of a turn.

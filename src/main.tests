@@ -166,6 +166,29 @@ test "a turn ends after two minutes, however much the player types" with scenari
   })
 }
 
+test "a rejoin doesn't restart the turn's two minutes" with scenarios {
+  with_server(() => {
+    seats = start_game_with_keys()
+    wait(100s)
+    expect send("new", seats[each(0, 2)].1).contains("@ you")
+    expect not receive(seats[1].0).contains("ran out of time")
+    wait(20s)
+    expect receive(seats[1].0).ends_with("Round 1: your turn, with 3 actions left.\n")
+  })
+}
+
+test "a player has two whole minutes, however long the last one took" with scenarios {
+  with_server(() => {
+    order = start_game()
+    wait(100s)
+    _ = send(order[0], each("wait\n", "lurk\n", "quit\n"))
+    wait(116s)
+    expect not receive(order[2]).contains("ran out of time")
+    wait(4s)
+    expect receive(order[2]).ends_with("Round 1: your turn, with 3 actions left.\n")
+  })
+}
+
 test "a game ends even if nobody moves, and then the clock stops" with scenarios {
   with_server(() => {
     _ = start_game()

@@ -30,6 +30,36 @@ pub type Party {
   turn_began: MonotonicTime? = none,
   outgoing: List<Message> = [],
 }
+  // Nobody can buy time. The clock runs throughout a game, and only a later turn restarts it.
+  claim every method except [begin, begin_turn, running_game] { buys_no_time(old self, self) }
+  // Only a player's move does anything to a ferret, a sock or a memory.
+  claim every method except [play, act, begin, running_game] {
+    if old @game is some(was) and @game is some(now) { game.differ_only_in_turn(was, now) }
+  }
+
+spec fn buys_no_time(before: Party, after: Party) -> Bool {
+  now = after.game else return true
+  was = before.game else return after.turn_began is not none
+  if now.turn.is_after(was.turn) {
+    return before.turn_began is none or after.turn_began is not none
+  }
+
+  after.turn_began == before.turn_began
+    and now.turn == Turn { ..was.turn, actions_left: now.turn.actions_left }
+    and now.turn.actions_left <= was.turn.actions_left
+}
+
+// Whether the game has ended, or has gone on to a later turn.
+spec fn has_moved_on(before: Party, after: Party) -> Bool {
+  after.game is none
+    or (before.game is some(was) and after.game is some(now) and now.turn.is_after(was.turn))
+}
+
+spec fn Party.has_turn(self, client: ClientId) -> Bool {
+  @game is some(running)
+    and @players.get(running.turn.seat) is some(player)
+    and player.client == client
+}
 
 pub fn Party.new(name: Name) -> Party { Party { name } }
 
@@ -53,6 +83,8 @@ pub fn Party.join(edit self, client: ClientId, name: Name) {
 }
 
 pub fn Party.leave(edit self, client: ClientId) {
+  claim if not (old self).has_turn(client) { identical(@game, old @game) }
+
   seat = @seat_of(client)
   name = capitalized(@players[seat].name)
   if @game is none {
@@ -72,6 +104,8 @@ pub fn Party.seat_for_key(self, key: Str) -> Seat? {
 // Gives a seat to a new connection. Returns the one that had it, which may be dead without the
 // server knowing yet.
 pub fn Party.rejoin(edit self, client: ClientId, seat: Seat) -> ClientId? {
+  claim identical(@game, old @game)
+
   previous = replace(edit @players[seat].client, client)
   @tell_everyone("{@names()[seat]} is back.")
   @tell(seat, if @game is none { @roll_call() } else { @report(client, :look) })
@@ -88,6 +122,8 @@ pub fn Party.start(edit self, edit rng: random.Rng) {
 }
 
 fn Party.begin(edit self, take dealt: Game) {
+  claim @game is none or @turn_began is not none
+
   @game = dealt
   @tell_everyone("The front door shuts. The order of play is {@names().join(", ")}.")
   for seat in 0..@players.size {
@@ -110,6 +146,8 @@ pub fn Party.report(self, client: ClientId, report: Report) -> Text {
 }
 
 pub fn Party.play(edit self, client: ClientId, move: Move) fails Refused {
+  claim if succeeds { (old self).has_turn(client) } else { identical(self, old self) }
+
   // A move is refused only for what its player could have worked out, and the words say no more.
   claim if old @game is some(was) {
     mover = (old self).seat_of(client)
@@ -144,6 +182,21 @@ pub fn Party.play(edit self, client: ClientId, move: Move) fails Refused {
 }
 
 fn Party.act(edit self, actor: Seat, action: Action) {
+  claim if fails { identical(self, old self) }
+  claim if old @game is some(was) {
+    due = was.refusal_due(actor, action)
+    if fails refusal { due == refusal } else { due is none }
+  }
+
+  claim if succeeds {
+    old @game is some(was)
+      and @game is some(now)
+      and was.turn.seat == actor
+      and (now.turn.seat == actor or now.turn.is_after(was.turn))
+  }
+
+  claim @turn_began == old @turn_began
+
   observations = @running_game().act(actor, action)
   for seat, observed in observations {
     if observed is some(observation) { @tell(seat, @narrator(seat).narrate(observation)) }
@@ -177,6 +230,12 @@ pub fn Party.is_turn_overdue(self, now: MonotonicTime) -> Bool {
 }
 
 pub fn Party.skip_overdue_turn(edit self, now: MonotonicTime) {
+  claim if old @turn_began is some(began) and now - began >= 2m {
+    has_moved_on(old self, self)
+  } else {
+    identical(self, old self)
+  }
+
   if not @is_turn_overdue(now) { return }
   @tell_everyone("{@names()[@running_game().turn.seat]} ran out of time.")
   @skip_turn()
@@ -194,6 +253,12 @@ fn Party.pass_current_turn(edit self) {
 
 // Follows every change of turn.
 fn Party.begin_turn(edit self) {
+  claim if @game is some(now) {
+    @turn_began is not none
+      and old @game is some(was)
+      and (now.turn == was.turn or now.turn.is_after(was.turn))
+  }
+
   while not @running_game().is_over() and @players[@running_game().turn.seat].client is none {
     @pass_current_turn()
   }

@@ -1,3 +1,4 @@
+import tasks
 import ./helpers { ann, at, bob, cy, left, right }
 import ./house
 import ./socks { Color, Place }
@@ -85,6 +86,17 @@ test "the turns of a player who drops out are skipped" {
   expect party.heard()[cy].ends_with("Round 1: your turn, with 3 actions left.\n")
   expect party.enter(cy, "wait")[cy].ends_with("Round 2: your turn, with 3 actions left.\n")
   expect party.enter(cy, "wait")[cy].ends_with("so the humans win.\nHere now: Cy.\n")
+}
+
+test "a player who moves just as time runs out doesn't cost the next one a turn" {
+  var party = sofa_party()
+  _ = tasks.sleep(2m)
+  found_overdue_at = Clock.monotonic()
+  expect party.is_turn_overdue(found_overdue_at)
+  _ = party.enter(ann, "wait")
+  party.skip_overdue_turn(found_overdue_at)
+  expect party.take_messages().is_empty()
+  expect party.running_game().turn == Turn { round: 1, seat: bob }
 }
 
 const cast: List<Text> = ["ann", "bob", "cy", "di", "ed"]
