@@ -101,10 +101,16 @@ test "a player who moves just as time runs out doesn't cost the next one a turn"
 
 const cast: List<Text> = ["ann", "bob", "cy", "di", "ed"]
 
-// A long game, with the usual random deal.
-fn random_party(count: FerretCount, edit rng: random.Rng) -> Party {
+fn waiting_party(count: FerretCount) -> Party {
   var party = Party("den")
   for seat in 0..count { party.join(ClientId(seat), Name(cast[seat])) }
+  _ = party.take_messages()
+  party
+}
+
+// A long game, with the usual random deal.
+fn random_party(count: FerretCount, edit rng: random.Rng) -> Party {
+  var party = waiting_party(count)
   party.begin(Game(World.scatter(count, edit rng), last_round: 1000))
   _ = party.take_messages()
   party
@@ -181,4 +187,168 @@ test "nothing that the others can read tells a pretended stash from a real one" 
   }
 
   expect stash_count >= 3
+}
+
+// Works out every line that each player should be sent, from that player's own observations and
+// view, and from what the rules make public. It shares the game and the wording of those with the
+// party, but not the choice of who is told what.
+type Referee { game: Game, is_here: List<Bool>, news: List<Text>, turn_age: Duration = 0s }
+
+fn Referee.name(self, seat: Seat) -> Text { capitalized(cast[seat]) }
+
+fn Referee.narrator(self, listener: Seat) -> Narrator {
+  Narrator { listener, names: List.filled_by(@is_here.size, seat => @name(seat)) }
+}
+
+fn Referee.tell(edit self, seat: Seat, text: Str) {
+  if @is_here[seat] { @news[seat].add("{text}\n") }
+}
+
+fn Referee.announce(edit self, text: Str) {
+  for seat in 0..@is_here.size { @tell(seat, text) }
+}
+
+fn Referee.prompt(self, seat: Seat) -> Text {
+  turn = @game.turn
+  round = if turn.round < 10 { "{turn.round}" } else { "{turn.round} (a car is pulling up)" }
+  if seat != turn.seat { return "Round {round}: {@name(turn.seat)}'s turn." }
+  "Round {round}: your turn, with {["1 action", "2 actions", "3 actions"][turn.actions_left - 1]} left."
+}
+
+fn Referee.look(self, seat: Seat) -> Text {
+  view = @game.view(seat)
+  "{display.house_map(view)}\n{display.surroundings(view, @narrator(seat))}\n{@prompt(seat)}"
+}
+
+fn Referee.report(self, seat: Seat, report: Report) -> Text {
+  match report {
+    :look => @look(seat)
+    :socks => display.sock_report(@game.view(seat), @narrator(seat))
+    :stashes => display.stash_report(@game.view(seat), @narrator(seat))
+  }
+}
+
+fn Referee.begin_turn(edit self) {
+  while not @game.is_over() and not @is_here[@game.turn.seat] { @game.pass(@game.turn.seat) }
+  @turn_age = 0s
+  if @game.final_world() is some(final) {
+    names = @narrator(0).names
+    here = names.filter(name => @is_here[names.find(name) else panic("it's one of them")])
+    hint = if here.size >= 3 { " Type start to play." } else { "" }
+    return @announce("\n{results.announce(final, names)}\nHere now: {here.join(", ")}.{hint}")
+  }
+
+  for seat in 0..@is_here.size {
+    @tell(seat, if seat == @game.turn.seat { "\n{@look(seat)}" } else { @prompt(seat) })
+  }
+}
+
+fn Referee.end_turn(edit self, seat: Seat) {
+  @game.pass(seat)
+  @begin_turn()
+}
+
+fn Referee.act(edit self, actor: Seat, action: Action) {
+  for seat, observed in @game.act(actor, action) {
+    if observed is some(observation) { @tell(seat, @narrator(seat).narrate(observation)) }
+  }
+
+  if action is :run(_) {
+    @tell(actor, display.surroundings(@game.view(actor), @narrator(actor)))
+  }
+
+  if @game.turn.seat == actor { @tell(actor, @prompt(actor)) } else { @begin_turn() }
+}
+
+// Has one random thing happen to both the party and its referee.
+fn take_random_step(edit party: Party, edit referee: Referee, edit rng: random.Rng) {
+  mover = referee.game.turn.seat
+  seat = if rng.below(4) == 0 { rng.below(referee.is_here.size) } else { mover }
+  kind = rng.below(30)
+  if kind == 0 or not referee.is_here[seat] {
+    _ = party.rejoin(ClientId(seat), seat)
+    referee.is_here[seat] = true
+    referee.announce("{referee.name(seat)} is back.")
+    referee.tell(seat, referee.look(seat))
+  } else if kind == 1 and referee.is_here.count(is_here => is_here) > 1 {
+    party.leave(ClientId(seat))
+    referee.is_here[seat] = false
+    referee.announce("{referee.name(seat)} has dropped out, and that ferret dozes where it is.")
+    if seat == mover { referee.end_turn(seat) }
+  } else if kind <= 5 {
+    _ = tasks.sleep(1m)
+    party.skip_overdue_turn(Clock.monotonic())
+    referee.turn_age += 1m
+    if referee.turn_age == 2m {
+      referee.announce("{referee.name(mover)} ran out of time.")
+      referee.end_turn(mover)
+    }
+  } else {
+    line = if kind == 6 { "wait" } else { random_move(edit rng) }
+    some(:play(move)) = command.parse(line) else panic("not a move: {line}")
+    action = party.action_for(referee.game.view(seat), move) catch _ { return }
+    party.play(ClientId(seat), move) catch _ { return }
+    if action is some(chosen) { referee.act(seat, chosen) } else { referee.end_turn(seat) }
+  }
+}
+
+test "in a whole game, each player is sent just what they may know, and nothing more" {
+  last_round = each(10..=13)
+  count = each(FerretCount(3), 4, 5)
+  var rng = random.new(10 * last_round + count), party = waiting_party(count)
+  game = Game(World.scatter(count, edit rng), last_round)
+  party.begin(game)
+  var referee = Referee {
+    game,
+    is_here: List.filled(count, true),
+    news: List.filled(max_ferrets, ""),
+  }
+
+  referee.announce(
+    "The front door shuts. The order of play is {referee.narrator(0).names.join(", ")}."
+  )
+  for seat, player in party.players {
+    referee.tell(seat, "If you're cut off, connect again and type: rejoin den {player.key}")
+    if seat > 0 { referee.tell(seat, referee.look(seat).cut_last('\n').0) }
+  }
+
+  referee.begin_turn()
+  loop {
+    expect party.heard() == replace(edit referee.news, List.filled(max_ferrets, ""))
+    if referee.game.is_over() { break }
+    (seat, report) = (rng.below(count), Report.all[rng.below(3)])
+    if referee.is_here[seat] {
+      expect party.report(ClientId(seat), report) == referee.report(seat, report)
+    }
+
+    take_random_step(edit party, edit referee, edit rng)
+  }
+
+  expect party.game is none
+}
+
+test "nothing tells which round is the last, until the humans come home" {
+  (earlier, later) = each((10, 11), (11, 12), (12, 13))
+  var rng = random.new(earlier)
+  var short = waiting_party(3)
+  var long = copy short
+  start = World.scatter(3, edit rng)
+  short.begin(Game(start, earlier))
+  long.begin(Game(start, later))
+  while short.running_game().turn != Turn { round: earlier, seat: cy } {
+    line = random_move(edit rng)
+    expect short.all_that_shows(line) == long.all_that_shows(line)
+  }
+
+  expect short.enter(cy, "wait")[ann].contains("The humans are home!")
+  expect not long.enter(cy, "wait")[ann].contains("The humans are home!")
+}
+
+test "a ferret behind the sofa can't tell how many actions another has taken" {
+  var party = sofa_party()
+  before = Report.all.map(report => party.report(ClientId(cy), report))
+  for line in ["take", "stash"] {
+    expect party.enter(ann, line)[cy] == ""
+    expect Report.all.map(report => party.report(ClientId(cy), report)) == before
+  }
 }
