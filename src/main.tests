@@ -81,6 +81,20 @@ test "a line over the limit ends the connection" with scenarios {
   })
 }
 
+test "an hour's silence or a minute's pause within a line ends the connection" with scenarios {
+  with_server(() => {
+    (typed, limit) = each(("", 1h), ("loo", 1m))
+    _ = join("ann")
+    _ = send("ann", typed)
+    wait(limit - 10s)
+    _ = join("bob")  // News for Ann doesn't count as a sign of life from her.
+    expect not write_bytes("ann", "", 1s).is_closed()
+    wait(15s)
+    expect write_bytes("ann", "", 1s).is_closed()
+    expect receive("bob") == "Ann leaves. Here now: Bob.\n"
+  })
+}
+
 test "a shutdown doesn't wait for an idle player" with scenarios {
   with_server(() => {
     _ = join("ann")
@@ -217,11 +231,64 @@ test "a player who is cut off can come back to the same ferret" with scenarios {
   })
 }
 
+test "each player has a long key that fits just their own seat" with scenarios {
+  with_server(() => {
+    seats = start_game_with_keys()
+    expect Set.of(seats.map(((_, rejoin)) => rejoin)).size == 3
+    for (name, rejoin) in seats {
+      expect between(rejoin, "rejoin den ", '\n').size == 32
+      expect send("new {name}", rejoin).lower_ascii().contains("\n{name} is back.\n")
+    }
+  })
+}
+
+test "a player can't take a second seat" with scenarios {
+  with_server(() => {
+    seats = start_game_with_keys()
+    expect send(seats[1].0, seats[each(0, 1)].1) == "You're already in a party.\n"
+    expect receive(seats[0].0) == ""
+    expect send(seats[0].0, "lurk\n").starts_with("You slink")
+  })
+}
+
+test "a player who stops reading is dropped, and doesn't hold up the game" with scenarios {
+  with_server(() => {
+    order = start_game()
+    _ = write_bytes(order[0], "help\n".repeat(500), 0s)
+    expect send(order[1], "look\n").contains("@ you")
+    wait(90s)
+    news = receive(order[1])
+    expect news.contains("has dropped out")
+    expect news.ends_with("Round 1: your turn, with 3 actions left.\n")
+  })
+}
+
+test "each game has its own deal and order of play" with scenarios {
+  with_server(() => {
+    var orders = Set<List<Text>>(), spots = Set<Text>()
+    for _ in 0..12 {
+      order = start_game()
+      orders.add(order)
+      spots.add(between(send(order[0], "look\n"), "You're at ", ','))
+      for name in order { close(name) }
+      wait(1s)
+    }
+
+    expect orders.size >= 3
+    expect spots.size >= 6
+  })
+}
+
 test "a wrong key gets no seat, and no second guess" with scenarios {
   with_server(() => {
     (first, rejoin) = start_game_with_keys()[0]
-    wrong =
-      each("rejoin den {"0".repeat(32)}\n", "rejoin den 0\n", rejoin.replace(" den ", " attic "))
+    wrong = each(
+      "rejoin den {"0".repeat(32)}\n",
+      "rejoin den 0\n",
+      rejoin.replace(" den ", " attic "),
+      "{rejoin[..rejoin.size - 2]}\n",
+      rejoin.replace("\n", "0\n"),
+    )
     reply = write_bytes("eve", wrong + rejoin, 1s)
     expect reply.bytes().ends_with("That key doesn't fit any seat.\n")
     expect reply.is_closed()
