@@ -209,6 +209,13 @@ pub fn Game.act(edit self, actor: Seat, action: Action) -> List<Observation?> fa
     }
   }
 
+  // An action that a ferret didn't observe leaves no trace for it, unless that ends the turn.
+  claim if succeeds and @turn.seat == actor and @turn.round == old @turn.round {
+    every seat, observed in result {
+      if observed is none { differ_only_in_secret(old self, self, seat) }
+    }
+  }
+
   // Even the order of a ferret's memories depends on nothing else.
   claim if succeeds {
     every seat, observed in result {
@@ -273,6 +280,7 @@ pub fn is_pretense_perfect(game: Game, actor: Seat, wish: Wish, onlooker: Seat) 
   proof_only(
     real.turn == pretended.turn
       and identical(real_view, pretended_view)
+      and (real.is_over() or differ_only_in_secret(real, pretended, onlooker))
       and match (seen_real, seen_pretended) {
         (some(a), some(b)) => identical(a[onlooker], b[onlooker])
         (none, none) => true
