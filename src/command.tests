@@ -14,6 +14,19 @@ expect ["go", "go z9", "take teal", "stash red left", "raid", "wait now"].all(is
 expect parse(" \t") is none
 expect parse("dook") fails Unknown {}
 
+test "each verb that handles a sock passes on the one that was asked for" {
+  (words, wish) = each(
+    ("", Wish {}),
+    ("pink", Wish { color: :pink }),
+    ("left pink", Wish { color: :pink, side: :left }),
+  )
+  expect parse("take {words}") == :play(:act(:pick_up(wish)))
+  expect parse("stash {words}") == :play(:act(:stash(wish)))
+  expect parse("pretend {words}") == :play(:act(:pretend(wish)))
+  expect parse("fetch {words}") == :play(:fetch(wish))
+  expect parse("raid bob {words}") == :play(:raid("bob", wish))
+}
+
 test "no line makes the parser panic" (verb: u8, rest: List<u8>) {
   verbs = ["", "join ", "go ", "raid ", "take "]
   _ = parse(concat([verbs[Int(verb) % verbs.size], rest])) catch _ { none }

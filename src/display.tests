@@ -60,3 +60,31 @@ test "the stash report says who was seen watching" {
     .ends_with("\n  Ann's stash under the sofa: left red.")
   expect stash_report(game.view(cy), narrator(cy)) == "You know of no stashes."
 }
+
+test "a sock that was taken unseen is shown where it was, until the ferret looks there" {
+  var game = after_stash()
+  _ = game.act(ann, :run(at("d3")))
+  _ = game.act(bob, :run(at("c5")))
+  _ = game.act(bob, :run(at("a5")))
+  _ = game.act(bob, :pick_up(Wish {}))
+  game.pass(cy)
+  remembered = "right red     on the floor at a5 in round 1"
+  expect sock_report(game.view(ann), narrator(ann)).contains("{remembered}\n")
+  expect house_map(game.view(ann)).contains("\n5 | *")
+
+  _ = game.act(ann, :run(at("c5")))
+  view = game.view(ann)
+  expect sock_report(view, narrator(ann)).contains("{remembered}, but not there when you looked\n")
+  expect not surroundings(view, narrator(ann)).contains("right red")
+}
+
+test "a lurker is shown as lurking from close by, and not at all from afar" {
+  var game = after_stash()
+  _ = game.act(ann, :lurk)
+  expect surroundings(game.view(ann), narrator(ann)).starts_with("You're lurking at d5")
+  expect surroundings(game.view(bob), narrator(bob)).contains("You see nobody.")
+  expect house_map(game.view(bob)).contains("\n5 | * . . S . . . @ ")
+
+  _ = game.act(bob, :run(at("f5")))
+  expect surroundings(game.view(bob), narrator(bob)).contains("You see Ann (1) lurking at d5.")
+}

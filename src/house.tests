@@ -64,3 +64,19 @@ test "each hiding place can be reached from all of the floor, a square at a time
     }
   }
 }
+
+// A walk is a shortest one if it always sets out toward the neighbor with the least way to go.
+test "between any two squares, the route is a shortest walk" {
+  for goal in floor {
+    routes = Map.of(floor, start => (start, route(start, goal) else panic("no route")))
+    expect routes[goal].is_empty()
+    for start, steps in routes {
+      if start == goal { continue }
+      beside = floor.filter(cell => (cell.x - start.x).abs() + (cell.y - start.y).abs() == 1)
+      expect beside.has(steps[0]) and steps[1..] == routes[steps[0]]
+      expect beside.all(cell => routes[cell].size >= steps.size - 1)
+    }
+  }
+}
+
+expect furniture.all(piece => route(at("d5"), piece) is none)

@@ -57,3 +57,18 @@ test "a sniff teaches only the stashes that have socks in them" {
   mind.note_search(Search { area: :hideout(:sofa), found }, 1)
   expect mind.stashes.keys() == [anns_sofa]
 }
+
+test "a ferret heads for the sock that's the shortest walk away, and not one that's gone" {
+  var mind = Mind()
+  found = Map.of_pairs([
+    (left(:red), Place.floor(at("d3"))),  // This is closer, but the sofa is in the way.
+    (right(:red), Place.floor(at("h5"))),
+    (left(:blue), Place.floor(at("e5"))),
+  ])
+  mind.note_search(Search { area: :floor_seen_from(at("f3")), found }, 1)
+  expect mind.nearest_on_floor(Wish { color: :red }, at("d5")) == at("h5")
+
+  mind.note_search(Search { area: :floor_seen_from(at("d5")), found: Map() }, 2)
+  expect mind.nearest_on_floor(Wish { color: :red }, at("d5")) == at("d3")
+  expect mind.nearest_on_floor(Wish { color: :blue }, at("d5")) is none
+}

@@ -4,14 +4,14 @@ import ./house
 import ./socks { Color, Place }
 import ./world { Ferret, World }
 
-// A game of two rounds. Ann is at the sofa with the red socks at her feet and beside her. Bob can
+// A short game. Ann is at the sofa with the red socks at her feet and beside her. Bob can
 // see her, and Cy is behind the sofa. A player's client has the number of that player's seat.
-fn sofa_party() -> Party {
+fn sofa_party(last_round: Int = 2) -> Party {
   var party = Party("den")
   for seat, name in ["ann", "bob", "cy"] { party.join(ClientId(seat), Name(name)) }
   ferrets = ["d5", "h5", "c3"].map(name => Ferret { at: at(name) })
   places = Map.of_pairs([(left(:red), Place.floor(at("d5"))), (right(:red), Place.floor(at("c5")))])
-  party.begin(Game(World(ferrets, places), last_round: 2))
+  party.begin(Game(World(ferrets, places), last_round))
   _ = party.take_messages()
   party
 }
@@ -77,6 +77,19 @@ test "a stolen pair scores for the thief, and the party can play again" {
   var rng = random.new(1)
   party.start(edit rng)
   expect party.heard()[ann].starts_with("The front door shuts.")
+}
+
+test "a fetch or a raid pulls out the sock that was asked for" {
+  var party = sofa_party(last_round: 3)
+  _ = party.enter(ann, "take; go c5; take")
+  for seat in [bob, cy] { _ = party.enter(seat, "wait") }
+  _ = party.enter(ann, "go sofa; stash; stash")
+  _ = party.enter(bob, "go sofa; wait")
+  _ = party.enter(cy, "wait")
+  (seat, verb) = each((ann, "fetch"), (bob, "raid ann"))
+  if seat == bob { _ = party.enter(ann, "wait") }
+  side = each("left", "right")
+  expect party.enter(seat, "{verb} {side} red")[seat].starts_with("You pull the {side} red sock")
 }
 
 test "the turns of a player who drops out are skipped" {

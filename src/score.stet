@@ -1,5 +1,5 @@
 // What each ferret has to show when the humans come home.
-import ./socks { Color, Seat, Sock }
+import ./socks { Color, Place, Seat, Sock }
 import ./world { World }
 
 // `socks` counts all that a ferret has stashed, matched or not, and only breaks a tie.
@@ -13,8 +13,16 @@ spec fn is_pair_hidden_by(world: World, color: Color, seat: Seat) -> Bool {
     and left.hideout == right.hideout
 }
 
+spec fn is_stash_of(seat: Seat, place: Place) -> Bool {
+  match place {
+    :stashed(stash) => stash.owner == seat
+    :floor(_) | :carried(_) => false
+  }
+}
+
 pub fn score(world: World, seat: Seat) -> Score {
   claim result.pairs == Color.all.count(color => is_pair_hidden_by(world, color, seat))
+  claim result.socks == world.places.values().count(place => is_stash_of(seat, place))
 
   Score {
     pairs: Color.all.count(color => pair_owner(world, color) == seat),

@@ -1,6 +1,6 @@
 import ./helpers { ann, at, bob, left, right }
 import ./house { Hideout }
-import ./socks { Place, Stash }
+import ./socks { Stash }
 
 fn stash(owner: Seat, hideout: Hideout) -> Place { :stashed(Stash { owner, hideout }) }
 
