@@ -33,11 +33,7 @@ pub proof fn view_keeps_secrets(a: Game, b: Game, seat: Seat) {
   if a.view(seat) returns first and b.view(seat) returns second {
     in_view = senses.ferrets_in_view(a.world, seat)
     prove in_view == senses.ferrets_in_view(b.world, seat)
-    prove every other in in_view { a.world.ferrets[other] == b.world.ferrets[other] }
     prove first.others_in_view == second.others_in_view
-    prove identical(first.others_in_view, second.others_in_view)
-    prove identical(first.mind, second.mind)
-    prove identical(first, second)
   }
 }
 

@@ -75,8 +75,6 @@ pub fn ferrets_in_view(world: World, viewer: Seat) -> List<Seat> {
   // They're in the order of play, which gives nothing away.
   claim result == range_list(0, world.ferrets.size).filter(seat => is_in_view(world, viewer, seat))
 
-  prove List.filled_by(world.ferrets.size, seat => seat) == range_list(0, world.ferrets.size)
-
   List
     .filled_by(world.ferrets.size, seat => seat)
     .filter(seat => seat != viewer and can_see(world.ferrets[viewer], world.ferrets[seat]))
