@@ -23,6 +23,8 @@ The spec is a brief, so these were decided without the owner.
 6. When the humans come home, I score for each matching pair in one stash of mine, and for nothing
    else.
 7. Only I move my ferret, only on my turn, and no other player can hold up the game for good.
+8. No refusal or report depends on anything that's hidden from me.
+9. I never forget a stash, or who I saw using or watching it.
 
 ## Other rules
 - There are two pairs of socks for each ferret. Ferrets and socks begin on random squares of their
@@ -37,7 +39,8 @@ The spec is a brief, so these were decided without the owner.
 - A sniff doesn't find an empty stash, but a stash that a ferret knows of stays known.
 - When a ferret looks where it remembers a sock and doesn't find it, the sighting is kept and marked.
 - Everyone is told whose turn it is, but not how many actions another ferret has taken.
-- A turn ends after two minutes.
+- From round 10 on, everyone is warned that a car is pulling up, whichever round is the last.
+- A turn ends after two minutes, even if its player rejoins.
 - A player who disconnects or quits keeps their ferret, whose turns are skipped at once. It still
   sees, and its stashes still score. The key given at the start takes it back, even from a live
   connection. A wrong key closes the connection.
@@ -45,4 +48,5 @@ The spec is a brief, so these were decided without the owner.
 - Games are kept only in memory, and one is dropped as soon as its last player disconnects.
 - Commands and names ignore case. A name is 1 to 12 ASCII letters or digits, and can't be "you".
 - A connection is closed after an hour's silence, a minute's pause within a line, a line over 256
-  bytes, or 64 KB of unsent news. Before joining, so is one that sends an unknown command.
+  bytes, a minute in which it accepts none of its news, or 64 KB of unsent news. Before joining, so
+  is one that sends an unknown command.

@@ -43,25 +43,63 @@ you're told who else you can see watching. A lurker may have been watching too.
 
 ## What's proved
 
-These hold for every position and every action:
+These hold for every position and every action. They say nothing of a command that panics, which is
+undone and ends just that connection.
 
+**Socks and scores**
 - No sock is lost or added, and each is in exactly one place. It moves only into or out of the
   acting ferret's mouth, from or to where that ferret stands.
-- A ferret acts only on its own turn, and never moves another. A refused action changes nothing.
-- A ferret's memory of a sock changes only if it saw that sock handled, or searched and found it, or
-  searched where it remembered it. It learns of a stash only by seeing it used or finding socks in it.
-- An onlooker observes no deed, and no part of a run, that's out of its line of sight. Only the
-  searcher gets the list of what a search found. No ferret is told of a watcher that it can't see.
-- A real stash and a pretended one leave an onlooker with the same observation, memory, view and turn.
-- A ferret can't raid a stash that it doesn't know of.
-- A ferret's count of pairs is the number of colors with both socks in one stash of its own.
+- An action does what was asked: a stash leaves the sock in the ferret's own stash, a pretense keeps
+  it, and a raid takes a matching sock if there is one. A run is at most five steps.
+- A ferret can't raid a stash that it doesn't know of, or take a sock when it's carrying two.
+- A ferret's count of pairs is the number of colors with both socks in one stash of its own. The
+  most pairs win, and then the most socks stashed, but nobody wins without a pair.
+
+**Seeing and remembering**
+- An onlooker observes just those deeds, and those parts of a run, that are in its line of sight.
+  The watchers that it's told of are just the others that it can see, and that can see the stash used.
+- Only the searcher gets the list of what a search found, which is every sock in that area.
+- A ferret begins by knowing only the socks in its view. Its memory of a sock changes only if it saw
+  that sock handled, or searched and found it, or searched where it remembered it. The memory then
+  has the place and round in which the sock was seen, or is marked as gone.
+- A ferret learns of a stash just when it sees it used or finds socks in it. Those that it sees
+  using or watching a stash are added to its list for that stash, and nobody is ever dropped.
+- A ferret is never wrong about its own mouth, or the floor in its view.
+
+**Secrets**
+- The text of `look`, `socks` and `stashes`, and whether and in what words a move is refused, are
+  the same whatever is hidden from that player: where the socks really are, the ferrets out of view,
+  the others' memories, the last round, and how many actions another ferret has left. So an action
+  that a ferret didn't observe changes none of them, unless it ends the turn.
+- A real stash and a pretended one leave an onlooker with the same observation, memory, view and
+  turn, and so with the same reports and refusals.
+- An action is allowed unless one of the reasons in src/refusals.stet applies. A refused move
+  changes nothing.
+
+**Turns**
+- Only the player whose turn it is can move, and a ferret never moves another. Joining, leaving,
+  rejoining and running out of time change no ferret, sock or memory while the game goes on.
+- Turns go around in order, and each is three actions or ends at a lurk. The last round never changes.
+- A turn's clock is never stopped or restarted, even by a rejoin. Checking the clock ends the turn if
+  it has lasted two minutes, and otherwise changes nothing.
 
 ## What's only tested
 
-- That lines of sight and routes match the floor plan. The proofs take the line of sight as given.
-- That fair moves are allowed, and that a witness remembers the right thing.
-- The deal, the limits on running and carrying, the order of turns, and who wins.
-- The words that players read, and who is sent them. Random games check that every line sent to the
-  others is the same after a real stash and a pretended one, for as long as nobody searches there
-  and the stasher only runs or waits.
-- Parsing, parties, dropping out, rejoining, the turn timer and players who act at once.
+- That lines of sight, routes and hiding places match the floor plan, and which socks `red` or
+  `left red` matches. The proofs take these as given. Sight and routes are tested for every pair of
+  squares.
+- The deal, and that it differs from game to game. That nobody begins with a sock in their mouth is
+  checked as each game is set up.
+- The news that players are sent without asking, and who is sent it. Whole random games, with
+  dropouts, rejoins and timeouts, are compared line by line with a referee that tells each player
+  only what they may know. Others check that the last round doesn't show early, and that a real
+  stash and a pretended one read the same for as long as nobody searches there and the stasher only
+  runs or waits.
+- That the words and the map say what the ferret saw and remembers, where `go red` leads, and the
+  announcement of the scores.
+- That the clock is checked every second, that each turn gets its whole two minutes, and that a game
+  ends at its last round.
+- Parsing, parties, which connection has which seat, keeping keys secret, the limits on a connection,
+  and players who act at once.
+
+Nothing checks whether the time that a reply takes gives anything away.
