@@ -90,6 +90,7 @@ undone and ends just that connection.
   squares.
 - The deal, and that it differs from game to game. That nobody begins with a sock in their mouth is
   checked as each game is set up.
+- That the party keeps no copy of a secret. The proofs about reports and refusals vary only the game.
 - The news that players are sent without asking, and who is sent it. Whole random games, with
   dropouts, rejoins and timeouts, are compared line by line with a referee that tells each player
   only what they may know. Others check that the last round doesn't show early, and that a real

@@ -31,7 +31,7 @@ pub type Party {
   outgoing: List<Message> = [],
 }
   // Nobody can buy time. The clock runs throughout a game, and only a later turn restarts it.
-  // The exceptions are private helpers, which these claims cover through their callers.
+  // A private helper that's excepted is still covered through its callers.
   claim every method except [begin, begin_turn, running_game] { buys_no_time(old self, self) }
   // Only a player's move does anything to a ferret, a sock or a memory.
   claim every method except [play, act, begin, running_game] {
