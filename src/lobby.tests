@@ -41,3 +41,30 @@ test "a turn that was found overdue is let be if its party has since left" with 
   skip_overdue_turn("den", Clock.monotonic())
   expect shared_state.read(Shared, state => state.parties.is_empty())
 }
+
+// Starts a game in the party "den", and returns each player's connection and key, in the order of
+// play. Their outboxes are left empty.
+fn Lobby.start_game(edit self, edit tx: Tx) -> List<(ClientId, Text)> {
+  ids = List.filled_by(3, _ => @connect())
+  for i, id in ids { @run(edit tx, id, :join("den", Name("ferret{i}"))) }
+  @run(edit tx, ids[0], :start)
+  var seats = List<(ClientId, Text)>()
+  for id in ids {
+    opening = @take_outbox(id).text
+    seats.push((id, copy (opening.cut_text("rejoin den ").1 else panic("no key")).cut('\n').0))
+  }
+
+  seats.sorted_by(((_, key)) => @parties.at("den").seat_for_key(key) else panic("a key fits"))
+}
+
+test "a player who keeps rejoining can't get the others disconnected" {
+  var lobby = Lobby {}, tx = Tx.for_test()
+  seats = lobby.start_game(edit tx)
+  for _ in 0..1000 {
+    id = lobby.connect()
+    lobby.run(edit tx, id, :rejoin("den", seats[2].1))
+    lobby.disconnect(edit tx, id)
+  }
+
+  expect not lobby.take_outbox(seats[0].0).is_last
+}
