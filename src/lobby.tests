@@ -1,3 +1,5 @@
+import ./command
+
 test "a client that doesn't read is cut off, and its outbox stops growing" {
   var lobby = Lobby {}, tx = Tx.for_test()
   id = lobby.connect()
@@ -67,4 +69,42 @@ test "a player who keeps rejoining can't get the others disconnected" {
   }
 
   expect not lobby.take_outbox(seats[0].0).is_last
+}
+
+// Has a random one of the `crowd` send a line, or hang up and connect again.
+fn stir(edit crowd: List<ClientId>, lines: [Text], edit rng: random.Rng) {
+  index = rng.below(crowd.size)
+  id = crowd[index]
+  is_dismissed = shared_state.change(Shared, (state, _) => state.take_outbox(id).is_last)
+  if is_dismissed or rng.below(3) == 0 {
+    shared_state.change(Shared, (state, tx) => state.disconnect(edit tx, id))
+    crowd[index] = shared_state.change(Shared, (state, _) => state.connect())
+  } else {
+    typed = command.parse(lines[rng.below(lines.size)]) else panic("no line is blank")
+    shared_state.change(Shared, (state, tx) => state.run(edit tx, id, typed)) catch _ {}
+  }
+}
+
+test "whatever the others do for a minute, it fills little of a player's outbox"
+    with Shared = new() {
+  var rng = random.new(each(0..3)), lines: List<Text> = ["quit", "wait", "lurk", "look", "go sofa"]
+  var crowd = List.filled_by(3, _ => shared_state.change(Shared, (state, _) => state.connect()))
+  var victim = shared_state.change(Shared, (state, _) => state.connect())
+  if each(false, true) {
+    seats = shared_state.change(Shared, (state, tx) => state.start_game(edit tx))
+    victim = seats[2].0
+    lines.extend(seats[..2].map(((_, key)) => "rejoin den {key}"))
+    lines.push("start")
+  } else {
+    shared_state.change(Shared, (state, tx) => state.run(edit tx, victim, :join("den", "ann")))
+  }
+
+  lines.extend(["bob", "cy", "di"].map(name => "join den {name}"))
+  for _ in 0..60 {
+    for _ in 0..200 { stir(edit crowd, lines, edit rng) }
+    _ = tasks.sleep(1s)
+  }
+
+  news = shared_state.change(Shared, (state, _) => state.take_outbox(victim).text)
+  expect news.size < max_outbox_size / 8
 }
