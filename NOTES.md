@@ -22,7 +22,8 @@ The spec is a brief, so these were decided without the owner.
    they can see me.
 6. When the humans come home, I score for each matching pair in one stash of mine, and for nothing
    else.
-7. Only I move my ferret, only on my turn, and no other player can hold up the game for good.
+7. Only I move my ferret, only on my turn, and no other player can hold up the game for good, or get
+   me disconnected by flooding me with news.
 8. No refusal or report depends on anything that's hidden from me.
 9. I never forget a stash, or who I saw using or watching it.
 
@@ -44,6 +45,8 @@ The spec is a brief, so these were decided without the owner.
 - A player who disconnects or quits keeps their ferret, whose turns are skipped at once. It still
   sees, and its stashes still score. The key given at the start takes it back, even from a live
   connection. A wrong key closes the connection.
+- A party is told of at most 30 joins, rejoins and departures a minute. Any more still happen, but
+  only the player who arrives is told.
 - Nobody can join a game that has begun. Afterward, those still connected can start another.
 - Games are kept only in memory, and one is dropped as soon as its last player disconnects.
 - Commands and names ignore case. A name is 1 to 12 ASCII letters or digits, and can't be "you".

@@ -3,6 +3,7 @@ part party_secrecy
 
 import codec
 import random
+import rate_limit
 import sha256
 import ./command { Move, Name, Refused, Report }
 import ./display
@@ -13,6 +14,10 @@ import ./socks { Seat, Wish }
 import ./world { Action, FerretCount, max_ferrets, min_ferrets }
 
 pub const turn_limit = 2m
+
+// How many comings and goings a party is told of. They cost nothing and needn't wait for a turn, so
+// without a limit anyone could send the others more news than they can keep up with.
+const presence_limit = rate_limit.WindowLimit { n: 30, per: 1m }
 
 // Identifies a connection, and is never used again.
 pub type ClientId = distinct Int
@@ -29,6 +34,7 @@ pub type Party {
   game: Game? = none,
   turn_began: MonotonicTime? = none,
   outgoing: List<Message> = [],
+  presence_notices: rate_limit.Window = rate_limit.Window.new(),
 }
   // Nobody can buy time. The clock runs throughout a game, and only a later turn restarts it.
   // A private helper that's excepted is still covered through its callers.
@@ -80,7 +86,7 @@ pub fn Party.join(edit self, client: ClientId, name: Name) {
   }
 
   @players.push(Player { name, client, key: codec.hex(Random.bytes(16)) })
-  @tell_everyone("{capitalized(name)} joins. {@roll_call()}")
+  @tell_of_presence("{capitalized(name)} joins. {@roll_call()}", arrival: @players.size - 1)
 }
 
 pub fn Party.leave(edit self, client: ClientId) {
@@ -90,11 +96,11 @@ pub fn Party.leave(edit self, client: ClientId) {
   name = capitalized(@players[seat].name)
   if @game is none {
     _ = @players.remove(seat)
-    return @tell_everyone("{name} leaves. {@roll_call()}")
+    return @tell_of_presence("{name} leaves. {@roll_call()}")
   }
 
   @players[seat].client = none
-  @tell_everyone("{name} has dropped out, and that ferret dozes where it is.")
+  @tell_of_presence("{name} has dropped out, and that ferret dozes where it is.")
   if @game?.turn.seat == seat { @skip_turn() }
 }
 
@@ -108,7 +114,7 @@ pub fn Party.rejoin(edit self, client: ClientId, seat: Seat) -> ClientId? {
   claim identical(@game, old @game)
 
   previous = replace(edit @players[seat].client, client)
-  @tell_everyone("{@names()[seat]} is back.")
+  @tell_of_presence("{@names()[seat]} is back.", arrival: seat)
   @tell(seat, if @game is none { @roll_call() } else { @report(client, :look) })
   previous
 }
@@ -318,6 +324,15 @@ fn Party.roll_call(self) -> Text {
 
 fn Party.tell(edit self, seat: Seat, text: Str) {
   if @players[seat].client is some(to) { @outgoing.push(Message { to, text }) }
+}
+
+// Tells of a coming or going. Past the limit, only the player who arrives is told.
+fn Party.tell_of_presence(edit self, text: Str, arrival: Seat? = none) {
+  if @presence_notices.try_take(presence_limit, Clock.monotonic()) is :allowed {
+    @tell_everyone(text)
+  } else if arrival is some(seat) {
+    @tell(seat, text)
+  }
 }
 
 fn Party.tell_everyone(edit self, text: Str) {

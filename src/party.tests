@@ -101,6 +101,19 @@ test "the turns of a player who drops out are skipped" {
   expect party.enter(cy, "wait")[cy].ends_with("so the humans win.\nHere now: Cy.\n")
 }
 
+test "a party hears of 30 comings and goings a minute, and nobody is kept out past that" {
+  var party = sofa_party()
+  _ = tasks.sleep(2m)
+  for _ in 0..40 { _ = party.rejoin(ClientId(cy), cy) }
+  heard = party.heard()
+  expect heard[ann] == "Cy is back.\n".repeat(30)
+  expect heard[cy].count("Cy is back.") == 40 and heard[cy].count("@ you") == 40
+
+  _ = tasks.sleep(61s)
+  party.leave(ClientId(cy))
+  expect party.heard()[ann].starts_with("Cy has dropped out")
+}
+
 test "a player who moves just as time runs out doesn't cost the next one a turn" {
   var party = sofa_party()
   _ = tasks.sleep(2m)
