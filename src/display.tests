@@ -88,3 +88,15 @@ test "a lurker is shown as lurking from close by, and not at all from afar" {
   _ = game.act(bob, :run(at("f5")))
   expect surroundings(game.view(bob), narrator(bob)).contains("You see Ann (1) lurking at d5.")
 }
+
+test "a sock that stays in view was last seen when the ferret left, and not when it came" {
+  var game = after_stash()
+  for seat in [ann, bob, cy, ann, bob, cy] { game.pass(seat) }
+  watched = "right red     on the floor at a5 in round 3\n"
+  expect sock_report(game.view(ann), narrator(ann)).contains(watched)
+
+  _ = game.act(ann, :run(at("d3")))
+  report = sock_report(game.view(ann), narrator(ann))
+  expect report.contains(watched)
+  expect report.contains("left red      in your stash under the sofa in round 1\n")
+}
