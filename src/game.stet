@@ -31,6 +31,8 @@ pub type Game {
   claim 1 <= @turn.actions_left <= 3
   // Memory never goes stale about a ferret's own mouth, or the floor in its view.
   claim every seat, memory in @minds { knows_the_obvious(memory, seat, @world) }
+  // Whatever a ferret can see now, it last saw in this round.
+  claim every seat, memory in @minds { is_up_to_date(memory, seat, @world, @turn.round) }
   // Nothing that a player does can put off the humans' return.
   claim every method { @last_round == old @last_round }
   // Nobody forgets a sock, a stash, or who they saw using or watching one.
@@ -57,6 +59,16 @@ spec fn knows_the_obvious(memory: Mind, seat: Seat, actual: World) -> Bool {
   every sock: Sock, place: Place {
     if place == :carried(seat) or (place is :floor(cell) and house.is_in_sight(here, cell)) {
       memory.believes(sock, place) == (actual.places.get(sock) == place)
+    }
+  }
+}
+
+spec fn is_up_to_date(memory: Mind, seat: Seat, actual: World, round: Int) -> Bool {
+  here = actual.ferrets.get(seat)?.at else return false
+  every sock: Sock {
+    if actual.places.get(sock) is some(place)
+        and (place == :carried(seat) or (place is :floor(cell) and house.is_in_sight(here, cell))) {
+      memory.sightings.get(sock) == Sighting { place, round }
     }
   }
 }
