@@ -38,6 +38,7 @@ The spec is a brief, so these were decided without the owner.
 - A refused command costs nothing. A raid on a known stash costs an action even if it finds nothing,
   and shows the raider all that's left there. Onlookers see only what comes out.
 - A sniff doesn't find an empty stash, but a stash that a ferret knows of stays known.
+- A sock in a ferret's own mouth, or on the floor in its view, counts as seen in every round.
 - When a ferret looks where it remembers a sock and doesn't find it, the sighting is kept and marked.
 - Everyone is told whose turn it is, but not how many actions another ferret has taken.
 - From round 10 on, everyone is warned that a car is pulling up, whichever round is the last.

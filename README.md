@@ -60,11 +60,12 @@ undone and ends just that connection.
   The watchers that it's told of are just the others that it can see, and that can see the stash used.
 - Only the searcher gets the list of what a search found, which is every sock in that area.
 - A ferret begins by knowing only the socks in its view. Its memory of a sock changes only if it saw
-  that sock handled, or searched and found it, or searched where it remembered it. The memory then
-  has the place and round in which the sock was seen, or is marked as gone.
+  that sock handled, or can still see it, or searched and found it, or searched where it remembered
+  it. The memory then has the place and round in which the sock was seen, or is marked as gone.
 - A ferret learns of a stash just when it sees it used or finds socks in it. Those that it sees
   using or watching a stash are added to its list for that stash, and nobody is ever dropped.
-- A ferret is never wrong about its own mouth, or the floor in its view.
+- A ferret is never wrong about its own mouth, or the floor in its view. As each round begins, it
+  sees the socks there again, so their last sighting is always in the current round.
 
 **Secrets**
 - The text of `look`, `socks` and `stashes`, and whether and in what words a move is refused, are
@@ -78,7 +79,8 @@ undone and ends just that connection.
 
 **Turns**
 - Only the player whose turn it is can move, and a ferret never moves another. Joining, leaving,
-  rejoining and running out of time change no ferret, sock or memory while the game goes on.
+  rejoining and running out of time move no ferret or sock while the game goes on, and change no
+  memory but for the round of what's still in view.
 - Turns go around in order, and each is three actions or ends at a lurk. The last round never changes.
 - A turn's clock is never stopped or restarted, even by a rejoin. Checking the clock ends the turn if
   it has lasted two minutes, and otherwise changes nothing.

@@ -211,12 +211,14 @@ pub fn Game.act(edit self, actor: Seat, action: Action) -> List<Observation?> fa
       }
   }
 
+  // Mind.after and Mind.in_new_round say what a memory becomes. Even its order depends on no more.
   claim if succeeds {
     every seat, observed in result {
-      match observed {
-        some(observation) => mind.explains(observation, (old @minds)[seat], @minds[seat])
-          and mind.records(observation, old @turn.round, (old @minds)[seat], @minds[seat])
-        none => identical(@minds[seat], (old @minds)[seat])
+      noticed = (old @minds)[seat].after(observed, old @turn.round)
+      if @turn.round == old @turn.round {
+        identical(@minds[seat], noticed)
+      } else {
+        identical(@minds[seat], noticed.in_new_round(@turn.round, seat, @world.ferrets[seat].at))
       }
     }
   }
@@ -228,24 +230,13 @@ pub fn Game.act(edit self, actor: Seat, action: Action) -> List<Observation?> fa
     }
   }
 
-  // Even the order of a ferret's memories depends on nothing else.
-  claim if succeeds {
-    every seat, observed in result {
-      identical(@minds[seat], (old @minds)[seat].after(observed, old @turn.round))
-    }
-  }
-
   deed = @plan(actor, action)
   @world.apply(actor, deed)
   observations = List.filled_by(@minds.size, seat => senses.observe(@world, seat, actor, deed))
   @minds = List.filled_by(@minds.size, seat => @minds[seat].after(observations[seat], @turn.round))
 
   // Anything else that a lurker did would give it away, so lurking ends its turn.
-  if action is :lurk or @turn.actions_left == 1 {
-    @turn = @turn.next(@minds.size)
-  } else {
-    @turn.actions_left -= 1
-  }
+  if action is :lurk or @turn.actions_left == 1 { @end_turn() } else { @turn.actions_left -= 1 }
 
   observations
 }
@@ -301,19 +292,44 @@ pub fn is_pretense_perfect(game: Game, actor: Seat, wish: Wish, onlooker: Seat) 
   )
 }
 
-// Whether no ferret, sock or memory differs, and the humans are due at the same time.
+// Whether only time has passed. No ferret or sock differs, the humans are due at the same time, and
+// a memory differs only in the round of what's still in plain view.
 pub spec fn differ_only_in_turn(a: Game, b: Game) -> Bool {
-  identical(a.world, b.world) and identical(a.minds, b.minds) and a.last_round == b.last_round
+  identical(a.world, b.world)
+    and a.last_round == b.last_round
+    and a.minds.size == b.minds.size
+    and every seat, earlier in a.minds {
+      mind.differ_only_in_round(earlier, b.minds[seat], seat, a.world.ferrets[seat].at)
+    }
 }
 
 // Gives up the rest of a turn.
 pub fn Game.pass(edit self, seat: Seat) fails Refusal {
   claim succeeds == (seat == old @turn.seat and old @turn.round <= @last_round)
-  claim identical(self, Game { ..old self, turn: @turn })
-  claim if succeeds { is_next_turn(old @turn, @turn, @minds.size) } else { @turn == old @turn }
+  claim if succeeds { differ_only_in_turn(old self, self) } else { identical(self, old self) }
+  claim if succeeds { is_next_turn(old @turn, @turn, @minds.size) }
 
   @check_turn(seat)
+  @end_turn()
+}
+
+fn Game.end_turn(edit self) {
+  claim is_next_turn(old @turn, @turn, @minds.size)
+  claim differ_only_in_turn(old self, self)
+  claim every seat, earlier in old @minds {
+    if @turn.round == old @turn.round {
+      identical(@minds[seat], earlier)
+    } else {
+      identical(@minds[seat], earlier.in_new_round(@turn.round, seat, @world.ferrets[seat].at))
+    }
+  }
+
   @turn = @turn.next(@minds.size)
+  if @turn.seat > 0 { return }
+  @minds = List.filled_by(
+    @minds.size,
+    seat => @minds[seat].in_new_round(@turn.round, seat, @world.ferrets[seat].at),
+  )
 }
 
 fn Game.check_turn(self, seat: Seat) {

@@ -1,6 +1,6 @@
 // What one ferret remembers. This module never sees the world, only what the ferret observed.
 import ./house { Cell }
-import ./senses { Observation, Search }
+import ./senses { Area, Observation, Search }
 import ./socks { Place, Seat, Sock, Stash, Wish }
 import ./world { Deed }
 
@@ -140,10 +140,57 @@ spec fn sighting_after_search(search: Search, round: Int, sock: Sock, was: Sight
 // This mind as it is after a deed, which the ferret may not have observed.
 pub fn Mind.after(self, observed: Observation?, round: Int) -> Mind {
   claim forgets_nothing(self, result)
+  claim match observed {
+    some(observation) =>
+      explains(observation, self, result) and records(observation, round, self, result)
+    none => identical(result, self)
+  }
 
   var next = copy self
   if observed is some(observation) { next.notice(observation, round) }
   next
+}
+
+// This mind as a new round begins, when its ferret still sees what's in its own mouth and on the
+// floor in its view.
+pub fn Mind.in_new_round(self, round: Int, seat: Seat, here: Cell) -> Mind {
+  claim identical(result.stashes, @stashes)
+  claim every sock: Sock {
+    result.sightings.get(sock)
+      == if @sightings.get(sock) is some(sighting) and is_still_seen(sighting, seat, here) {
+        some(Sighting { ..sighting, round })
+      } else {
+        @sightings.get(sock)
+      }
+  }
+
+  var next = copy self
+  for _, edit sighting in next.sightings {
+    is_in_view =
+      sighting.place == :carried(seat) or Area.floor_seen_from(here).covers(sighting.place)
+    if is_in_view and not sighting.is_gone { sighting.round = round }
+  }
+
+  next
+}
+
+spec fn is_still_seen(sighting: Sighting, seat: Seat, here: Cell) -> Bool {
+  not sighting.is_gone and match sighting.place {
+    :floor(cell) => house.is_in_sight(here, cell)
+    :carried(carrier) => carrier == seat
+    :stashed(_) => false
+  }
+}
+
+// Whether two minds are the same, but for the round of each sock that the ferret can still see.
+pub spec fn differ_only_in_round(before: Mind, after: Mind, seat: Seat, here: Cell) -> Bool {
+  identical(before.stashes, after.stashes) and every sock: Sock {
+    if before.sightings.get(sock) is some(was) and is_still_seen(was, seat, here) {
+      after.sightings.get(sock) is some(now) and now.place == was.place and not now.is_gone
+    } else {
+      after.sightings.get(sock) == before.sightings.get(sock)
+    }
+  }
 }
 
 fn Mind.notice(edit self, observation: Observation, round: Int) {

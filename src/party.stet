@@ -39,7 +39,7 @@ pub type Party {
   // Nobody can buy time. The clock runs throughout a game, and only a later turn restarts it.
   // A private helper that's excepted is still covered through its callers.
   claim every method except [begin, begin_turn, running_game] { buys_no_time(old self, self) }
-  // Only a player's move does anything to a ferret, a sock or a memory.
+  // Only a player's move does anything to a ferret or a sock, or to where one is remembered.
   claim every method except [play, act, begin, running_game] {
     if old @game is some(was) and @game is some(now) { game.differ_only_in_turn(was, now) }
   }
