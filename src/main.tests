@@ -306,3 +306,15 @@ test "when several connections claim a seat at once, just one keeps it" with sce
     expect send("new{keeper}", "lurk\n").starts_with("You slink")
   })
 }
+
+test "a connection that has lost its seat can't knock out the one that took it" with scenarios {
+  with_server(() => {
+    (first, rejoin) = start_game_with_keys()[0]
+    _ = receive("new")
+    _ = simulate(
+      only: [],
+      () => tasks.all(() => send(first, rejoin.repeat(200)), () => send("new", rejoin)),
+    )
+    expect send("new", "lurk\n").starts_with("You slink")
+  })
+}
