@@ -108,3 +108,21 @@ test "whatever the others do for a minute, it fills little of a player's outbox"
   news = shared_state.change(Shared, (state, _) => state.take_outbox(victim).text)
   expect news.size < max_outbox_size / 8
 }
+
+test "a connection that has been sent its last line can do nothing more" {
+  var lobby = Lobby {}, tx = Tx.for_test()
+  seats = lobby.start_game(edit tx)
+  (id, key) = seats[0]
+  match each("taken over", "quit", "wrong key", "too far behind") {
+    "taken over" => lobby.run(edit tx, lobby.connect(), :rejoin("den", key))
+    "quit" => lobby.run(edit tx, id, :quit)
+    "wrong key" => lobby.run(edit tx, id, :rejoin("den", "0"))
+    else => lobby.tell(edit tx, id, "x".repeat(max_outbox_size))
+  }
+
+  before = copy lobby
+  line = each("rejoin den {key}", "join attic zed", "start", "look", "go sofa", "wait", "quit")
+  lobby.run(edit tx, id, command.parse(line) else panic("it isn't blank")) catch _ {}
+  expect lobby.parties.keys() == ["den"]
+  expect lobby.clients.keys().all(client => lobby.clients.at(client) == before.clients.at(client))
+}
