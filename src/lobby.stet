@@ -74,6 +74,9 @@ pub fn Lobby.dismiss(edit self, edit tx: Tx, id: ClientId, text: Str) {
 }
 
 pub fn Lobby.run(edit self, edit tx: Tx, id: ClientId, command: Command) fails Refused {
+  // A connection may have read a line before it finds out that it has been dismissed.
+  if @clients.at(id).outbox.is_last { fail Refused { reason: "This connection is closing." } }
+
   match command {
     :join(name, player) => {
       @enter(id, name)
