@@ -378,3 +378,8 @@ test "a ferret behind the sofa can't tell how many actions another has taken" {
     expect Report.all.map(report => party.report(ClientId(cy), report)) == before
   }
 }
+
+test "a watcher can't pass for nobody" {
+  var party = Party("den")
+  expect party.join(ClientId(bob), "nobody") fails Refused { reason: "That name is taken." }
+}
