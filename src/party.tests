@@ -1,8 +1,9 @@
 import tasks
 import ./helpers { ann, at, bob, cy, left, right }
 import ./house
-import ./socks { Color, Place }
-import ./world { Ferret, World }
+import ./senses { Observation }
+import ./socks { Color, Place, Stash }
+import ./world { Deed, Ferret, World }
 
 // A short game. Ann is at the sofa with the red socks at her feet and beside her. Bob can
 // see her, and Cy is behind the sofa. A player's client has the number of that player's seat.
@@ -382,4 +383,31 @@ test "a ferret behind the sofa can't tell how many actions another has taken" {
 test "a watcher can't pass for nobody" {
   var party = Party("den")
   expect party.join(ClientId(bob), "nobody") fails Refused { reason: "That name is taken." }
+}
+
+// Sentences that must never be confused, as they read to Ann when the second ferret has this name.
+fn sentences_about(name: Str) -> List<Text> {
+  narrator = Narrator { listener: ann, names: ["Ann", capitalized(name), "Cy"] }
+  var sentences = List<Text>()
+  for actor in [ann, bob, cy] {
+    for owner in [ann, bob] {
+      deed = Deed.raided(Stash { owner, hideout: :sofa }, none)
+      unwatched = Observation { actor, deed }
+      sentences.push(narrator.narrate(unwatched).lower_ascii())
+      sentences.push(narrator.narrate(Observation { ..unwatched, watchers: [bob] }).lower_ascii())
+    }
+  }
+
+  sentences
+}
+
+test "no word of the news can be taken as a name that changes its meaning" {
+  words =
+    Set.of(sentences_about("bob").flat_map(sentence => sentence.words().map(word => "{word}")))
+  for name in words.keys().filter_map(word => Name.of(word.trim_chars("."))) {
+    var party = Party("den")
+    party.join(ClientId(bob), name) catch _ { continue }
+    sentences = sentences_about(name)
+    expect Set.of(sentences).size == sentences.size
+  }
 }
