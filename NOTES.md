@@ -50,7 +50,8 @@ The spec is a brief, so these were decided without the owner.
   only the player who arrives is told.
 - Nobody can join a game that has begun. Afterward, those still connected can start another.
 - Games are kept only in memory, and one is dropped as soon as its last player disconnects.
-- Commands and names ignore case. A name is 1 to 12 ASCII letters or digits, and can't be "you".
+- Commands and names ignore case. A name is 1 to 12 ASCII letters or digits, and can't be "you" or
+  "nobody".
 - A connection is closed after an hour's silence, a minute's pause within a line, a line over 256
   bytes, a minute in which it accepts none of its news, or 64 KB of unsent news. Before joining, so
   is one that sends an unknown command.

@@ -7,6 +7,9 @@ import ./world { Refusal }
 // Speaks to one player, as "you". `names` has a name for each seat.
 pub data Narrator { listener: Seat, names: List<Text> }
 
+// Whether the news already uses this word where a player's name could stand.
+pub fn is_reserved(name: Str) -> Bool { name == "you" or name == "nobody" }
+
 pub fn Narrator.narrate(self, observation: Observation) -> Text {
   var sentences: List<Text> = [@deed_sentence(observation)]
   if observation.deed.stash_used() is not none {

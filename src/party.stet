@@ -81,7 +81,7 @@ pub fn Party.join(edit self, client: ClientId, name: Name) {
   }
 
   if @players.size >= max_ferrets { fail Refused { reason: "That party is full." } }
-  if name == "you" or @players.any(player => player.name == name) {
+  if narration.is_reserved(name) or @players.any(player => player.name == name) {
     fail Refused { reason: "That name is taken." }
   }
 

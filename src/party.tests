@@ -406,6 +406,8 @@ test "no word of the news can be taken as a name that changes its meaning" {
     Set.of(sentences_about("bob").flat_map(sentence => sentence.words().map(word => "{word}")))
   for name in words.keys().filter_map(word => Name.of(word.trim_chars("."))) {
     var party = Party("den")
+    party.join(ClientId(ann), "ann")
+    party.join(ClientId(cy), "cy")
     party.join(ClientId(bob), name) catch _ { continue }
     sentences = sentences_about(name)
     expect Set.of(sentences).size == sentences.size
