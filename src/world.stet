@@ -94,7 +94,10 @@ fn World.find(self, place: Place, wish: Wish) -> Sock? {
 spec fn is_answer_to(action: Action, seat: Seat, deed: Deed, world: World) -> Bool {
   here = world.ferrets.get(seat)?.at else return false
   match (action, deed) {
-    (:run(_), :ran(path)) => path.first() == here and 1 <= path.size - 1 <= 5
+    (:run(goal), :ran(path)) => path.first() == here
+      and 1 <= path.size - 1 <= 5
+      and house.route(here, goal) is some(steps)
+      and path[1..] == steps[..min(steps.size, 5)]
     (:pick_up(wish), :picked_up(sock)) => offers(world, :floor(here), wish, sock)
     (:stash(wish), :stashed(sock, stash)) | (:pretend(wish), :pretended(sock, stash)) => offers(
       world,
