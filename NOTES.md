@@ -11,6 +11,17 @@ The spec is a brief, so these were decided without the owner.
   sock shows only as it's picked up, stashed or pulled out.
 - **Do the players know when the humans come home?** Only roughly. If they knew the round, the best
   plan would be to hold a pair until the last turn.
+- **Should a game wait for players who are cut off?** It doesn't. If they all lose a shared network
+  at once, the game is gone and their keys are useless. If one is left, that player can play out
+  every round at once. The alternative is to pause for a minute or two.
+- **Should `stashes` list a ferret that I saw sniffing there?** It doesn't, though a sniffer finds
+  every stash with a sock in it. It lists only those seen using or watching the stash.
+- **Should a party be private?** It isn't. Anyone who guesses its name can join and start the game,
+  and one person can take several seats and see through them all. The alternative is a password.
+- **Should a wrong key disconnect a player who already has a seat?** It does, as it does a stranger,
+  and the right key brings them back. The alternative is "You're already in a party."
+- **Does it matter that a reply is slower while another player acts?** It's let be. The delay is
+  about 0.1 ms, so a program on a fast network might count actions that were taken out of sight.
 
 ## Rules that must always hold
 1. Every sock is in exactly one place. None is lost or copied, and none moves unless a ferret who

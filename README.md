@@ -36,7 +36,7 @@ pair in one stash of yours then scores. Socks in your mouth don't count.
 | `sniff` | find every stash in this hiding place, and what's in it |
 | `lurk` | end your turn unseen from over two squares away, until you next act |
 | `wait` | end your turn |
-| `look`, `socks`, `stashes` | see the map, your last sighting of each sock, or the stashes that you know of and who else knows. These are free |
+| `look`, `socks`, `stashes` | see the map, your last sighting of each sock, or the stashes that you know of and who you've seen using or watching them. These are free |
 
 To choose a sock, add `red` or `left red`, as in `raid bob left red`. When you see a stash used,
 you're told who else you can see watching. A lurker may have been watching too.
@@ -50,7 +50,8 @@ undone and ends just that connection.
 - No sock is lost or added, and each is in exactly one place. It moves only into or out of the
   acting ferret's mouth, from or to where that ferret stands.
 - An action does what was asked: a stash leaves the sock in the ferret's own stash, a pretense keeps
-  it, and a raid takes a matching sock if there is one. A run is at most five steps.
+  it, and a raid takes a matching sock if there is one. A run follows the route to its goal, and
+  stops there or after five steps.
 - A ferret can't raid a stash that it doesn't know of, or take a sock when it's carrying two.
 - A ferret's count of pairs is the number of colors with both socks in one stash of its own. The
   most pairs win, and then the most socks stashed, but nobody wins without a pair.
@@ -100,9 +101,10 @@ undone and ends just that connection.
   runs or waits.
 - That the words and the map say what the ferret saw and remembers, where `go red` leads, and the
   announcement of the scores.
-- That the clock is checked every second, that each turn gets its whole two minutes, and that a game
-  ends at its last round.
+- That a typed move is carried out as the action that it names, and no other.
+- That the clock is checked every second, that each turn gets its whole two minutes, that only an
+  absent player's turn is skipped, and that a game ends at its last round.
 - Parsing, parties, which connection has which seat, keeping keys secret, the limits on a connection,
-  and players who act at once.
+  players who act at once, and that nobody can flood another player with news.
 
-Nothing checks whether the time that a reply takes gives anything away.
+The time that a reply takes isn't kept secret. It can show that another player has just acted.
