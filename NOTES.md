@@ -1,27 +1,9 @@
 # Notes
 
 ## Open questions
-The spec is a brief, so these were decided without the owner.
-
-- **Whose is a stash?** A stash is one ferret's corner of one hiding place, and its pairs score for
-  that ferret. Several ferrets can use the same hiding place without finding each other's socks.
-- **How can a ferret watch without being seen?** Furniture blocks the view both ways, so a ferret
-  may also lurk. It then sees as far as ever, but can only be seen from close by.
-- **Can an onlooker see what a ferret carries?** No, or a pretended stash would give itself away. A
-  sock shows only as it's picked up, stashed or pulled out.
-- **Do the players know when the humans come home?** Only roughly. If they knew the round, the best
-  plan would be to hold a pair until the last turn.
-- **Should a game wait for players who are cut off?** It doesn't. If they all lose a shared network
-  at once, the game is gone and their keys are useless. If one is left, that player can play out
-  every round at once. The alternative is to pause for a minute or two.
-- **Should `stashes` list a ferret that I saw sniffing there?** It doesn't, though a sniffer finds
-  every stash with a sock in it. It lists only those seen using or watching the stash.
-- **Should a party be private?** It isn't. Anyone who guesses its name can join and start the game,
-  and one person can take several seats and see through them all. The alternative is a password.
-- **Should a wrong key disconnect a player who already has a seat?** It does, as it does a stranger,
-  and the right key brings them back. The alternative is "You're already in a party."
-- **Does it matter that a reply is slower while another player acts?** It's let be. The delay is
-  about 0.1 ms, so a program on a fast network might count actions that were taken out of sight.
+- **Should one person be able to use up the 1,000 games that are kept with nobody connected?** They
+  can, by starting games and hanging up about nine times a second. Another party that loses all its
+  connections meanwhile is dropped at once. The alternative is a share for each address.
 
 ## Rules that must always hold
 1. Every sock is in exactly one place. None is lost or copied, and none moves unless a ferret who
@@ -36,11 +18,17 @@ The spec is a brief, so these were decided without the owner.
 7. Only I move my ferret, only on my turn, and no other player can hold up the game for good, or get
    me disconnected by flooding me with news.
 8. No refusal or report depends on anything that's hidden from me.
-9. I never forget a stash, or who I saw using or watching it.
+9. I never forget a stash, or who I saw using, watching or sniffing it.
+10. My turn is never ended for me before its two minutes are up, while I'm connected or being waited
+    for.
+11. No turn lasts beyond its two minutes, however often anyone drops and rejoins.
+12. "Sniffed by" tells me only what my ferret saw, and never gives away a pretended stash.
 
 ## Other rules
 - There are two pairs of socks for each ferret. Ferrets and socks begin on random squares of their
   own, and the order of play is random.
+- A stash is one ferret's corner of one hiding place. Several ferrets can use the same hiding place
+  without finding each other's socks.
 - A tie in pairs goes to the ferret with more socks stashed, and is otherwise shared. Nobody wins
   without a pair.
 - Steps aren't diagonal. Ferrets can share a square, and block neither the way nor the view.
@@ -49,18 +37,32 @@ The spec is a brief, so these were decided without the owner.
 - A refused command costs nothing. A raid on a known stash costs an action even if it finds nothing,
   and shows the raider all that's left there. Onlookers see only what comes out.
 - A sniff doesn't find an empty stash, but a stash that a ferret knows of stays known.
+- A sniff that I see another ferret make is noted against each stash that I then know of in that
+  hiding place, even an empty or pretended one, but not the sniffer's own. It teaches me of no stash,
+  and changes no sighting of a sock.
+- A line of `stashes` ends with "Sniffed by", after any "Known to". Each list has a name once, in the
+  order in which they were first noted, and a ferret can be in both.
 - A sock in a ferret's own mouth, or on the floor in its view, counts as seen in every round.
 - When a ferret looks where it remembers a sock and doesn't find it, the sighting is kept and marked.
 - Everyone is told whose turn it is, but not how many actions another ferret has taken.
 - From round 10 on, everyone is warned that a car is pulling up, whichever round is the last.
-- A turn ends after two minutes, even if its player rejoins.
-- A player who disconnects or quits keeps their ferret, whose turns are skipped at once. It still
-  sees, and its stashes still score. The key given at the start takes it back, even from a live
-  connection. A wrong key closes the connection.
-- A party is told of at most 30 joins, rejoins and departures a minute. Any more still happen, but
-  only the player who arrives is told.
+- During a game, a player is cut off when their connection ends in any way but `quit` or a takeover
+  by their key. The others are told, and for two minutes that player's turns aren't skipped. Being
+  cut off again after a rejoin starts a new wait.
+- A player who quits, or isn't back when the wait ends, has dropped out, and the others are told.
+  That player's turns, including one under way, are skipped at once.
+- A turn's clock runs on through a wait or a rejoin. The others are told that its player ran out of
+  time only if it runs out before the wait does. If both run out together, just that turn is lost.
+- An absent player's ferret still sees, and its stashes still score. The key given at the start takes
+  it back, even from a live connection. Whoever is away when the game ends loses their seat.
+- A stranger's wrong key closes the connection. Anyone in a party who tries a key, right or wrong, is
+  told "You're already in a party.", and nothing changes.
+- A party is told of at most 30 joins, rejoins, departures, cut-offs and dropouts a minute. Any more
+  still happen, but only the player who arrives is told.
 - Nobody can join a game that has begun. Afterward, those still connected can start another.
-- Games are kept only in memory, and one is dropped as soon as its last player disconnects.
+- Games are kept only in memory. One with nobody connected goes on, and keeps its party's name, until
+  it ends or nobody is being waited for. At most 1,000 such games are kept, and one more is dropped
+  at once.
 - Commands and names ignore case. A name is 1 to 12 ASCII letters or digits, and can't be "you" or
   "nobody".
 - A connection is closed after an hour's silence, a minute's pause within a line, a line over 256
