@@ -96,6 +96,7 @@ pub fn Lobby.run(edit self, edit tx: Tx, id: ClientId, command: Command) fails R
 }
 
 fn Lobby.rejoin(edit self, edit tx: Tx, id: ClientId, name: Name, key: Str) {
+  @check_not_in_party(id)  // This comes first, so that a wrong key can't cost a player their seat.
   seat = @parties.get(name)?.seat_for_key(key)
     else return @dismiss(edit tx, id, "That key doesn't fit any seat.")
 
@@ -106,8 +107,12 @@ fn Lobby.rejoin(edit self, edit tx: Tx, id: ClientId, name: Name, key: Str) {
 }
 
 fn Lobby.enter(edit self, id: ClientId, name: Name) {
-  if @is_in_party(id) { fail Refused { reason: "You're already in a party." } }
+  @check_not_in_party(id)
   @clients.at_to_edit(id).party = name
+}
+
+fn Lobby.check_not_in_party(self, id: ClientId) {
+  if @is_in_party(id) { fail Refused { reason: "You're already in a party." } }
 }
 
 fn Lobby.party_name(self, id: ClientId) -> Name {

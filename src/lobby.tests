@@ -112,8 +112,10 @@ test "whatever the others do for a minute, it fills little of a player's outbox"
 test "a connection that has been sent its last line can do nothing more" {
   var lobby = Lobby {}, tx = Tx.for_test()
   seats = lobby.start_game(edit tx)
-  (id, key) = seats[0]
-  match each("taken over", "quit", "wrong key", "too far behind") {
+  key = seats[0].1
+  cause = each("taken over", "quit", "wrong key", "too far behind")
+  id = if cause == "wrong key" { lobby.connect() } else { seats[0].0 }
+  match cause {
     "taken over" => lobby.run(edit tx, lobby.connect(), :rejoin("den", key))
     "quit" => lobby.run(edit tx, id, :quit)
     "wrong key" => lobby.run(edit tx, id, :rejoin("den", "0"))

@@ -251,6 +251,26 @@ test "a player can't take a second seat" with scenarios {
   })
 }
 
+test "a wrong key changes nothing for a player in a game" with scenarios {
+  with_server(() => {
+    order = start_game()
+    for party in ["den", "attic"] {
+      expect send(order[0], "rejoin {party} 00\n") == "You're already in a party.\n"
+    }
+
+    expect send(order[0], "look\n").ends_with("Round 1: your turn, with 3 actions left.\n")
+    expect receive(order[1]) == "" and receive(order[2]) == ""
+  })
+}
+
+test "a wrong key changes nothing for a player who is waiting for a game" with scenarios {
+  with_server(() => {
+    _ = join("ann")
+    expect send("ann", "rejoin den 00\n") == "You're already in a party.\n"
+    expect join("bob").ends_with("Here now: Ann, Bob.\n")
+  })
+}
+
 test "a player who stops reading is dropped, and doesn't hold up the game" with scenarios {
   with_server(() => {
     order = start_game()
