@@ -37,7 +37,7 @@ pair in one stash of yours then scores. Socks in your mouth don't count.
 | `sniff` | find every stash in this hiding place, and what's in it |
 | `lurk` | end your turn unseen from over two squares away, until you next act |
 | `wait` | end your turn |
-| `look`, `socks`, `stashes` | see the map, your last sighting of each sock, or the stashes that you know of and who you've seen using or watching them. These are free |
+| `look`, `socks`, `stashes` | see the map, your last sighting of each sock, or the stashes that you know of and who you've seen using, watching or sniffing them. These are free |
 
 To choose a sock, add `red` or `left red`, as in `raid bob left red`. When you see a stash used,
 you're told who else you can see watching. A lurker may have been watching too.

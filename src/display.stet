@@ -3,7 +3,7 @@ import ./game { View }
 import ./house { Cell, Column, Hideout, Row }
 import ./mind { Sighting }
 import ./narration { Narrator, capitalized, listed, sock_list, sock_name }
-import ./socks { Side, Sock }
+import ./socks { Seat, Side, Sock }
 import ./world
 
 // Draws the house, with the hiding places listed beside it.
@@ -76,17 +76,27 @@ fn recall(sighting: Sighting, narrator: Narrator) -> Text {
   "{narrator.place_phrase(sighting.place)} in round {sighting.round}{since}"
 }
 
-// Lists the stashes that the ferret knows of, and who else it knows to know.
+// Lists the stashes that the ferret knows of, who else it knows to know, and who it saw sniffing.
 pub fn stash_report(view: View, narrator: Narrator) -> Text {
   if view.mind.stashes.is_empty() { return "You know of no stashes." }
   var lines: List<Text> = ["The stashes that you know of, as you remember them:"]
-  for stash, witnesses in view.mind.stashes {
+  for stash, visitors in view.mind.stashes {
     contents = sock_list(view.mind.socks_at(:stashed(stash)))
-    others = witnesses.keys().filter(seat => seat != view.seat and seat != stash.owner)
-    names = others.map(seat => narrator.names[seat])
-    known_to = if names.is_empty() { "" } else { " Known to {listed(names)}." }
-    lines.push("  {capitalized(narrator.stash_name(stash))}: {contents}.{known_to}")
+    others = visitors.witnesses.keys().filter(seat => seat != view.seat and seat != stash.owner)
+    known_to = naming("Known to", others, narrator)
+    sniffed_by = naming("Sniffed by", visitors.sniffers.keys(), narrator)
+    lines.push("  {capitalized(narrator.stash_name(stash))}: {contents}.{known_to}{sniffed_by}")
   }
 
   lines.join("\n")
+}
+
+// A sentence to add to a line, such as " Known to Bob and Cy.", or nothing if there's nobody to
+// name.
+fn naming(opening: Str, seats: [Seat], narrator: Narrator) -> Text {
+  if seats.is_empty() {
+    ""
+  } else {
+    " {opening} {listed(seats.map(seat => narrator.names[seat]))}."
+  }
 }

@@ -1,7 +1,7 @@
 import ./game { Game }
 import ./helpers { ann, at, bob, cy, left, right }
 import ./socks { Place, Seat, Wish }
-import ./world { Ferret, World }
+import ./world { Action, Ferret, World }
 
 fn narrator(listener: Seat) -> Narrator { Narrator { listener, names: ["Ann", "Bob", "Cy"] } }
 
@@ -99,4 +99,68 @@ test "a sock that stays in view was last seen when the ferret left, and not when
   report = sock_report(game.view(ann), narrator(ann))
   expect report.contains(watched)
   expect report.contains("left red      in your stash under the sofa in round 1\n")
+}
+
+// Ann is at the sofa, carrying a sock. Cy can see her, and Bob is behind the sofa. It's her turn.
+fn before_stash() -> Game {
+  ferrets = ["d5", "c3", "h5"].map(name => Ferret { at: at(name) })
+  places = Map.of_pairs([(left(:red), Place.floor(at("d5")))])
+  var game = Game(World(ferrets, places), last_round: 9)
+  _ = game.act(ann, :pick_up(Wish {}))
+  game
+}
+
+// The others pass until it's this ferret's turn.
+fn Game.act_in_turn(edit self, seat: Seat, actions: [Action]) {
+  for action in actions {
+    while @turn.seat != seat { @pass(@turn.seat) }
+    _ = @act(seat, action)
+  }
+}
+
+fn stash_line(game: Game, seat: Seat) -> Text {
+  stash_report(game.view(seat), narrator(seat)).cut_last('\n').1?.trim() else panic("no stashes")
+}
+
+test "a ferret that was seen sniffing is listed once, whether the stash was real or pretended" {
+  var game = before_stash()
+  (action, contents) = each((Action.stash(Wish {}), "left red"), (:pretend(Wish {}), "nothing"))
+  game.act_in_turn(ann, [action])
+  game.act_in_turn(bob, [:run(at("d5")), :sniff, :sniff])
+  expect stash_line(game, ann)
+    == "Your stash under the sofa: {contents}. Known to Cy. Sniffed by Bob."
+  expect stash_line(game, cy) == "Ann's stash under the sofa: left red. Sniffed by Bob."
+}
+
+test "a sniff isn't listed if it came before the stash, wasn't seen, or was the owner's" {
+  var game = before_stash()
+  sniffing = each("before", "unseen", "by the owner")
+  if sniffing == "before" {
+    game.act_in_turn(bob, [:run(at("d5")), :sniff, :run(at("c3"))])
+  }
+
+  game.act_in_turn(ann, [:stash(Wish {})])
+  if sniffing == "by the owner" { game.act_in_turn(ann, [:sniff]) }
+  if sniffing == "unseen" {
+    game.act_in_turn(ann, [:run(at("d3"))])
+    game.act_in_turn(cy, [:run(at("i3"))])
+    game.act_in_turn(bob, [:run(at("d5")), :sniff, :sniff])
+  }
+
+  expect stash_line(game, ann) == "Your stash under the sofa: left red. Known to Cy."
+  expect stash_line(game, cy) == "Ann's stash under the sofa: left red."
+}
+
+test "sniffers are listed in the order that they were seen, and never to themselves" {
+  var game = before_stash()
+  game.act_in_turn(ann, [:stash(Wish {})])
+  game.act_in_turn(cy, [:run(at("d5")), :sniff])
+  expect stash_report(game.view(bob), narrator(bob)) == "You know of no stashes."
+  game.act_in_turn(bob, [:run(at("d5")), :sniff])
+  game.act_in_turn(cy, [:sniff, :raid(ann, Wish {})])
+  expect stash_line(game, ann)
+    == "Your stash under the sofa: nothing. Known to Cy and Bob. Sniffed by Cy and Bob."
+  expect stash_line(game, bob) == "Ann's stash under the sofa: nothing. Known to Cy. Sniffed by Cy."
+  expect stash_line(game, cy)
+    == "Ann's stash under the sofa: nothing. Known to Bob. Sniffed by Bob."
 }

@@ -35,7 +35,7 @@ pub type Game {
   claim every seat, memory in @minds { is_up_to_date(memory, seat, @world, @turn.round) }
   // Nothing that a player does can put off the humans' return.
   claim every method { @last_round == old @last_round }
-  // Nobody forgets a sock, a stash, or who they saw using or watching one.
+  // Nobody forgets a sock, a stash, or who they saw using, watching or sniffing one.
   claim every method {
     @minds.size == (old @minds).size
       and every seat, earlier in old @minds { mind.forgets_nothing(earlier, @minds[seat]) }
@@ -219,6 +219,24 @@ pub fn Game.act(edit self, actor: Seat, action: Action) -> List<Observation?> fa
         identical(@minds[seat], noticed)
       } else {
         identical(@minds[seat], noticed.in_new_round(@turn.round, seat, @world.ferrets[seat].at))
+      }
+    }
+  }
+
+  // A ferret is noted as a sniffer just when another sees it sniff where that one knows of a stash,
+  // which isn't the sniffer's own. What the stash holds makes no difference.
+  claim if succeeds {
+    every seat, earlier in old @minds {
+      every stash: Stash, sniffer: Seat {
+        mind.is_sniffer(sniffer, stash, @minds[seat])
+          == (mind.is_sniffer(sniffer, stash, earlier)
+            or (action is :sniff
+              and sniffer == actor
+              and sniffer != seat
+              and sniffer != stash.owner
+              and earlier.knows(stash)
+              and @world.ferrets[actor].at.hideout() == stash.hideout
+              and house.is_in_sight(@world.ferrets[seat].at, @world.ferrets[actor].at)))
       }
     }
   }

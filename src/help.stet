@@ -25,7 +25,7 @@ pub fn text() -> Text {
     At any time:
       look            the map, and what you can see
       socks           where you last saw each sock
-      stashes         the stashes that you know of, and who else knows
+      stashes         the stashes that you know of, who else knows, and who sniffed
       help, quit
 
     To get a game:

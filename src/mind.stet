@@ -1,5 +1,5 @@
 // What one ferret remembers. This module never sees the world, only what the ferret observed.
-import ./house { Cell }
+import ./house { Cell, Hideout }
 import ./senses { Area, Observation, Search }
 import ./socks { Place, Seat, Sock, Stash, Wish }
 import ./world { Deed }
@@ -8,10 +8,13 @@ import ./world { Deed }
 // since, and not found it.
 pub data Sighting { place: Place, round: Int, is_gone: Bool = false }
 
+// The ferrets that were seen using or watching a stash, and those that were seen sniffing there.
+// Each set is in the order that they were first seen.
+pub data Visitors { witnesses: Set<Seat> = Set(), sniffers: Set<Seat> = Set() }
+
 pub type Mind {
   pub readonly sightings: Map<Sock, Sighting> = Map(),
-  // Each stash that this ferret knows of, and the ferrets that it has seen using or watching it.
-  pub readonly stashes: Map<Stash, Set<Seat>> = Map(),
+  pub readonly stashes: Map<Stash, Visitors> = Map(),  // Each stash that this ferret knows of.
 }
 
 pub fn Mind.new() -> Mind { Mind {} }
@@ -91,6 +94,15 @@ pub spec fn records(observation: Observation, round: Int, before: Mind, after: M
           or (observation.deed.stash_used() == stash
             and (seat == observation.actor or observation.watchers.has(seat))))
     })
+    and (every stash: Stash, seat: Seat {
+      is_sniffer(seat, stash, after)
+        == (is_sniffer(seat, stash, before)
+          or (observation.deed == :sniffed(stash.hideout)
+            and observation.search is none
+            and before.knows(stash)
+            and seat == observation.actor
+            and seat != stash.owner))
+    })
 }
 
 pub spec fn forgets_nothing(before: Mind, after: Mind) -> Bool {
@@ -101,13 +113,19 @@ pub spec fn forgets_nothing(before: Mind, after: Mind) -> Bool {
       if before.knows(stash) { after.knows(stash) }
     })
     and every stash: Stash, seat: Seat {
-      if is_witness(seat, stash, before) { is_witness(seat, stash, after) }
+      (if is_witness(seat, stash, before) { is_witness(seat, stash, after) })
+        and (if is_sniffer(seat, stash, before) { is_sniffer(seat, stash, after) })
     }
 }
 
 // Whether the mind's ferret has seen `seat` using or watching the stash.
 spec fn is_witness(seat: Seat, stash: Stash, mind: Mind) -> Bool {
-  mind.stashes.get(stash) is some(witnesses) and witnesses.has(seat)
+  mind.stashes.get(stash) is some(visitors) and visitors.witnesses.has(seat)
+}
+
+// Whether the mind's ferret has noted `seat` as sniffing at the stash.
+pub spec fn is_sniffer(seat: Seat, stash: Stash, mind: Mind) -> Bool {
+  mind.stashes.get(stash) is some(visitors) and visitors.sniffers.has(seat)
 }
 
 spec fn sighting_after(
@@ -199,12 +217,23 @@ fn Mind.notice(edit self, observation: Observation, round: Int) {
 
   if sock_shown(observation) is some((sock, place)) { @sightings[sock] = Sighting { place, round } }
   if observation.deed.stash_used() is some(stash) {
-    edit witnesses = @stashes.get_or_insert(stash, Set())
+    edit witnesses = @stashes.get_or_insert(stash, Visitors {}).witnesses
     witnesses.add(observation.actor)
     witnesses.extend(observation.watchers)
   }
 
-  if observation.search is some(search) { @note_search(search, round) }
+  if observation.search is some(search) {
+    @note_search(search, round)
+  } else if observation.deed is :sniffed(hideout) {
+    @note_sniffer(observation.actor, hideout)  // A ferret's own sniff comes with a search.
+  }
+}
+
+// An onlooker can't tell what a sniff found, so even an empty or pretended stash is marked.
+fn Mind.note_sniffer(edit self, sniffer: Seat, hideout: Hideout) {
+  for stash, edit visitors in @stashes {
+    if stash.hideout == hideout and stash.owner != sniffer { visitors.sniffers.add(sniffer) }
+  }
 }
 
 // The sock that a deed put on show, and where it seemed to end up.
@@ -237,6 +266,7 @@ pub fn Mind.note_search(edit self, search: Search, round: Int) {
 
   claim every stash: Stash, seat: Seat {
     is_witness(seat, stash, self) == is_witness(seat, stash, old self)
+      and is_sniffer(seat, stash, self) == is_sniffer(seat, stash, old self)
   }
 
   for _, edit sighting in @sightings {
@@ -245,6 +275,6 @@ pub fn Mind.note_search(edit self, search: Search, round: Int) {
 
   for sock, place in search.found {
     @sightings[sock] = Sighting { place, round }
-    if place is :stashed(stash) and not @knows(stash) { @stashes[stash] = Set() }
+    if place is :stashed(stash) and not @knows(stash) { @stashes[stash] = Visitors {} }
   }
 }

@@ -216,6 +216,17 @@ test "nothing that the others can read tells a pretended stash from a real one" 
   expect stash_count >= 3
 }
 
+test "a sniff that finds a stash empty reads to an onlooker like one that finds it full" {
+  var real = sofa_party(), pretended = sofa_party()
+  _ = real.enter(ann, "take; stash; wait")
+  _ = pretended.enter(ann, "take; pretend; wait")
+  for line in ["wait", "go sofa", "sniff"] {
+    expect real.all_that_shows(line)[bob] == pretended.all_that_shows(line)[bob]
+  }
+
+  expect pretended.report(ClientId(bob), :stashes).ends_with(": left red. Sniffed by Cy.")
+}
+
 // Works out every line that each player should be sent, from that player's own observations and
 // view, and from what the rules make public. It shares the game and the wording of those with the
 // party, but not the choice of who is told what.
