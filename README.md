@@ -42,6 +42,10 @@ pair in one stash of yours then scores. Socks in your mouth don't count.
 To choose a sock, add `red` or `left red`, as in `raid bob left red`. When you see a stash used,
 you're told who else you can see watching. A lurker may have been watching too.
 
+If you're cut off, connect again and type the `rejoin` line that you were given at the start. The
+game waits two minutes for you, though a turn still ends after its own two minutes. After that, or
+if you `quit`, your turns are skipped until you rejoin.
+
 ## What's proved
 
 These hold for every position and every action. They say nothing of a command that panics, which is

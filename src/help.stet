@@ -1,6 +1,6 @@
 // The rules and commands, as a player reads them.
 import ./game { actions_per_turn, max_rounds, min_rounds }
-import ./party { turn_limit }
+import ./party { turn_limit, wait_limit }
 import ./senses { lurker_range }
 import ./world { max_carried, max_ferrets, min_ferrets, steps_per_run }
 
@@ -31,6 +31,7 @@ pub fn text() -> Text {
     To get a game:
       join PARTY NAME   gather {min_ferrets} to {max_ferrets} players under any party name
       start             begin the game
-      rejoin PARTY KEY  take back your ferret after you were cut off
+      rejoin PARTY KEY  take back your ferret after you were cut off; the game
+                        waits {wait_limit.seconds()} seconds for you, and then skips your turns
     """
 }

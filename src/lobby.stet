@@ -46,7 +46,10 @@ pub fn Lobby.connect(edit self) -> ClientId {
 // This is safe to repeat, as a cleanup has to be.
 pub fn Lobby.disconnect(edit self, edit tx: Tx, id: ClientId) {
   client = @clients.get(id) else return
-  if client.party is some(name) { @change_party(edit tx, name, party => party.leave(id)) }
+  if client.party is some(name) {
+    @change_party(edit tx, name, party => party.cut_off(id, Clock.monotonic()))
+  }
+
   @clients.remove(id)
 }
 
@@ -91,8 +94,15 @@ pub fn Lobby.run(edit self, edit tx: Tx, id: ClientId, command: Command) fails R
     :show(report) => @tell(edit tx, id, @parties.at(@party_name(id)).report(id, report))
     :play(move) => @change_party(edit tx, @party_name(id), party => party.play(id, move))
     :help => @tell(edit tx, id, help.text())
-    :quit => @dismiss(edit tx, id, "Goodbye.")
+    :quit => @quit(edit tx, id)
   }
+}
+
+// The player leaves at once, so that the end of the connection isn't taken for being cut off.
+fn Lobby.quit(edit self, edit tx: Tx, id: ClientId) {
+  @dismiss(edit tx, id, "Goodbye.")
+  name = @clients.at_to_edit(id).party.take() else return
+  @change_party(edit tx, name, party => party.leave(id))
 }
 
 fn Lobby.rejoin(edit self, edit tx: Tx, id: ClientId, name: Name, key: Str) {
@@ -135,25 +145,26 @@ fn Lobby.change_party<R: Owned, E>(
 }
 
 // Keeps every game moving, until it's canceled.
-pub fn enforce_turn_limits() {
+pub fn enforce_time_limits() {
   while tasks.sleep(1s) is :woke {
     now = Clock.monotonic()
     overdue = shared_state.read(
       Shared,
-      state => state.parties.keys_where((_, party) => party.is_turn_overdue(now)),
+      state => state.parties.keys_where((_, party) => party.is_overdue(now)),
     )
     for name in overdue {
-      tasks.isolated(() => skip_overdue_turn(name, now)) catch why {
-        Log.line("couldn't end an overdue turn: {why}")
+      tasks.isolated(() => enforce_on_party(name, now)) catch why {
+        Log.line("couldn't end an overdue turn or wait: {why}")
       }
     }
   }
 }
 
-// The player may have moved, or the party may have left, since the turn was found to be overdue.
-fn skip_overdue_turn(name: Name, now: MonotonicTime) {
+// A player may have moved or rejoined, or the party may have left, since it was found to be
+// overdue.
+fn enforce_on_party(name: Name, now: MonotonicTime) {
   shared_state.change(Shared, (state, tx) => {
     if not state.parties.has(name) { return }
-    state.change_party(edit tx, name, party => party.skip_overdue_turn(now))
+    state.change_party(edit tx, name, party => party.enforce_time_limits(now))
   })
 }

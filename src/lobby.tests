@@ -40,7 +40,7 @@ test "a connection that lost its seat can't move that ferret, or make it drop ou
 }
 
 test "a turn that was found overdue is let be if its party has since left" with Shared = new() {
-  skip_overdue_turn("den", Clock.monotonic())
+  enforce_on_party("den", Clock.monotonic())
   expect shared_state.read(Shared, state => state.parties.is_empty())
 }
 

@@ -23,7 +23,7 @@ fn main() {
       port => Console.line("listening on {address.line_with_port(port)}"),
       connection => talk.handle_connection(edit connection),
       talk.send_goodbye,
-      background: lobby.enforce_turn_limits,
+      background: lobby.enforce_time_limits,
     )
     if not has_listened { tasks.quit(1) }
   }

@@ -2,6 +2,7 @@
 // race can be repeated. A player's connection has that player's name.
 import tasks
 import server/scenarios { checkpoint, close, send_sigterm, wait, write_bytes }
+import ./narration { capitalized }
 
 fn with_server(scenario: fn()) {
   scenarios.run(main, settings: ["--listen", "127.0.0.1:8090"], scenario)
@@ -35,6 +36,7 @@ test "help is there before joining" with scenarios {
     text = send("ann", "help\n")
     expect text.contains("A turn is 3 actions, and ends after 120 seconds.")
     expect text.contains("pretend SOCK")
+    expect text.contains("waits 120 seconds for you")
   })
 }
 
@@ -223,7 +225,7 @@ test "a player who is cut off can come back to the same ferret" with scenarios {
     (second, rejoin) = seats[1]
     memory = send(second, "socks\n")
     close(second)
-    expect receive(seats[0].0).contains("has dropped out")
+    expect receive(seats[0].0) == cut_off_notice(second)
     expect send("new", rejoin).contains("@ you")
     expect send("new", "socks\n") == memory
     _ = send(seats[0].0, "wait\n")
@@ -271,15 +273,18 @@ test "a wrong key changes nothing for a player who is waiting for a game" with s
   })
 }
 
-test "a player who stops reading is dropped, and doesn't hold up the game" with scenarios {
+test "a player who stops reading is cut off, and holds up the game for just their turn"
+    with scenarios {
   with_server(() => {
     order = start_game()
     _ = write_bytes(order[0], "help\n".repeat(500), 0s)
     expect send(order[1], "look\n").contains("@ you")
     wait(90s)
-    news = receive(order[1])
-    expect news.contains("has dropped out")
-    expect news.ends_with("Round 1: your turn, with 3 actions left.\n")
+    expect receive(order[1]) == cut_off_notice(order[0])
+    wait(30s)
+    expect receive(order[1]).ends_with("Round 1: your turn, with 3 actions left.\n")
+    wait(1m)
+    expect receive(order[1]) == dropout_notice(order[0])
   })
 }
 
@@ -336,5 +341,119 @@ test "a connection that has lost its seat can't knock out the one that took it" 
       () => tasks.all(() => send(first, rejoin.repeat(200)), () => send("new", rejoin)),
     )
     expect send("new", "lurk\n").starts_with("You slink")
+  })
+}
+
+fn cut_off_notice(name: Str) -> Text {
+  "{capitalized(name)} has been cut off, and has two minutes to come back.\n"
+}
+
+fn dropout_notice(name: Str) -> Text {
+  "{capitalized(name)} has dropped out, and that ferret dozes where it is.\n"
+}
+
+fn turn_notice(round: Int, name: Str) -> Text { "Round {round}: {capitalized(name)}'s turn.\n" }
+
+// A game that has just begun, with its players in the order of play.
+data Match { names: List<Text>, rejoins: List<Text>, began: MonotonicTime }
+
+fn start_match() -> Match {
+  seats = start_game_with_keys()
+  Match {
+    names: seats.map(((name, _)) => name),
+    rejoins: seats.map(((_, rejoin)) => rejoin),
+    began: Clock.monotonic(),
+  }
+}
+
+fn Match.wait_until(self, time: Duration) { wait(@began + time - Clock.monotonic()) }
+
+// Returns what arrives within a second or two of that time, and checks that nothing came earlier.
+fn Match.news_at(self, time: Duration, connection: Str) -> Text {
+  @wait_until(time - 2s)
+  expect receive(connection) == ""
+  @wait_until(time + 2s)
+  receive(connection)
+}
+
+test "a player who is cut off keeps the turn, and the actions that were left" with scenarios {
+  with_server(() => {
+    game = start_match()
+    is_at_sofa = send(game.names[0], "look\n").contains("(the sofa)")
+    _ = send(game.names[0], if is_at_sofa { "go bed\n" } else { "go sofa\n" })
+    for name in game.names[1..] { _ = receive(name) }
+    close(game.names[0])
+    for name in game.names[1..] { expect receive(name) == cut_off_notice(game.names[0]) }
+    expect send(game.names[1], "wait\n") == "It isn't your turn.\n"
+    game.wait_until(5s)
+    expect send("new", game.rejoins[0]).ends_with("Round 1: your turn, with 2 actions left.\n")
+  })
+}
+
+test "players who don't come back drop out after two minutes, and keep their keys" with scenarios {
+  with_server(() => {
+    game = start_match()
+    [first, second, third] = game.names else panic("there are three")
+    game.wait_until(1s)
+    close(second)
+    close(third)
+    game.wait_until(10s)
+    expect send(first, "wait\n").ends_with(turn_notice(1, second))
+    news = game.news_at(121s, first)
+    expect news.starts_with("{dropout_notice(second)}{dropout_notice(third)}\n")
+    expect news.ends_with("Round 2: your turn, with 3 actions left.\n")
+    expect send(first, "wait\n").ends_with("Round 3: your turn, with 3 actions left.\n")
+    expect send("new", game.rejoins[1]).ends_with(turn_notice(3, first))
+  })
+}
+
+test "being cut off again starts a new wait, but not a new turn" with scenarios {
+  with_server(() => {
+    game = start_match()
+    [first, second, third] = game.names else panic("there are three")
+    game.wait_until(90s)
+    close(first)
+    game.wait_until(95s)
+    _ = send("new", game.rejoins[0])
+    game.wait_until(100s)
+    close("new")
+    game.wait_until(101s)
+    expect receive(third).count(cut_off_notice(first)) == 2
+    expect game.news_at(120s, third)
+      == "{capitalized(first)} ran out of time.\n{turn_notice(1, second)}"
+
+    game.wait_until(130s)
+    _ = send(second, "wait\n")
+    expect send(third, "wait\n").ends_with(turn_notice(2, first))
+    expect game.news_at(220s, third) == dropout_notice(first) + turn_notice(2, second)
+  })
+}
+
+test "a player who quits isn't waited for" with scenarios {
+  with_server(() => {
+    [first, second, third] = start_game() else panic("there are three")
+    expect send(first, "quit\n") == "Goodbye.\n"
+    expect receive(third) == dropout_notice(first) + turn_notice(1, second)
+    for name in [second, third] { _ = send(name, "quit\n") }
+    expect join("di").ends_with("\nDi joins. Here now: Di.\n")
+  })
+}
+
+test "a player whose connection the server ends is waited for too" with scenarios {
+  with_server(() => {
+    order = start_game()
+    _ = send(order[0], each("{"x".repeat(300)}\n", "loo"))
+    wait(65s)
+    expect receive(order[1]) == cut_off_notice(order[0])
+  })
+}
+
+test "a takeover starts no wait" with scenarios {
+  with_server(() => {
+    game = start_match()
+    _ = send("new", game.rejoins[2])
+    wait(130s)
+    news = receive(game.names[0])
+    expect news.contains("is back.") and not news.contains("cut off") and not news.contains("dozes")
   })
 }

@@ -14,6 +14,7 @@ import ./socks { Seat, Wish }
 import ./world { Action, FerretCount, max_ferrets, min_ferrets }
 
 pub const turn_limit = 2m
+pub const wait_limit = 2m  // How long a game waits for a player who is cut off.
 
 // How many comings and goings a party is told of. They cost nothing and needn't wait for a turn, so
 // without a limit anyone could send the others more news than they can keep up with.
@@ -24,9 +25,24 @@ pub type ClientId = distinct Int
 
 pub data Message { to: ClientId, text: Text }
 
-// A player who drops out of a game has no client, and keeps the seat until the game ends. Whoever
-// has the key can take it back.
-data Player { name: Name, client: ClientId?, key: Text }
+// A player who is cut off is being waited for. Only one who has dropped out has turns skipped.
+type Presence = connected(ClientId) | cut_off(since: MonotonicTime) | dropped_out
+
+// An absent player keeps the seat until the game ends. Whoever has the key can take it back.
+data Player { name: Name, presence: Presence, key: Text }
+
+fn Player.client(self) -> ClientId? {
+  if @presence is :connected(client) { client } else { none }
+}
+
+// When the game stops waiting for this player, if it's waiting.
+fn Player.wait_deadline(self) -> MonotonicTime? {
+  if @presence is :cut_off(since) { since + wait_limit } else { none }
+}
+
+fn Player.is_overdue(self, now: MonotonicTime) -> Bool {
+  @wait_deadline() is some(deadline) and deadline <= now
+}
 
 pub type Party {
   name: Name,
@@ -65,12 +81,12 @@ spec fn has_moved_on(before: Party, after: Party) -> Bool {
 spec fn Party.has_turn(self, client: ClientId) -> Bool {
   @game is some(running)
     and @players.get(running.turn.seat) is some(player)
-    and player.client == client
+    and player.presence == :connected(client)
 }
 
 pub fn Party.new(name: Name) -> Party { Party { name } }
 
-pub fn Party.is_deserted(self) -> Bool { @players.all(player => player.client is none) }
+pub fn Party.is_deserted(self) -> Bool { @players.all(player => player.client() is none) }
 
 // Returns what the players have to be sent, in order.
 pub fn Party.take_messages(edit self) -> List<Message> { replace(edit @outgoing, []) }
@@ -85,10 +101,11 @@ pub fn Party.join(edit self, client: ClientId, name: Name) {
     fail Refused { reason: "That name is taken." }
   }
 
-  @players.push(Player { name, client, key: codec.hex(Random.bytes(16)) })
+  @players.push(Player { name, presence: :connected(client), key: codec.hex(Random.bytes(16)) })
   @tell_of_presence("{capitalized(name)} joins. {@roll_call()}", arrival: @players.size - 1)
 }
 
+// For a player who leaves on purpose, and so isn't waited for.
 pub fn Party.leave(edit self, client: ClientId) {
   claim if not (old self).has_turn(client) { identical(@game, old @game) }
 
@@ -99,9 +116,20 @@ pub fn Party.leave(edit self, client: ClientId) {
     return @tell_of_presence("{name} leaves. {@roll_call()}")
   }
 
-  @players[seat].client = none
-  @tell_of_presence("{name} has dropped out, and that ferret dozes where it is.")
+  @drop_out(seat)
   if @game?.turn.seat == seat { @skip_turn() }
+}
+
+pub fn Party.cut_off(edit self, client: ClientId, now: MonotonicTime) {
+  if @game is none { return @leave(client) }
+  seat = @seat_of(client)
+  @players[seat].presence = :cut_off(now)
+  @tell_of_presence("{@names()[seat]} has been cut off, and has two minutes to come back.")
+}
+
+fn Party.drop_out(edit self, seat: Seat) {
+  @players[seat].presence = :dropped_out
+  @tell_of_presence("{@names()[seat]} has dropped out, and that ferret dozes where it is.")
 }
 
 pub fn Party.seat_for_key(self, key: Str) -> Seat? {
@@ -113,7 +141,8 @@ pub fn Party.seat_for_key(self, key: Str) -> Seat? {
 pub fn Party.rejoin(edit self, client: ClientId, seat: Seat) -> ClientId? {
   claim identical(@game, old @game)
 
-  previous = replace(edit @players[seat].client, client)
+  previous = @players[seat].client()
+  @players[seat].presence = :connected(client)
   @tell_of_presence("{@names()[seat]} is back.", arrival: seat)
   @tell(seat, if @game is none { @roll_call() } else { @report(client, :look) })
   previous
@@ -232,20 +261,39 @@ fn Party.action_for(self, view: View, move: Move) -> Action? {
   }
 }
 
-pub fn Party.is_turn_overdue(self, now: MonotonicTime) -> Bool {
-  @turn_began is some(began) and now - began >= turn_limit
+// Whether the turn, or the wait for any player, has run out.
+pub fn Party.is_overdue(self, now: MonotonicTime) -> Bool {
+  (@turn_began is some(began) and now - began >= turn_limit)
+    or @players.any(player => player.is_overdue(now))
 }
 
-pub fn Party.skip_overdue_turn(edit self, now: MonotonicTime) {
+pub fn Party.enforce_time_limits(edit self, now: MonotonicTime) {
   claim if old @turn_began is some(began) and now - began >= 2m {
     has_moved_on(old self, self)
-  } else {
+  } else if not (old @players).any(
+    player => player.presence is :cut_off(since) and now - since >= 2m
+  ) {
     identical(self, old self)
   }
 
-  if not @is_turn_overdue(now) { return }
-  @tell_everyone("{@names()[@running_game().turn.seat]} ran out of time.")
-  @skip_turn()
+  if not @is_overdue(now) { return }
+  mover = @running_game().turn.seat
+  is_out_of_time = @is_out_of_time(now)
+  if is_out_of_time { @tell_everyone("{@names()[mover]} ran out of time.") }
+
+  // Waits end before the turn moves on, so that it never goes to a player who is about to drop out.
+  for seat in 0..@players.size {
+    if @players[seat].is_overdue(now) { @drop_out(seat) }
+  }
+
+  if is_out_of_time or @players[mover].presence is :dropped_out { @skip_turn() }
+}
+
+// Whether the turn's clock has run out, and did so before any wait for its player.
+fn Party.is_out_of_time(self, now: MonotonicTime) -> Bool {
+  deadline = (@turn_began else return false) + turn_limit
+  wait_deadline = @players[@running_game().turn.seat].wait_deadline()
+  deadline <= now and deadline < (wait_deadline else MonotonicTime.distant_future())
 }
 
 fn Party.skip_turn(edit self) {
@@ -266,7 +314,8 @@ fn Party.begin_turn(edit self) {
       and (now.turn == was.turn or now.turn.is_after(was.turn))
   }
 
-  while not @running_game().is_over() and @players[@running_game().turn.seat].client is none {
+  while not @running_game().is_over()
+      and @players[@running_game().turn.seat].presence is :dropped_out {
     @pass_current_turn()
   }
 
@@ -283,7 +332,7 @@ fn Party.begin_turn(edit self) {
 fn Party.finish(edit self, announcement: Str) {
   @game = none
   @turn_began = none
-  @players.retain(player => player.client is not none)
+  @players.retain(player => player.client() is not none)
   @tell_everyone("\n{announcement}\n{@roll_call()}")
 }
 
@@ -310,7 +359,7 @@ fn Party.prompt(self, listener: Seat) -> Text {
 }
 
 fn Party.seat_of(self, client: ClientId) -> Seat {
-  @players.find_where(player => player.client == client) else panic("the client is in this party")
+  @players.find_where(player => player.client() == client) else panic("the client is in this party")
 }
 
 fn Party.names(self) -> List<Text> { @players.map(player => capitalized(player.name)) }
@@ -323,7 +372,7 @@ fn Party.roll_call(self) -> Text {
 }
 
 fn Party.tell(edit self, seat: Seat, text: Str) {
-  if @players[seat].client is some(to) { @outgoing.push(Message { to, text }) }
+  if @players[seat].client() is some(to) { @outgoing.push(Message { to, text }) }
 }
 
 // Tells of a coming or going. Past the limit, only the player who arrives is told.

@@ -119,11 +119,62 @@ test "a player who moves just as time runs out doesn't cost the next one a turn"
   var party = sofa_party()
   _ = tasks.sleep(2m)
   found_overdue_at = Clock.monotonic()
-  expect party.is_turn_overdue(found_overdue_at)
+  expect party.is_overdue(found_overdue_at)
   _ = party.enter(ann, "wait")
-  party.skip_overdue_turn(found_overdue_at)
+  party.enforce_time_limits(found_overdue_at)
   expect party.take_messages().is_empty()
   expect party.running_game().turn == Turn { round: 1, seat: bob }
+}
+
+const ann_is_cut_off = "Ann has been cut off, and has two minutes to come back.\n"
+const ann_drops_out = "Ann has dropped out, and that ferret dozes where it is.\n"
+
+test "a turn and a wait that run out by the same check cost just one turn" {
+  var party = sofa_party()
+  (delay, timeout) = each((0s, ""), (300ms, "Ann ran out of time.\n"))
+  _ = tasks.sleep(delay)
+  party.cut_off(ClientId(ann), Clock.monotonic())
+  _ = tasks.sleep(2m)
+  for _ in 0..2 { party.enforce_time_limits(Clock.monotonic()) }
+  expect party.heard()[cy] == "{ann_is_cut_off}{timeout}{ann_drops_out}Round 1: Bob's turn.\n"
+}
+
+test "a wait lasts two whole minutes" {
+  var party = sofa_party()
+  now = Clock.monotonic()
+  party.cut_off(ClientId(ann), now)
+  party.enforce_time_limits(now + 2m - 1ms)
+  expect party.heard()[cy] == ann_is_cut_off
+}
+
+test "a player who is being waited for when the game ends loses the seat" {
+  var party = sofa_party(last_round: 1)
+  key = party.players[ann].key
+  _ = party.enter(ann, "wait")
+  party.cut_off(ClientId(ann), Clock.monotonic())
+  _ = party.enter(bob, "wait")
+  expect party.enter(cy, "wait")[cy].ends_with("Here now: Bob, Cy.\n")
+  expect party.seat_for_key(key) is none
+  expect not party.is_overdue(Clock.monotonic() + 1h)
+}
+
+test "both notices of a wait count toward the 30 a minute, and past that it still takes effect" {
+  var party = sofa_party()
+  _ = party.enter(ann, "wait")
+  party.cut_off(ClientId(ann), Clock.monotonic())
+  _ = tasks.sleep(100s)
+  _ = party.enter(bob, "wait")
+  for _ in 0..20 {
+    _ = party.rejoin(ClientId(cy), cy)
+    party.cut_off(ClientId(cy), Clock.monotonic())
+  }
+
+  _ = tasks.sleep(20s)
+  party.enforce_time_limits(Clock.monotonic())
+  expect party.heard()[bob]
+    == "Cy is back.\nCy has been cut off, and has two minutes to come back.\n".repeat(15)
+  _ = party.rejoin(ClientId(cy), cy)
+  expect party.enter(cy, "wait")[cy].ends_with("Round 2: Bob's turn.\n")
 }
 
 const cast: List<Text> = ["ann", "bob", "cy", "di", "ed"]
@@ -230,7 +281,15 @@ test "a sniff that finds a stash empty reads to an onlooker like one that finds 
 // Works out every line that each player should be sent, from that player's own observations and
 // view, and from what the rules make public. It shares the game and the wording of those with the
 // party, but not the choice of who is told what.
-type Referee { game: Game, is_here: List<Bool>, news: List<Text>, turn_age: Duration = 0s }
+type Referee {
+  game: Game,
+  is_here: List<Bool>,
+  news: List<Text>,
+  turn_age: Duration = 0s,
+  wait_ages: Map<Seat, Duration> = Map(),  // Each player who is being waited for.
+}
+
+fn Referee.has_turns(self, seat: Seat) -> Bool { @is_here[seat] or @wait_ages.has(seat) }
 
 fn Referee.name(self, seat: Seat) -> Text { capitalized(cast[seat]) }
 
@@ -267,7 +326,7 @@ fn Referee.report(self, seat: Seat, report: Report) -> Text {
 }
 
 fn Referee.begin_turn(edit self) {
-  while not @game.is_over() and not @is_here[@game.turn.seat] { @game.pass(@game.turn.seat) }
+  while not @game.is_over() and not @has_turns(@game.turn.seat) { @game.pass(@game.turn.seat) }
   @turn_age = 0s
   if @game.final_world() is some(final) {
     names = @narrator(0).names
@@ -286,6 +345,27 @@ fn Referee.end_turn(edit self, seat: Seat) {
   @begin_turn()
 }
 
+fn Referee.drop_out(edit self, seat: Seat) {
+  @is_here[seat] = false
+  _ = @wait_ages.swap_remove(seat)
+  @announce("{@name(seat)} has dropped out, and that ferret dozes where it is.")
+}
+
+fn Referee.let_time_pass(edit self, time: Duration) {
+  mover = @game.turn.seat
+  @turn_age += time
+  for _, edit age in @wait_ages { age += time }
+  if @turn_age >= 2m and @turn_age > (@wait_ages.get(mover) else 0s) {
+    @announce("{@name(mover)} ran out of time.")
+  }
+
+  for seat in 0..@is_here.size {
+    if @wait_ages.get(seat) is some(age) and age >= 2m { @drop_out(seat) }
+  }
+
+  if @turn_age >= 2m or not @has_turns(mover) { @end_turn(mover) }
+}
+
 fn Referee.act(edit self, actor: Seat, action: Action) {
   for seat, observed in @game.act(actor, action) {
     if observed is some(observation) { @tell(seat, @narrator(seat).narrate(observation)) }
@@ -302,27 +382,30 @@ fn Referee.act(edit self, actor: Seat, action: Action) {
 fn take_random_step(edit party: Party, edit referee: Referee, edit rng: random.Rng) {
   mover = referee.game.turn.seat
   seat = if rng.below(4) == 0 { rng.below(referee.is_here.size) } else { mover }
-  kind = rng.below(30)
-  if kind == 0 or not referee.is_here[seat] {
+  kind = rng.below(32)
+  can_leave = referee.is_here[seat] and referee.is_here.count(is_here => is_here) > 1
+  if kind == 0 or (not referee.is_here[seat] and kind >= 20) {
     _ = party.rejoin(ClientId(seat), seat)
     referee.is_here[seat] = true
+    _ = referee.wait_ages.swap_remove(seat)
     referee.announce("{referee.name(seat)} is back.")
     referee.tell(seat, referee.look(seat))
-  } else if kind == 1 and referee.is_here.count(is_here => is_here) > 1 {
+  } else if kind == 1 and can_leave {
     party.leave(ClientId(seat))
-    referee.is_here[seat] = false
-    referee.announce("{referee.name(seat)} has dropped out, and that ferret dozes where it is.")
+    referee.drop_out(seat)
     if seat == mover { referee.end_turn(seat) }
-  } else if kind <= 5 {
-    _ = tasks.sleep(1m)
-    party.skip_overdue_turn(Clock.monotonic())
-    referee.turn_age += 1m
-    if referee.turn_age == 2m {
-      referee.announce("{referee.name(mover)} ran out of time.")
-      referee.end_turn(mover)
-    }
+  } else if kind <= 3 and can_leave {
+    party.cut_off(ClientId(seat), Clock.monotonic())
+    referee.is_here[seat] = false
+    referee.wait_ages[seat] = 0s
+    referee.announce("{referee.name(seat)} has been cut off, and has two minutes to come back.")
+  } else if kind <= 7 or not referee.is_here[seat] {
+    time = [30s, 1m, 90s][rng.below(3)]
+    _ = tasks.sleep(time)
+    party.enforce_time_limits(Clock.monotonic())
+    referee.let_time_pass(time)
   } else {
-    line = if kind == 6 { "wait" } else { random_move(edit rng) }
+    line = if kind == 8 { "wait" } else { random_move(edit rng) }
     some(:play(move)) = command.parse(line) else panic("not a move: {line}")
     action = party.action_for(referee.game.view(seat), move) catch _ { return }
     party.play(ClientId(seat), move) catch _ { return }
