@@ -1,7 +1,7 @@
 // The state that all connections share: the parties, and each client's outbox. A change runs on a
 // draft, so if it fails or panics, the state stays as it was and the other connections carry on.
 //
-// A party lasts only while it has a client, so the listener's limit on connections bounds all this.
+// The listener's limit on connections bounds all this, apart from the games with nobody connected.
 import random
 import shared_state { SharedState, Table, Tx, Visitor }
 import tasks
@@ -10,6 +10,7 @@ import ./help
 import ./party { ClientId, Party }
 
 pub const max_outbox_size = 64 << 10  // A client that falls further behind is disconnected.
+const max_unattended = 1000           // How many games are kept with nobody connected.
 
 const output_added = tasks.Notify.new()
 
@@ -24,6 +25,7 @@ pub type Lobby {
   clients: Table<ClientId, Client> = Table(),
   parties: Table<Name, Party> = Table(),
   connection_count: Int = 0,
+  unattended_count: Int = 0,  // Only change_party keeps this in step with `parties`.
 }
 
 fn Lobby.visit_tables(edit self, edit visitor: Visitor) {
@@ -129,7 +131,7 @@ fn Lobby.party_name(self, id: ClientId) -> Name {
   @clients.at(id).party else fail Refused { reason: "First type: join PARTY NAME" }
 }
 
-// Changes a party, and delivers what it has to say.
+// Changes a party, delivers what it has to say, and drops it if it isn't to be kept.
 fn Lobby.change_party<R: Owned, E>(
   edit self,
   edit tx: Tx,
@@ -137,9 +139,16 @@ fn Lobby.change_party<R: Owned, E>(
   change: fn(edit Party) -> R fails E,
 ) -> R {
   edit party = @parties.at_to_edit(name)
+  was_unattended = party.is_unattended()
   outcome = change(edit party)
   messages = party.take_messages()
-  if party.is_deserted() { @parties.remove(name) }
+  if was_unattended { @unattended_count -= 1 }
+  if party.is_unattended() and @unattended_count < max_unattended {
+    @unattended_count += 1
+  } else if party.is_unattended() or party.is_deserted() {
+    @parties.remove(name)
+  }
+
   for message in messages { @tell(edit tx, message.to, message.text) }
   outcome
 }

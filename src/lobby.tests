@@ -10,13 +10,19 @@ test "a client that doesn't read is cut off, and its outbox stops growing" {
   expect outbox.text.size < max_outbox_size + 100
 }
 
-test "nothing is left once everyone has gone, even if a cleanup runs twice" {
+fn Lobby.check_clocks(edit self, edit tx: Tx, name: Name, now: MonotonicTime) {
+  @change_party(edit tx, name, party => party.enforce_time_limits(now))
+}
+
+test "nothing is left once everyone has gone and any wait is over, even if a cleanup runs twice" {
   var lobby = Lobby {}, tx = Tx.for_test()
   ids = List.filled_by(3, _ => lobby.connect())
   for i, id in ids { lobby.run(edit tx, id, :join("den", Name("ferret{i}"))) }
-  if each(false, true) { lobby.run(edit tx, ids[0], :start) }
+  has_started = each(false, true)
+  if has_started { lobby.run(edit tx, ids[0], :start) }
   for id in ids + ids { lobby.disconnect(edit tx, id) }
-  expect lobby.clients.is_empty() and lobby.parties.is_empty()
+  if has_started { lobby.check_clocks(edit tx, "den", Clock.monotonic() + 2m) }
+  expect lobby.clients.is_empty() and lobby.parties.is_empty() and lobby.unattended_count == 0
 }
 
 test "a connection that lost its seat can't move that ferret, or make it drop out" {
@@ -44,19 +50,19 @@ test "a turn that was found overdue is let be if its party has since left" with 
   expect shared_state.read(Shared, state => state.parties.is_empty())
 }
 
-// Starts a game in the party "den", and returns each player's connection and key, in the order of
-// play. Their outboxes are left empty.
-fn Lobby.start_game(edit self, edit tx: Tx) -> List<(ClientId, Text)> {
+// Starts a game, and returns each player's connection and key, in the order of play. Their outboxes
+// are left empty.
+fn Lobby.start_game(edit self, edit tx: Tx, name: Name = "den") -> List<(ClientId, Text)> {
   ids = List.filled_by(3, _ => @connect())
-  for i, id in ids { @run(edit tx, id, :join("den", Name("ferret{i}"))) }
+  for i, id in ids { @run(edit tx, id, :join(name, Name("ferret{i}"))) }
   @run(edit tx, ids[0], :start)
   var seats = List<(ClientId, Text)>()
   for id in ids {
     opening = @take_outbox(id).text
-    seats.push((id, copy (opening.cut_text("rejoin den ").1 else panic("no key")).cut('\n').0))
+    seats.push((id, copy (opening.cut_text("rejoin {name} ").1 else panic("no key")).cut('\n').0))
   }
 
-  seats.sorted_by(((_, key)) => @parties.at("den").seat_for_key(key) else panic("a key fits"))
+  seats.sorted_by(((_, key)) => @parties.at(name).seat_for_key(key) else panic("a key fits"))
 }
 
 test "a player who keeps rejoining can't get the others disconnected" {
@@ -127,4 +133,60 @@ test "a connection that has been sent its last line can do nothing more" {
   lobby.run(edit tx, id, command.parse(line) else panic("it isn't blank")) catch _ {}
   expect lobby.parties.keys() == ["den"]
   expect lobby.clients.keys().all(client => lobby.clients.at(client) == before.clients.at(client))
+}
+
+// Starts a game whose players are all cut off, and returns the first one's key.
+fn Lobby.abandon_game(edit self, edit tx: Tx, name: Name) -> Text {
+  seats = @start_game(edit tx, name)
+  for (id, _) in seats { @disconnect(edit tx, id) }
+  seats[0].1
+}
+
+test "one game too many with nobody connected is dropped, until another makes room" {
+  var lobby = Lobby {}, tx = Tx.for_test()
+  began = Clock.monotonic()
+  _ = lobby.start_game(edit tx, "attended")
+  lobby.unattended_count = 997  // test/unattended.stet makes all 1,000.
+  _ = lobby.abandon_game(edit tx, "a")
+  key = lobby.abandon_game(edit tx, "b")
+  seats = lobby.start_game(edit tx, "c")
+  _ = tasks.sleep(10s)
+  lobby.disconnect(edit tx, seats[0].0)
+  for (id, _) in seats[1..] { lobby.run(edit tx, id, :quit) }
+  _ = lobby.abandon_game(edit tx, "extra")
+  lobby.check_clocks(edit tx, "c", began + 2m)  // A game that's kept stays as its turn moves on.
+  expect lobby.parties.keys().sorted() == ["a", "attended", "b", "c"]
+
+  if each(false, true) {
+    lobby.run(edit tx, lobby.connect(), :rejoin("b", key))
+  } else {
+    lobby.check_clocks(edit tx, "a", began + 2m)
+  }
+
+  expect lobby.run(edit tx, lobby.connect(), :join("c", "di")) fails Refused { .. }
+  for name in ["kept", "dropped"] { _ = lobby.abandon_game(edit tx, Name(name)) }
+  expect lobby.parties.has("kept") and not lobby.parties.has("dropped")
+}
+
+test "the games with nobody connected are counted right, whatever happens" with Shared = new() {
+  var rng = random.new(each(0..3)), counts_seen = Set<Int>()
+  var crowd = List.filled_by(3, _ => shared_state.change(Shared, (state, _) => state.connect()))
+  for round in 0..20 {
+    name = Name("den{round}")
+    key = shared_state.change(Shared, (state, tx) => state.abandon_game(edit tx, name))
+    for _ in 0..30 {
+      stir(edit crowd, ["quit", "wait", "rejoin {name} {key}", "join {name} di"], edit rng)
+      _ = tasks.sleep(3s)
+      for each_name in shared_state.read(Shared, state => state.parties.keys()) {
+        enforce_on_party(each_name, Clock.monotonic())
+      }
+
+      lobby = shared_state.read(Shared, state => copy state)
+      expect lobby.unattended_count == lobby.parties.count((_, party) => party.is_unattended())
+      expect not lobby.parties.any((_, party) => party.is_deserted())
+      counts_seen.add(lobby.unattended_count)
+    }
+  }
+
+  expect counts_seen.size >= 3
 }

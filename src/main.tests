@@ -160,10 +160,16 @@ test "only the player whose turn it is can move, and anyone can look" with scena
   })
 }
 
-test "a game that everyone has left frees its party's name" with scenarios {
+test "a game that everyone has left frees its party's name when the waits end" with scenarios {
   with_server(() => {
-    for name in start_game() { close(name) }
+    game = start_match()
+    game.wait_until(10s)
+    for name in game.names { close(name) }
     expect receive("di").starts_with("Welcome")
+    game.wait_until(128s)
+    expect join("di") == "That party is in the middle of a game.\n"
+    game.wait_until(132s)
+    expect send("new", game.rejoins[2]).ends_with("That key doesn't fit any seat.\n")
     expect join("di") == "Di joins. Here now: Di.\n"
   })
 }
@@ -296,7 +302,7 @@ test "each game has its own deal and order of play" with scenarios {
       orders.add(order)
       spots.add(between(send(order[0], "look\n"), "You're at ", ','))
       for name in order { close(name) }
-      wait(1s)
+      wait(122s)
     }
 
     expect orders.size >= 3
@@ -455,5 +461,32 @@ test "a takeover starts no wait" with scenarios {
     wait(130s)
     news = receive(game.names[0])
     expect news.contains("is back.") and not news.contains("cut off") and not news.contains("dozes")
+  })
+}
+
+test "a game goes on with nobody connected" with scenarios {
+  with_server(() => {
+    game = start_match()
+    memory = send(game.names[2], "socks\n")
+    (cut_off_at, back_at, mover) = each((10s, 60s, 0), (30s, 140s, 1))
+    game.wait_until(cut_off_at)
+    for name in game.names { close(name) }
+    game.wait_until(back_at)
+    expect join("di").ends_with("That party is in the middle of a game.\n")
+    expect send("new", game.rejoins[2]).ends_with(turn_notice(1, game.names[mover]))
+    expect send("new", "socks\n") == memory
+  })
+}
+
+test "when everyone is cut off and rejoins at once, the game is as it was" with scenarios {
+  with_server(() => {
+    game = start_match()
+    looks = game.names.map(name => send(name, "look\n"))
+    _ = simulate(only: [], () => tasks.map_index(3, seat => {
+      close(game.names[seat])
+      send("new{seat}", game.rejoins[seat])
+    }))
+
+    for seat in 0..3 { expect send("new{seat}", "look\n").ends_with(looks[seat]) }
   })
 }

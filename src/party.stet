@@ -86,7 +86,13 @@ spec fn Party.has_turn(self, client: ClientId) -> Bool {
 
 pub fn Party.new(name: Name) -> Party { Party { name } }
 
-pub fn Party.is_deserted(self) -> Bool { @players.all(player => player.client() is none) }
+// Whether nobody is connected or being waited for.
+pub fn Party.is_deserted(self) -> Bool { @players.all(player => player.presence is :dropped_out) }
+
+// Whether nobody is connected, but somebody is being waited for.
+pub fn Party.is_unattended(self) -> Bool {
+  @players.all(player => player.client() is none) and not @is_deserted()
+}
 
 // Returns what the players have to be sent, in order.
 pub fn Party.take_messages(edit self) -> List<Message> { replace(edit @outgoing, []) }
