@@ -70,6 +70,9 @@ undone and ends just that connection.
   it. The memory then has the place and round in which the sock was seen, or is marked as gone.
 - A ferret learns of a stash just when it sees it used or finds socks in it. Those that it sees
   using or watching a stash are added to its list for that stash, and nobody is ever dropped.
+- A ferret notes a sniffer against a stash just when it sees another ferret sniff in that hiding
+  place, already knows of the stash, and the stash isn't the sniffer's. What the stash holds makes no
+  difference, and no sniffer is ever dropped.
 - A ferret is never wrong about its own mouth, or the floor in its view. As each round begins, it
   sees the socks there again, so their last sighting is always in the current round.
 
@@ -85,11 +88,16 @@ undone and ends just that connection.
 
 **Turns**
 - Only the player whose turn it is can move, and a ferret never moves another. Joining, leaving,
-  rejoining and running out of time move no ferret or sock while the game goes on, and change no
-  memory but for the round of what's still in view.
+  being cut off, rejoining and running out of time move no ferret or sock while the game goes on, and
+  change no memory but for the round of what's still in view.
 - Turns go around in order, and each is three actions or ends at a lurk. The last round never changes.
-- A turn's clock is never stopped or restarted, even by a rejoin. Checking the clock ends the turn if
-  it has lasted two minutes, and otherwise changes nothing.
+- A turn's clock is never stopped or restarted, even when a player is cut off or rejoins. Checking the
+  clocks ends the turn if it has lasted two minutes.
+- Being cut off or rejoining costs no turn or action. Each cut-off starts a new wait, and checking the
+  clocks ends a wait just when it has lasted two minutes, along with that player's turn if it's under
+  way. A check at which no clock has run out changes nothing.
+- A player who is connected or being waited for loses no turn when another moves or quits. When the
+  clocks are checked, that player can lose only a turn whose own clock shows two minutes.
 
 ## What's only tested
 
@@ -100,15 +108,17 @@ undone and ends just that connection.
   checked as each game is set up.
 - That the party keeps no copy of a secret. The proofs about reports and refusals vary only the game.
 - The news that players are sent without asking, and who is sent it. Whole random games, with
-  dropouts, rejoins and timeouts, are compared line by line with a referee that tells each player
-  only what they may know. Others check that the last round doesn't show early, and that a real
-  stash and a pretended one read the same for as long as nobody searches there and the stasher only
-  runs or waits.
-- That the words and the map say what the ferret saw and remembers, where `go red` leads, and the
-  announcement of the scores.
+  cut-offs, dropouts, rejoins and timeouts, are compared line by line with a referee that tells each
+  player only what they may know. Others check that the last round doesn't show early, and that a
+  real stash and a pretended one read the same for as long as nobody searches there and the stasher
+  only runs or waits. One checks that they still do to an onlooker who sees a third ferret sniff.
+- That the words and the map say what the ferret saw and remembers, including the names after "Known
+  to" and "Sniffed by" and their order, where `go red` leads, and the announcement of the scores.
 - That a typed move is carried out as the action that it names, and no other.
-- That the clock is checked every second, that each turn gets its whole two minutes, that only an
-  absent player's turn is skipped, and that a game ends at its last round.
+- That the clocks are checked every second, that each starts when its turn or wait does, and that a
+  game ends at its last round.
+- Which ends of a connection count as being cut off, that a player who quits is skipped at once, and
+  that games with nobody connected are kept, up to 1,000.
 - Parsing, parties, which connection has which seat, keeping keys secret, the limits on a connection,
   players who act at once, and that nobody can flood another player with news.
 

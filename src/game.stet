@@ -121,6 +121,13 @@ pub fn Game.deal(ferret_count: FerretCount, edit rng: random.Rng) -> Game {
 
 pub fn Game.is_over(self) -> Bool { @turn.round > @last_round }
 
+// Whether a seat's turn in that round is under way or still to come.
+pub spec fn Game.has_turn_left(self, round: Int, seat: Seat) -> Bool {
+  0 <= seat < @minds.size
+    and round <= @last_round
+    and (round > @turn.round or (round == @turn.round and seat >= @turn.seat))
+}
+
 // Where everything really is, which is secret until the humans come home.
 pub fn Game.final_world(self) -> World? {
   claim identical(result, if @turn.round > @last_round { some(@world) } else { none })

@@ -231,8 +231,29 @@ fn Mind.notice(edit self, observation: Observation, round: Int) {
 
 // An onlooker can't tell what a sniff found, so even an empty or pretended stash is marked.
 fn Mind.note_sniffer(edit self, sniffer: Seat, hideout: Hideout) {
-  for stash, edit visitors in @stashes {
-    if stash.hideout == hideout and stash.owner != sniffer { visitors.sniffers.add(sniffer) }
+  claim identical(@sightings, old @sightings)
+  claim every stash: Stash { @knows(stash) == (old self).knows(stash) }
+  claim every stash: Stash, seat: Seat {
+    is_witness(seat, stash, self) == is_witness(seat, stash, old self)
+  }
+
+  claim every stash: Stash, seat: Seat {
+    is_sniffer(seat, stash, self)
+      == (is_sniffer(seat, stash, old self)
+        or (seat == sniffer
+          and stash.hideout == hideout
+          and stash.owner != sniffer
+          and @knows(stash)))
+  }
+
+  sniffed = @stashes.keys().filter(stash => stash.hideout == hideout and stash.owner != sniffer)
+  for at, stash in sniffed {
+    invariant every other: Stash, seat: Seat {
+      is_sniffer(seat, other, self)
+        == (is_sniffer(seat, other, old self) or (seat == sniffer and sniffed[..at].has(other)))
+    }
+
+    @stashes[stash].sniffers.add(sniffer)
   }
 }
 

@@ -35,13 +35,8 @@ fn Player.client(self) -> ClientId? {
   if @presence is :connected(client) { client } else { none }
 }
 
-// When the game stops waiting for this player, if it's waiting.
-fn Player.wait_deadline(self) -> MonotonicTime? {
-  if @presence is :cut_off(since) { since + wait_limit } else { none }
-}
-
 fn Player.is_overdue(self, now: MonotonicTime) -> Bool {
-  @wait_deadline() is some(deadline) and deadline <= now
+  @presence is :cut_off(since) and now - since >= wait_limit
 }
 
 pub type Party {
@@ -76,6 +71,21 @@ spec fn buys_no_time(before: Party, after: Party) -> Bool {
 spec fn has_moved_on(before: Party, after: Party) -> Bool {
   after.game is none
     or (before.game is some(was) and after.game is some(now) and now.turn.is_after(was.turn))
+}
+
+// Whether a seat still has each turn that it had left, apart from one that was under way.
+spec fn keeps_later_turns(before: Party, after: Party, seat: Seat) -> Bool {
+  was = before.game else return true
+  every round: Int {
+    if was.has_turn_left(round, seat) and (round != was.turn.round or seat != was.turn.seat) {
+      after.game is some(now) and now.has_turn_left(round, seat)
+    }
+  }
+}
+
+// Whether the player is connected, or was cut off less than two minutes ago.
+spec fn Player.is_expected(self, now: MonotonicTime) -> Bool {
+  @presence is :connected(_) or (@presence is :cut_off(since) and now - since < 2m)
 }
 
 spec fn Party.has_turn(self, client: ClientId) -> Bool {
@@ -115,6 +125,13 @@ pub fn Party.join(edit self, client: ClientId, name: Name) {
 pub fn Party.leave(edit self, client: ClientId) {
   claim if not (old self).has_turn(client) { identical(@game, old @game) }
 
+  // Nobody else loses a turn, or stops being waited for.
+  claim every seat, player in old @players {
+    if player.presence != :connected(client) and player.presence != :dropped_out {
+      keeps_later_turns(old self, self, seat) and (@game is none or @players[seat] == player)
+    }
+  }
+
   seat = @seat_of(client)
   name = capitalized(@players[seat].name)
   if @game is none {
@@ -127,6 +144,15 @@ pub fn Party.leave(edit self, client: ClientId) {
 }
 
 pub fn Party.cut_off(edit self, client: ClientId, now: MonotonicTime) {
+  // Being cut off costs no turn or action, and begins a whole new wait for just that player.
+  claim identical(@game, old @game)
+  claim if @game is not none {
+    every seat, player in old @players {
+      @players[seat].presence
+        == if seat == (old self).seat_of(client) { Presence.cut_off(now) } else { player.presence }
+    }
+  }
+
   if @game is none { return @leave(client) }
   seat = @seat_of(client)
   @players[seat].presence = :cut_off(now)
@@ -146,6 +172,10 @@ pub fn Party.seat_for_key(self, key: Str) -> Seat? {
 // server knowing yet.
 pub fn Party.rejoin(edit self, client: ClientId, seat: Seat) -> ClientId? {
   claim identical(@game, old @game)
+  claim every other, player in old @players {
+    @players[other].presence
+      == if other == seat { Presence.connected(client) } else { player.presence }
+  }
 
   previous = @players[seat].client()
   @players[seat].presence = :connected(client)
@@ -189,6 +219,12 @@ pub fn Party.report(self, client: ClientId, report: Report) -> Text {
 
 pub fn Party.play(edit self, client: ClientId, move: Move) fails Refused {
   claim if succeeds { (old self).has_turn(client) } else { identical(self, old self) }
+
+  // A move never costs a later turn to anyone who is connected or being waited for.
+  claim if @game is not none { @players == old @players }
+  claim every seat, player in old @players {
+    if player.presence != :dropped_out { keeps_later_turns(old self, self, seat) }
+  }
 
   // A move is refused only for what its player could have worked out, and the words say no more.
   claim if old @game is some(was) {
@@ -282,24 +318,72 @@ pub fn Party.enforce_time_limits(edit self, now: MonotonicTime) {
     identical(self, old self)
   }
 
+  // A player who is connected or being waited for can lose only a turn that has lasted two minutes.
+  claim every seat, player in old @players {
+    if player.is_expected(now) { keeps_later_turns(old self, self, seat) }
+  }
+
+  claim if old @game is some(was) and old @turn_began is some(began) and now - began < 2m {
+    if (old @players).get(was.turn.seat) is some(player) and player.is_expected(now) {
+      identical(@game, old @game) and @turn_began == began
+    }
+  }
+
+  // A wait ends just when it has lasted two minutes, and so does that player's turn.
+  claim if @game is not none {
+    every seat, player in old @players {
+      @players[seat].presence
+        == if player.is_expected(now) { player.presence } else { Presence.dropped_out }
+    }
+  }
+
+  claim if old @game is some(was)
+      and (old @players).get(was.turn.seat) is some(player)
+      and player.presence is :cut_off(since)
+      and now - since >= 2m {
+    has_moved_on(old self, self)
+  }
+
   if not @is_overdue(now) { return }
   mover = @running_game().turn.seat
   is_out_of_time = @is_out_of_time(now)
   if is_out_of_time { @tell_everyone("{@names()[mover]} ran out of time.") }
 
   // Waits end before the turn moves on, so that it never goes to a player who is about to drop out.
-  for seat in 0..@players.size {
-    if @players[seat].is_overdue(now) { @drop_out(seat) }
+  @end_overdue_waits(now)
+  if is_out_of_time or @players[mover].presence is :dropped_out { @skip_turn() }
+}
+
+fn Party.end_overdue_waits(edit self, now: MonotonicTime) {
+  claim identical(@game, old @game) and @turn_began == old @turn_began
+  claim @players.size == (old @players).size
+  claim every seat, player in old @players {
+    @players[seat].presence
+      == if player.is_expected(now) { player.presence } else { Presence.dropped_out }
   }
 
-  if is_out_of_time or @players[mover].presence is :dropped_out { @skip_turn() }
+  for seat in 0..@players.size {
+    invariant @players.size == (old @players).size
+    invariant every other, player in old @players {
+      @players[other].presence
+        == if other >= seat or player.is_expected(now) {
+          player.presence
+        } else {
+          Presence.dropped_out
+        }
+    }
+
+    if @players[seat].is_overdue(now) { @drop_out(seat) }
+  }
 }
 
 // Whether the turn's clock has run out, and did so before any wait for its player.
 fn Party.is_out_of_time(self, now: MonotonicTime) -> Bool {
-  deadline = (@turn_began else return false) + turn_limit
-  wait_deadline = @players[@running_game().turn.seat].wait_deadline()
-  deadline <= now and deadline < (wait_deadline else MonotonicTime.distant_future())
+  began = @turn_began else return false
+  overrun = now - began - turn_limit
+  if overrun < 0s { return false }
+  :cut_off(since) = @players[@running_game().turn.seat].presence else return true
+  overrun > now - since - wait_limit
 }
 
 fn Party.skip_turn(edit self) {
@@ -318,6 +402,21 @@ fn Party.begin_turn(edit self) {
     @turn_began is not none
       and old @game is some(was)
       and (now.turn == was.turn or now.turn.is_after(was.turn))
+  }
+
+  // Only the turns of those who have dropped out are skipped, and all of those are.
+  claim if @game is some(now) {
+    @players == old @players and @players[now.turn.seat].presence != :dropped_out
+  }
+
+  claim every seat, player in old @players {
+    every round: Int {
+      if player.presence != :dropped_out
+          and old @game is some(was)
+          and was.has_turn_left(round, seat) {
+        @game is some(now) and now.has_turn_left(round, seat)
+      }
+    }
   }
 
   while not @running_game().is_over()
