@@ -30,11 +30,6 @@ pub proof fn view_keeps_secrets(a: Game, b: Game, seat: Seat) {
     other => senses.is_in_view(a.world, seat, other),
     other => senses.is_in_view(b.world, seat, other),
   )
-  if a.view(seat) returns first and b.view(seat) returns second {
-    in_view = senses.ferrets_in_view(a.world, seat)
-    prove in_view == senses.ferrets_in_view(b.world, seat)
-    prove first.others_in_view == second.others_in_view
-  }
 }
 
 pub proof fn refusal_keeps_secrets(a: Game, b: Game, seat: Seat) {

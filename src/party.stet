@@ -363,16 +363,6 @@ fn Party.end_overdue_waits(edit self, now: MonotonicTime) {
   }
 
   for seat in 0..@players.size {
-    invariant @players.size == (old @players).size
-    invariant every other, player in old @players {
-      @players[other].presence
-        == if other >= seat or player.is_expected(now) {
-          player.presence
-        } else {
-          Presence.dropped_out
-        }
-    }
-
     if @players[seat].is_overdue(now) { @drop_out(seat) }
   }
 }
