@@ -1,9 +1,7 @@
 # Notes
 
 ## Open questions
-- **Should one person be able to use up the 1,000 games that are kept with nobody connected?** They
-  can, by starting games and hanging up about nine times a second. Another party that loses all its
-  connections meanwhile is dropped at once. The alternative is a share for each address.
+None.
 
 ## Rules that must always hold
 1. Every sock is in exactly one place. None is lost or copied, and none moves unless a ferret who
@@ -23,6 +21,11 @@
     for.
 11. No turn lasts beyond its two minutes, however often anyone drops and rejoins.
 12. "Sniffed by" tells me only what my ferret saw, and never gives away a pretended stash.
+13. A computer ferret acts only on chance and on what a person in its seat would have been told. It
+    shares nothing with another, doesn't know the last round, and can't tell my pretended stash from
+    a real one without searching.
+14. Every rule about socks, sight, raids and turns binds a computer ferret as it binds me.
+15. No computer ferret holds up a game, or keeps a party alive.
 
 ## Other rules
 - There are two pairs of socks for each ferret. Ferrets and socks begin on random squares of their
@@ -57,12 +60,24 @@
   it back, even from a live connection. Whoever is away when the game ends loses their seat.
 - A stranger's wrong key closes the connection. Anyone in a party who tries a key, right or wrong, is
   told "You're already in a party.", and nothing changes.
-- A party is told of at most 30 joins, rejoins, departures, cut-offs and dropouts a minute. Any more
-  still happen, but only the player who arrives is told.
+- A party is told of at most 30 joins, rejoins, departures, cut-offs and dropouts a minute, counting
+  those of computer ferrets. Any more still happen, but only the player who arrives, invites or shoos
+  is told.
 - Nobody can join a game that has begun. Afterward, those still connected can start another.
-- Games are kept only in memory. One with nobody connected goes on, and keeps its party's name, until
-  it ends or nobody is being waited for. At most 1,000 such games are kept, and one more is dropped
-  at once.
+- Games are kept only in memory. One with no person connected goes on, and keeps its party's name,
+  until it ends or nobody is being waited for. At most 1,000 such games are kept, and one more is
+  dropped at once. Those places are shared by all, with no share for each address.
+- Between games, anyone in a party can invite or shoo a computer ferret. It takes the first of Bandit,
+  Noodle, Pickle, Slinky and Ziggy that nobody in the party is called. Only "Here now" shows its kind.
+- A computer ferret counts toward the three to five, and has a random place in the order of play. It
+  stays for the next game, and remembers nothing of the last.
+- A computer ferret finishes its turn within a second. It has no key, is never cut off, and never
+  takes over a person's ferret. A party with no person connected or being waited for is dropped at
+  once.
+- A computer ferret plays for itself, and treats people and computer ferrets alike. It doesn't keep
+  going back for a sock that it has found to be gone.
+- Over 300 games with one person who only waits, two computer ferrets of any kinds average at least
+  3.5 pairs between them, and a sly one wins at least three games for every two that a gentle one wins.
 - Commands and names ignore case. A name is 1 to 12 ASCII letters or digits, and can't be "you" or
   "nobody".
 - A connection is closed after an hour's silence, a minute's pause within a line, a line over 256
