@@ -1,4 +1,5 @@
 // Reads what a player typed.
+import ./computer { Kind }
 import ./house { Cell, Hideout }
 import ./socks { Color, Side, Wish }
 import ./world { Action }
@@ -13,6 +14,8 @@ fn is_name_byte(byte: u8) -> Bool { byte is 'a'..='z' | '0'..='9' }
 pub type Command =
   | join(party: Name, player: Name)
   | rejoin(party: Name, key: Text)
+  | invite(Kind)
+  | shoo(Name)
   | start
   | show(Report)
   | play(Move)
@@ -46,6 +49,11 @@ pub fn parse(line: [u8]) -> Command? fails Unknown | Refused {
       [party, key] = rest else fail usage("rejoin PARTY KEY")
       :rejoin(parse_name(party), key)
     }
+    "invite" => :invite(parse_kind(rest) else fail usage("invite, invite sly or invite gentle"))
+    "shoo" => {
+      [name] = rest else fail usage("shoo NAME")
+      :shoo(parse_name(name))
+    }
     "start" => alone(verb, rest, :start)
     "look" => alone(verb, rest, :show(:look))
     "socks" => alone(verb, rest, :show(:socks))
@@ -78,6 +86,14 @@ fn alone(verb: Str, rest: [Str], take command: Command) -> Command {
 
 fn parse_name(word: Str) -> Name {
   Name.of(word) else fail Refused { reason: "A name is 1 to {max_name_size} letters or digits." }
+}
+
+fn parse_kind(words: [Str]) -> Kind? {
+  match words {
+    [] => :sly
+    [word] => Kind.from_name(word)
+    else => none
+  }
 }
 
 fn parse_destination(words: [Str]) -> Move? {

@@ -11,6 +11,10 @@ expect parse("go red") == :play(:go_to_sock(Wish { color: :red }))
 expect parse("take") == :play(:act(:pick_up(Wish {})))
 expect parse("raid Bob right blue") == :play(:raid("bob", Wish { color: :blue, side: :right }))
 expect ["go", "go z9", "take teal", "stash red left", "raid", "wait now"].all(is_refused)
+expect parse("invite") == :invite(:sly) and parse("invite sly") == :invite(:sly)
+expect parse("Invite GENTLE") == :invite(:gentle)
+expect parse("shoo Bandit") == :shoo("bandit")
+expect ["invite fierce", "invite sly gentle", "shoo", "shoo bandit noodle"].all(is_refused)
 expect parse(" \t") is none
 expect parse("dook") fails Unknown {}
 
@@ -28,6 +32,6 @@ test "each verb that handles a sock passes on the one that was asked for" {
 }
 
 test "no line makes the parser panic" (verb: u8, rest: List<u8>) {
-  verbs = ["", "join ", "go ", "raid ", "take "]
+  verbs = ["", "join ", "go ", "raid ", "take ", "invite ", "shoo "]
   _ = parse(concat([verbs[Int(verb) % verbs.size], rest])) catch _ { none }
 }

@@ -89,6 +89,8 @@ pub fn Lobby.run(edit self, edit tx: Tx, id: ClientId, command: Command) fails R
       @change_party(edit tx, name, party => party.join(id, player))
     }
     :rejoin(name, key) => @rejoin(edit tx, id, name, key)
+    :invite(kind) => @change_party(edit tx, @party_name(id), party => party.invite(id, kind))
+    :shoo(name) => @change_party(edit tx, @party_name(id), party => party.shoo(id, name))
     :start => {
       var rng = random.new(Random.below(Int.max_value()))
       @change_party(edit tx, @party_name(id), party => party.start(edit rng))
@@ -131,7 +133,8 @@ fn Lobby.party_name(self, id: ClientId) -> Name {
   @clients.at(id).party else fail Refused { reason: "First type: join PARTY NAME" }
 }
 
-// Changes a party, delivers what it has to say, and drops it if it isn't to be kept.
+// Changes a party, plays any turns that then fall to its computer ferrets, delivers what it has to
+// say, and drops it if it isn't to be kept.
 fn Lobby.change_party<R: Owned, E>(
   edit self,
   edit tx: Tx,
@@ -141,6 +144,7 @@ fn Lobby.change_party<R: Owned, E>(
   edit party = @parties.at_to_edit(name)
   was_unattended = party.is_unattended()
   outcome = change(edit party)
+  party.play_computer_turns()
   messages = party.take_messages()
   if was_unattended { @unattended_count -= 1 }
   if party.is_unattended() and @unattended_count < max_unattended {

@@ -106,6 +106,7 @@ test "whatever the others do for a minute, it fills little of a player's outbox"
   }
 
   lines.extend(["bob", "cy", "di"].map(name => "join den {name}"))
+  if each(false, true) { lines.extend(["invite", "shoo bandit", "start"]) }
   for _ in 0..60 {
     for _ in 0..200 { stir(edit crowd, lines, edit rng) }
     _ = tasks.sleep(1s)
@@ -189,4 +190,48 @@ test "the games with nobody connected are counted right, whatever happens" with 
   }
 
   expect counts_seen.size >= 3
+}
+
+// Starts a game of one person and two computer ferrets.
+fn Lobby.start_alone(edit self, edit tx: Tx, name: Name) -> ClientId {
+  id = @connect()
+  for typed in [Command.join(name, "ann"), :invite(:sly), :invite(:gentle), :start] {
+    @run(edit tx, id, typed)
+  }
+
+  id
+}
+
+test "a game with only computer ferrets present is among the 1,000 that are kept" {
+  var lobby = Lobby {}, tx = Tx.for_test()
+  lobby.unattended_count = 999
+  for name in ["kept", "dropped"] {
+    lobby.disconnect(edit tx, lobby.start_alone(edit tx, Name(name)))
+  }
+
+  expect lobby.parties.keys() == ["kept"] and lobby.unattended_count == 1000
+}
+
+test "a party is dropped if its game ends while its only person is being waited for" {
+  var lobby = Lobby {}, tx = Tx.for_test()
+  var id = lobby.start_alone(edit tx, "den")
+  key = copy (lobby.take_outbox(id).text.cut_text("rejoin den ").1 else panic("no key")).cut('\n').0
+  var turn_count = 0
+  while lobby.parties.has("den") {
+    id = lobby.connect()
+    lobby.run(edit tx, id, :rejoin("den", key))
+    _ = tasks.sleep(1m)
+    lobby.disconnect(edit tx, id)
+    _ = tasks.sleep(1m)
+    lobby.check_clocks(edit tx, "den", Clock.monotonic())
+    turn_count += 1
+  }
+
+  expect 10 <= turn_count <= 13 and lobby.unattended_count == 0
+}
+
+test "no key fits a computer ferret's seat" {
+  var lobby = Lobby {}, tx = Tx.for_test()
+  _ = lobby.start_alone(edit tx, "den")
+  expect lobby.parties.at("den").seat_for_key(each("", "none", "bandit", "0".repeat(32))) is none
 }

@@ -6,6 +6,7 @@ import random
 import rate_limit
 import sha256
 import ./command { Move, Name, Refused, Report }
+import ./computer { Kind }
 import ./display
 import ./game { Game, Turn, View, min_rounds }
 import ./narration { Narrator, capitalized }
@@ -20,16 +21,21 @@ pub const wait_limit = 2m  // How long a game waits for a player who is cut off.
 // without a limit anyone could send the others more news than they can keep up with.
 const presence_limit = rate_limit.WindowLimit { n: 30, per: 1m }
 
+const computer_names: List<Name> = ["bandit", "noodle", "pickle", "slinky", "ziggy"]
+
 // Identifies a connection, and is never used again.
 pub type ClientId = distinct Int
 
 pub data Message { to: ClientId, text: Text }
 
 // A player who is cut off is being waited for. Only one who has dropped out has turns skipped.
-type Presence = connected(ClientId) | cut_off(since: MonotonicTime) | dropped_out
+type Presence = connected(ClientId) | cut_off(since: MonotonicTime) | dropped_out | computer(Kind)
 
-// An absent player keeps the seat until the game ends. Whoever has the key can take it back.
-data Player { name: Name, presence: Presence, key: Text }
+// An absent player keeps the seat until the game ends. Whoever has the key can take it back. A
+// computer ferret has no key.
+data Player { name: Name, presence: Presence, key: Text? }
+
+fn Player.is_computer(self) -> Bool { @presence is :computer(_) }
 
 fn Player.client(self) -> ClientId? {
   if @presence is :connected(client) { client } else { none }
@@ -83,9 +89,9 @@ spec fn keeps_later_turns(before: Party, after: Party, seat: Seat) -> Bool {
   }
 }
 
-// Whether the player is connected, or was cut off less than two minutes ago.
+// Whether the player is connected, is a computer ferret, or was cut off less than two minutes ago.
 spec fn Player.is_expected(self, now: MonotonicTime) -> Bool {
-  @presence is :connected(_) or (@presence is :cut_off(since) and now - since < 2m)
+  @presence is :connected(_) | :computer(_) or (@presence is :cut_off(since) and now - since < 2m)
 }
 
 spec fn Party.has_turn(self, client: ClientId) -> Bool {
@@ -96,8 +102,10 @@ spec fn Party.has_turn(self, client: ClientId) -> Bool {
 
 pub fn Party.new(name: Name) -> Party { Party { name } }
 
-// Whether nobody is connected or being waited for.
-pub fn Party.is_deserted(self) -> Bool { @players.all(player => player.presence is :dropped_out) }
+// Whether no person is connected or being waited for.
+pub fn Party.is_deserted(self) -> Bool {
+  @players.all(player => player.presence is :dropped_out | :computer(_))
+}
 
 // Whether nobody is connected, but somebody is being waited for.
 pub fn Party.is_unattended(self) -> Bool {
@@ -108,17 +116,31 @@ pub fn Party.is_unattended(self) -> Bool {
 pub fn Party.take_messages(edit self) -> List<Message> { replace(edit @outgoing, []) }
 
 pub fn Party.join(edit self, client: ClientId, name: Name) {
-  if @game is not none {
-    fail Refused { reason: "That party is in the middle of a game." }
-  }
-
-  if @players.size >= max_ferrets { fail Refused { reason: "That party is full." } }
-  if narration.is_reserved(name) or @players.any(player => player.name == name) {
+  @check_room()
+  if narration.is_reserved(name) or @has_name(name) {
     fail Refused { reason: "That name is taken." }
   }
 
   @players.push(Player { name, presence: :connected(client), key: codec.hex(Random.bytes(16)) })
-  @tell_of_presence("{capitalized(name)} joins. {@roll_call()}", arrival: @players.size - 1)
+  @tell_of_presence("{capitalized(name)} joins. {@roll_call()}", cause: client)
+}
+
+pub fn Party.invite(edit self, client: ClientId, kind: Kind) {
+  @check_room()
+  name = computer_names.first_where(each => not @has_name(each))
+    else panic("there's a name for every seat")
+
+  @players.push(Player { name, presence: :computer(kind), key: none })
+  @tell_of_presence("{capitalized(name)} joins. {@roll_call()}", cause: client)
+}
+
+pub fn Party.shoo(edit self, client: ClientId, name: Name) {
+  @check_between_games()
+  seat = @players.find_where(player => player.is_computer() and player.name == name)
+    else fail Refused { reason: "No computer ferret here has that name." }
+
+  _ = @players.remove(seat)
+  @tell_of_presence("{capitalized(name)} leaves. {@roll_call()}", cause: client)
 }
 
 // For a player who leaves on purpose, and so isn't waited for.
@@ -165,7 +187,7 @@ fn Party.drop_out(edit self, seat: Seat) {
 }
 
 pub fn Party.seat_for_key(self, key: Str) -> Seat? {
-  @players.find_where(player => sha256.constant_time_eq(player.key, key))
+  @players.find_where(player => player.key is some(own) and sha256.constant_time_eq(own, key))
 }
 
 // Gives a seat to a new connection. Returns the one that had it, which may be dead without the
@@ -179,15 +201,16 @@ pub fn Party.rejoin(edit self, client: ClientId, seat: Seat) -> ClientId? {
 
   previous = @players[seat].client()
   @players[seat].presence = :connected(client)
-  @tell_of_presence("{@names()[seat]} is back.", arrival: seat)
+  @tell_of_presence("{@names()[seat]} is back.", cause: client)
   @tell(seat, if @game is none { @roll_call() } else { @report(client, :look) })
   previous
 }
 
 pub fn Party.start(edit self, edit rng: random.Rng) {
   if @game is not none { fail Refused { reason: "The game has already started." } }
-  count = FerretCount.of(@players.size)
-    else fail Refused { reason: "A game takes at least {min_ferrets} ferrets." }
+  count = FerretCount.of(@players.size) else fail Refused {
+    reason: "A game takes at least {min_ferrets} ferrets. Type invite to add a computer ferret.",
+  }
 
   rng.shuffle(edit @players)
   @begin(Game.deal(count, edit rng))
@@ -199,7 +222,8 @@ fn Party.begin(edit self, take dealt: Game) {
   @game = dealt
   @tell_everyone("The front door shuts. The order of play is {@names().join(", ")}.")
   for seat in 0..@players.size {
-    @tell(seat, "If you're cut off, connect again and type: rejoin {@name} {@players[seat].key}")
+    key = @players[seat].key else continue
+    @tell(seat, "If you're cut off, connect again and type: rejoin {@name} {key}")
     if seat > 0 { @tell(seat, @look(seat)) }  // Seat 0 looks as its turn begins.
   }
 
@@ -257,6 +281,16 @@ pub fn Party.play(edit self, client: ClientId, move: Move) fails Refused {
   }
 
   if @running_game().turn.seat == seat { @tell(seat, @prompt(seat)) } else { @begin_turn() }
+}
+
+// Plays on until it's a person's turn, or the game ends. This has to follow any change that can end
+// a turn. A deserted party is about to be dropped, so its game isn't played out.
+pub fn Party.play_computer_turns(edit self) {
+  while @is_computers_turn() and not @is_deserted() { @skip_turn() }
+}
+
+fn Party.is_computers_turn(self) -> Bool {
+  @game is some(running) and @players[running.turn.seat].is_computer()
 }
 
 fn Party.act(edit self, actor: Seat, action: Action) {
@@ -427,8 +461,19 @@ fn Party.begin_turn(edit self) {
 fn Party.finish(edit self, announcement: Str) {
   @game = none
   @turn_began = none
-  @players.retain(player => player.client() is not none)
+  @players.retain(player => player.client() is not none or player.is_computer())
   @tell_everyone("\n{announcement}\n{@roll_call()}")
+}
+
+fn Party.check_between_games(self) {
+  if @game is not none {
+    fail Refused { reason: "That party is in the middle of a game." }
+  }
+}
+
+fn Party.check_room(self) {
+  @check_between_games()
+  if @players.size >= max_ferrets { fail Refused { reason: "That party is full." } }
 }
 
 fn Party.check_started(self) {
@@ -457,25 +502,32 @@ fn Party.seat_of(self, client: ClientId) -> Seat {
   @players.find_where(player => player.client() == client) else panic("the client is in this party")
 }
 
+fn Party.has_name(self, name: Name) -> Bool { @players.any(player => player.name == name) }
+
 fn Party.names(self) -> List<Text> { @players.map(player => capitalized(player.name)) }
 
 fn Party.narrator(self, listener: Seat) -> Narrator { Narrator { listener, names: @names() } }
 
 fn Party.roll_call(self) -> Text {
   hint = if @players.size >= min_ferrets { " Type start to play." } else { "" }
-  "Here now: {@names().join(", ")}.{hint}"
+  entries = @players.map(player => {
+    mark = if player.presence is :computer(kind) { " ({kind.name})" } else { "" }
+    "{capitalized(player.name)}{mark}"
+  })
+
+  "Here now: {entries.join(", ")}.{hint}"
 }
 
 fn Party.tell(edit self, seat: Seat, text: Str) {
   if @players[seat].client() is some(to) { @outgoing.push(Message { to, text }) }
 }
 
-// Tells of a coming or going. Past the limit, only the player who arrives is told.
-fn Party.tell_of_presence(edit self, text: Str, arrival: Seat? = none) {
+// Tells of a coming or going. Past the limit, only the player who caused it is told, if given.
+fn Party.tell_of_presence(edit self, text: Str, cause: ClientId? = none) {
   if @presence_notices.try_take(presence_limit, Clock.monotonic()) is :allowed {
     @tell_everyone(text)
-  } else if arrival is some(seat) {
-    @tell(seat, text)
+  } else if cause is some(to) {
+    @outgoing.push(Message { to, text })
   }
 }
 

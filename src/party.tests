@@ -149,7 +149,7 @@ test "a wait lasts two whole minutes" {
 
 test "a player who is being waited for when the game ends loses the seat" {
   var party = sofa_party(last_round: 1)
-  key = party.players[ann].key
+  key = party.players[ann].key else panic("a person has a key")
   _ = party.enter(ann, "wait")
   party.cut_off(ClientId(ann), Clock.monotonic())
   _ = party.enter(bob, "wait")
@@ -429,7 +429,8 @@ test "in a whole game, each player is sent just what they may know, and nothing 
     "The front door shuts. The order of play is {referee.narrator(0).names.join(", ")}."
   )
   for seat, player in party.players {
-    referee.tell(seat, "If you're cut off, connect again and type: rejoin den {player.key}")
+    key = player.key else panic("a person has a key")
+    referee.tell(seat, "If you're cut off, connect again and type: rejoin den {key}")
     if seat > 0 { referee.tell(seat, referee.look(seat).cut_last('\n').0) }
   }
 

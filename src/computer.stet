@@ -1,0 +1,3 @@
+// How a computer ferret plays.
+
+pub type Kind = sly | gentle
