@@ -111,3 +111,27 @@ pub fn route(start: Cell, goal: Cell) -> List<Cell>? {
 
   steps
 }
+
+// A computer ferret weighs hundreds of walks for each action, so their lengths are worked out once.
+const walk_lengths: Map<Cell, Map<Cell, Int>> = Map.of(floor, start => (start, walks_from(start)))
+
+fn walks_from(start: Cell) -> Map<Cell, Int> {
+  var lengths = Map.of_pairs([(start, 0)]), frontier = Deque<Cell>()
+  frontier.push_back(start)
+  while frontier.pop_front() is some(cell) {
+    for neighbor in cell.neighbors() {
+      if lengths.has(neighbor) { continue }
+      lengths[neighbor] = lengths[cell] + 1
+      frontier.push_back(neighbor)
+    }
+  }
+
+  lengths
+}
+
+// The length of the route between two squares of the floor.
+pub fn steps_between(start: Cell, goal: Cell) -> Int { walk_lengths[start][goal] }
+
+// The floor that can be seen from each square of it.
+pub const floor_in_sight: Map<Cell, List<Cell>> =
+  Map.of(floor, spot => (spot, floor.filter(cell => is_in_sight(spot, cell))))

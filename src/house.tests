@@ -71,6 +71,7 @@ test "between any two squares, the route is a shortest walk" {
     routes = Map.of(floor, start => (start, route(start, goal) else panic("no route")))
     expect routes[goal].is_empty()
     for start, steps in routes {
+      expect steps_between(start, goal) == steps.size
       if start == goal { continue }
       beside = floor.filter(cell => (cell.x - start.x).abs() + (cell.y - start.y).abs() == 1)
       expect beside.has(steps[0]) and steps[1..] == routes[steps[0]]

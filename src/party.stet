@@ -6,8 +6,9 @@ import random
 import rate_limit
 import sha256
 import ./command { Move, Name, Refused, Report }
-import ./computer { Kind }
+import ./computer { Computer, Kind }
 import ./display
+import ./errand { Outlook }
 import ./game { Game, Turn, View, min_rounds }
 import ./narration { Narrator, capitalized }
 import ./results
@@ -49,6 +50,7 @@ pub type Party {
   name: Name,
   players: List<Player> = [],
   game: Game? = none,
+  computers: Map<Seat, Computer> = Map(),  // These last for just one game.
   turn_began: MonotonicTime? = none,
   outgoing: List<Message> = [],
   presence_notices: rate_limit.Window = rate_limit.Window.new(),
@@ -213,7 +215,14 @@ pub fn Party.start(edit self, edit rng: random.Rng) {
   }
 
   rng.shuffle(edit @players)
+  @wake_computers()
   @begin(Game.deal(count, edit rng))
+}
+
+fn Party.wake_computers(edit self) {
+  for seat, player in @players {
+    if player.presence is :computer(kind) { @computers[seat] = Computer(kind) }
+  }
 }
 
 fn Party.begin(edit self, take dealt: Game) {
@@ -286,7 +295,27 @@ pub fn Party.play(edit self, client: ClientId, move: Move) fails Refused {
 // Plays on until it's a person's turn, or the game ends. This has to follow any change that can end
 // a turn. A deserted party is about to be dropped, so its game isn't played out.
 pub fn Party.play_computer_turns(edit self) {
-  while @is_computers_turn() and not @is_deserted() { @skip_turn() }
+  while @is_computers_turn() and not @is_deserted() { @play_computer_move() }
+}
+
+fn Party.play_computer_move(edit self) {
+  seat = @running_game().turn.seat
+  action = @ask_computer() else return @skip_turn()
+
+  // Only a bug gets a computer ferret refused, and that mustn't hold up the game.
+  @act(seat, action) catch refusal {
+    Log.line("a computer ferret's move was refused: {refusal}")
+    return @skip_turn()
+  }
+
+  if @running_game().turn.seat != seat { @begin_turn() }
+}
+
+// This is all that a computer ferret is ever given.
+fn Party.ask_computer(edit self) -> Action? {
+  turn = @running_game().turn
+  outlook = Outlook { view: @running_game().view(turn.seat), turn }
+  @computers[turn.seat].choose(outlook)
 }
 
 fn Party.is_computers_turn(self) -> Bool {
@@ -460,6 +489,7 @@ fn Party.begin_turn(edit self) {
 
 fn Party.finish(edit self, announcement: Str) {
   @game = none
+  @computers = Map()
   @turn_began = none
   @players.retain(player => player.client() is not none or player.is_computer())
   @tell_everyone("\n{announcement}\n{@roll_call()}")
