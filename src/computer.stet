@@ -1,23 +1,35 @@
 // How a computer ferret plays. This module never sees the world, only the ferret's Outlook.
-import ./errand { Errand, Outlook }
+import random
+import ./errand { Errand, Outlook, wish_for }
 import ./house { Cell, Hideout }
-import ./socks { Color }
+import ./socks { Color, Sock, Stash }
 import ./world { Action }
 
 pub type Kind = sly | gentle
 
-// What a computer ferret keeps in its head during one game, beside the Mind that any ferret has.
-pub type Computer { kind: Kind, unseen: Set<Cell> = Set.of(house.floor), errand: Errand? = none }
+// How many more actions a sly ferret will spend to reach a hiding place that nobody knows it uses.
+const secrecy_detour = 2
+const pretense_chance = 0.4
 
-pub fn Computer.new(kind: Kind) -> Computer { Computer { kind } }
+// What a computer ferret keeps in its head during one game, beside the Mind that any ferret has.
+pub type Computer {
+  kind: Kind,
+  luck: random.Rng,
+  unseen: Set<Cell> = Set.of(house.floor),
+  errand: Errand? = none,
+  next_pretense: Sock? = none,
+}
+
+pub fn Computer.new(kind: Kind, seed: Int) -> Computer { Computer { kind, luck: random.new(seed) } }
 
 // Chooses the next action of the ferret's turn, or none to wait.
 pub fn Computer.choose(edit self, outlook: Outlook) -> Action? {
   for cell in house.floor_in_sight[outlook.here()] { _ = @unseen.swap_remove(cell) }
+  if @next_pretense.take() is some(sock) { return :pretend(wish_for(sock)) }
 
   // A ferret with a sock in its mouth sees its errand through.
   if outlook.mouthful().first() is some(sock) {
-    return @run_errand(@errand else @errand_for(sock.color, outlook), outlook)
+    return @run_errand(try (@errand else @best_of(@errands_for(sock.color), outlook)), outlook)
   }
 
   // Odd socks come last, since two ferrets that each hoard one of a pair both go without.
@@ -28,25 +40,53 @@ pub fn Computer.choose(edit self, outlook: Outlook) -> Action? {
 
 fn Computer.run_errand(edit self, errand: Errand, outlook: Outlook) -> Action? {
   @errand = errand
-  errand.next_action(outlook)
+  action = try errand.next_action(outlook)
+  :stash(wish) = action else return action
+  if @kind is :gentle or not outlook.is_watched(errand.hideout) { return action }
+  elsewhere = @errand_after_pretense(errand, outlook) else return action
+  if not @luck.chance(pretense_chance) { return action }
+
+  // Tucking away just one of a pair would show that it was a pretense.
+  @next_pretense = outlook.mouthful().get(1)
+  @errand = elsewhere
+  :pretend(wish)
 }
 
-fn errands_for(color: Color) -> List<Errand> {
-  Hideout.all.map(hideout => Errand { color, hideout })
-}
+// Where the ferret would take its socks if it only pretended here. It has to have the time, and it
+// won't walk away from a sock's mate.
+fn Computer.errand_after_pretense(self, errand: Errand, outlook: Outlook) -> Errand? {
+  own = Stash { owner: outlook.view.seat, hideout: errand.hideout }
+  if outlook.view.mind.socks_at(:stashed(own)).any(sock => sock.color == errand.color) {
+    return none
+  }
 
-fn Computer.errand_for(self, color: Color, outlook: Outlook) -> Errand {
-  errands_for(color).min_by(errand => errand.length(outlook)) else panic("there are hiding places")
+  time = outlook.time_left() - outlook.mouthful().size
+  others =
+    @errands_for(errand.color).filter(other => other != errand and other.length(outlook) <= time)
+  @best_of(others, outlook)
 }
 
 // The best errand for a color of which the ferret can get just that many socks, and hasn't already
 // got them in one stash.
 fn Computer.best_errand(self, outlook: Outlook, sock_count: Int) -> Errand? {
-  Color.all
-    .filter(color => outlook.finds(color).size == sock_count and not outlook.is_gathered(color))
-    .flat_map(errands_for)
-    .filter(errand => errand.is_safe(outlook))
-    .min_by(errand => errand.length(outlook))
+  colors = Color.all.filter(color => {
+    finds = outlook.finds(color, may_raid: @kind is :sly)
+    finds.size == sock_count and not outlook.is_gathered(finds)
+  })
+
+  errands = colors.flat_map(color => @errands_for(color))
+  @best_of(errands.filter(errand => errand.is_safe(outlook)), outlook)
+}
+
+fn Computer.errands_for(self, color: Color) -> List<Errand> {
+  Hideout.all.map(hideout => Errand { color, hideout, may_raid: @kind is :sly })
+}
+
+fn Computer.best_of(self, errands: [Errand], outlook: Outlook) -> Errand? {
+  errands.min_by(errand => {
+    is_shunned = @kind is :sly and outlook.is_exposed(errand.hideout)
+    errand.length(outlook) + if is_shunned { secrecy_detour } else { 0 }
+  })
 }
 
 // The square that shows the most unseen floor for each run that it takes to get there.

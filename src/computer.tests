@@ -2,7 +2,7 @@ import random
 import ./game { Game }
 import ./helpers { ann, at, bob, left, right }
 import ./score
-import ./socks { Place, Seat, Sock, Wish }
+import ./socks { Place, Seat, Wish }
 import ./world { Deed, Ferret, World }
 
 // A game, and the computer ferrets in it. Any other seat has a person who only waits.
@@ -12,7 +12,7 @@ fn random_table(kinds: [Kind?], seed: Int) -> Table {
   var rng = random.new(seed), seats = copy kinds, computers = Map<Seat, Computer>()
   rng.shuffle(edit seats)
   for seat, kind in seats {
-    if kind is some(known) { computers[seat] = Computer(known) }
+    if kind is some(known) { computers[seat] = Computer(known, rng.below(1 << 32)) }
   }
 
   Table { game: Game.deal(seats.size, edit rng), computers }
@@ -49,12 +49,12 @@ fn Table.play(edit self, actions: [Action]) {
 const bandit = bob
 
 // Ann, Bandit and Cy begin on the named squares. Only Bandit is a computer ferret.
-fn table_with(kind: Kind, squares: [Str], socks: [(Sock, Str)]) -> Table {
+fn table_with(kind: Kind, squares: [Str], socks: [(Sock, Str)], luck: Int = 0) -> Table {
   ferrets = squares.map(name => Ferret { at: at(name) })
   places = Map.of(socks, ((sock, name)) => (sock, Place.floor(at(name))))
   Table {
     game: Game(World(ferrets, places), last_round: 10),
-    computers: Map.of_pairs([(bandit, Computer(kind))]),
+    computers: Map.of_pairs([(bandit, Computer(kind, luck))]),
   }
 }
 
@@ -95,4 +95,82 @@ test "over 300 games with a person who only waits, two average at least 3.5 pair
   }
 
   expect pair_count >= 1050
+}
+
+const any_sock = Wish {}
+const anns_sofa = Stash { owner: ann, hideout: :sofa }
+
+// Bandit is about to begin his turn in round 3 at the sofa, carrying the right red. Ann has stashed
+// the left red there, while he was either in sight of it or behind the sofa. A blue pair is near.
+fn sofa_table(kind: Kind, has_seen: Bool, luck: Int = 0) -> Table {
+  start = if has_seen { "h5" } else { "c3" }
+  socks = [(left(:red), "d5"), (right(:red), start), (left(:blue), "e5"), (right(:blue), "e5")]
+  var table = table_with(kind, ["d5", start, "m9"], socks, luck)
+  table.play([:pick_up(any_sock), :stash(any_sock)])
+  table.play([:pick_up(any_sock), :run(at("d5"))])
+  for _ in 0..5 { table.play([]) }
+  table
+}
+
+test "a sly ferret raids at once for the mate of its sock, if it saw that stashed" {
+  var table = sofa_table(:sly, has_seen: true, luck: each(0..10))
+  expect table.game.turn.round == 3
+  expect table.play_turn()[0] == :raided(anns_sofa, left(:red))
+}
+
+test "a gentle ferret doesn't raid, and nor does a sly one that was behind furniture" {
+  var table = each(sofa_table(:gentle, has_seen: true), sofa_table(:sly, has_seen: false))
+  expect table.play_turn().all(deed => deed.stash_used() != anns_sofa)
+}
+
+test "a sly ferret that was behind furniture raids once it has sniffed" {
+  var table = sofa_table(:sly, has_seen: false)
+  _ = table.game.act(bandit, :sniff)
+  expect table.play_turn()[0] == :raided(anns_sofa, left(:red))
+}
+
+test "a sly ferret raids a pretended stash once, and never again" {
+  socks = [(left(:red), "d5"), (right(:red), "i5")]
+  var table = table_with(:sly, ["d5", "h5", "m9"], socks, luck: each(0..10))
+  table.play([:pick_up(any_sock), :pretend(any_sock)])
+  var deeds = List<Deed>()
+  while not table.game.is_over() { deeds.append(table.play_turn()) }
+  expect deeds.filter(deed => deed.stash_used() == anns_sofa) == [Deed.raided(anns_sofa, none)]
+}
+
+// What Bandit first does with a pair that lies at the sofa, while Ann is on that square.
+fn first_tucks(kind: Kind, anns_square: Str, luck: Int) -> List<Text> {
+  socks = [(left(:red), "d5"), (right(:red), "d5")]
+  var table = table_with(kind, [anns_square, "d5", "m9"], socks, luck), deeds = List<Deed>()
+  while not table.game.is_over() { deeds.append(table.play_turn()) }
+  expect score.score(table.play_out(), bandit).pairs == 1
+  deeds[2..4].map(deed => match deed {
+    :stashed(_, _) => "stash"
+    :pretended(_, _) => "pretend"
+    else => "other"
+  })
+}
+
+test "a sly ferret pretends by chance, and only when it sees someone watching" {
+  (kind, anns_square, ways) = each(
+    (Kind.sly, "h5", "pretend pretend, stash stash"),
+    (Kind.sly, "c3", "stash stash"),
+    (Kind.gentle, "h5", "stash stash"),
+  )
+  seen = Set.of(List.filled_by(20, luck => first_tucks(kind, anns_square, luck).join(" ")))
+  expect seen.keys().sorted().join(", ") == ways
+}
+
+test "over 300 games, a sly ferret wins at least three for every two that a gentle one wins" {
+  var wins = Map.of(Kind.all, kind => (kind, 0))
+  for seed in 0..300 {
+    var table = random_table([:sly, :gentle, none], seed)
+    final = table.play_out()
+    scores = List.filled_by(3, seat => score.score(final, seat))
+    for seat, computer in table.computers {
+      if score.is_winner(scores[seat], scores) { wins.increment(computer.kind) }
+    }
+  }
+
+  expect 2 * wins[:sly] >= 3 * wins[:gentle] and wins[:sly] > 0
 }

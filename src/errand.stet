@@ -16,6 +16,17 @@ pub fn Outlook.time_left(self) -> Int {
   @turn.actions_left + actions_per_turn * max(min_rounds - @turn.round, 0)
 }
 
+// Whether a ferret in view could see the hiding place being used.
+pub fn Outlook.is_watched(self, hideout: Hideout) -> Bool {
+  @view.others_in_view.any(((_, other)) => house.is_in_sight(other.at, hideout.cell()))
+}
+
+// Whether the ferret has seen another watch, raid or sniff at its own stash there.
+pub fn Outlook.is_exposed(self, hideout: Hideout) -> Bool {
+  visitors = @view.mind.stashes.get(Stash { owner: @view.seat, hideout }) else return false
+  visitors.witnesses.any(seat => seat != @view.seat) or not visitors.sniffers.is_empty()
+}
+
 pub fn Outlook.runs_to(self, goal: Cell) -> Int { runs_between(@here(), goal) }
 
 fn runs_between(start: Cell, goal: Cell) -> Int {
@@ -26,9 +37,10 @@ fn runs_between(start: Cell, goal: Cell) -> Int {
 pub data Find { sock: Sock, at: Cell, stash: Stash? = none }
 
 // The socks of a color that the ferret could go and get, with the nearest first.
-pub fn Outlook.finds(self, color: Color) -> List<Find> {
+pub fn Outlook.finds(self, color: Color, may_raid: Bool) -> List<Find> {
   Side.all
     .filter_map(side => @find(Sock { color, side }))
+    .filter(find => may_raid or find.stash is none or find.stash?.owner == @view.seat)
     .sorted_by(find => house.steps_between(@here(), find.at))
 }
 
@@ -37,14 +49,13 @@ fn Outlook.find(self, sock: Sock) -> Find? {
   if sighting.is_gone { return none }
   match sighting.place {
     :floor(at) => Find { sock, at }
-    :stashed(stash) if stash.owner == @view.seat => Find { sock, at: stash.hideout.cell(), stash }
-    :stashed(_) | :carried(_) => none
+    :stashed(stash) => Find { sock, at: stash.hideout.cell(), stash }
+    :carried(_) => none
   }
 }
 
-// Whether all that the ferret can get of a color is in one stash of its own.
-pub fn Outlook.is_gathered(self, color: Color) -> Bool {
-  finds = @finds(color)
+// Whether the finds are all in one stash of the ferret's own.
+pub fn Outlook.is_gathered(self, finds: [Find]) -> Bool {
   finds.all(find => find.stash?.owner == @view.seat and find.stash == finds[0].stash)
 }
 
@@ -56,16 +67,16 @@ fn Find.take_action(self) -> Action {
   }
 }
 
-fn wish_for(sock: Sock) -> Wish { Wish { color: sock.color, side: sock.side } }
+pub fn wish_for(sock: Sock) -> Wish { Wish { color: sock.color, side: sock.side } }
 
 // Which socks to gather, and where. The steps are worked out afresh for each action, so an errand
 // follows whatever the ferret learns on the way.
-pub data Errand { color: Color, hideout: Hideout }
+pub data Errand { color: Color, hideout: Hideout, may_raid: Bool }
 
 // The finds that aren't yet where the errand wants them.
 fn Errand.strays(self, outlook: Outlook) -> List<Find> {
   goal = Stash { owner: outlook.view.seat, hideout: @hideout }
-  outlook.finds(@color).filter(find => find.stash != goal)
+  outlook.finds(@color, @may_raid).filter(find => find.stash != goal)
 }
 
 // How many actions it takes to collect the finds in order, and stash them with what's carried.

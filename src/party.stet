@@ -215,13 +215,15 @@ pub fn Party.start(edit self, edit rng: random.Rng) {
   }
 
   rng.shuffle(edit @players)
-  @wake_computers()
+  @wake_computers(edit rng)
   @begin(Game.deal(count, edit rng))
 }
 
-fn Party.wake_computers(edit self) {
+fn Party.wake_computers(edit self, edit rng: random.Rng) {
   for seat, player in @players {
-    if player.presence is :computer(kind) { @computers[seat] = Computer(kind) }
+    if player.presence is :computer(kind) {
+      @computers[seat] = Computer(kind, rng.below(Int.max_value()))
+    }
   }
 }
 
