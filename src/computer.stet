@@ -10,12 +10,14 @@ pub type Kind = sly | gentle
 // How many more actions a sly ferret will spend to reach a hiding place that nobody knows it uses.
 const secrecy_detour = 2
 const pretense_chance = 0.4
+const lurk_chance = 0.5
 
 // What a computer ferret keeps in its head during one game, beside the Mind that any ferret has.
 pub type Computer {
   kind: Kind,
   luck: random.Rng,
   unseen: Set<Cell> = Set.of(house.floor),
+  unsniffed: Set<Hideout> = Set.of(Hideout.all),
   errand: Errand? = none,
   next_pretense: Sock? = none,
 }
@@ -32,10 +34,16 @@ pub fn Computer.choose(edit self, outlook: Outlook) -> Action? {
     return @run_errand(try (@errand else @best_of(@errands_for(sock.color), outlook)), outlook)
   }
 
-  // Odd socks come last, since two ferrets that each hoard one of a pair both go without.
-  if @best_errand(outlook, sock_count: 2) is some(errand) { return @run_errand(errand, outlook) }
-  if @best_lookout(outlook) is some(spot) { return :run(spot) }
-  @run_errand(try @best_errand(outlook, sock_count: 1), outlook)
+  var errand = @best_errand(outlook, sock_count: 2) else @best_move(outlook)
+  if errand is none {
+    if @best_lookout(outlook) is some(spot) { return :run(spot) }
+
+    // Odd socks come last, since two ferrets that each hoard one of a pair both go without.
+    errand = @best_errand(outlook, sock_count: 1)
+  }
+
+  if errand is some(chosen) and @run_errand(chosen, outlook) is some(action) { return action }
+  if @kind is :gentle { none } else { @pass_time(outlook, may_roam: errand is none) }
 }
 
 fn Computer.run_errand(edit self, errand: Errand, outlook: Outlook) -> Action? {
@@ -78,6 +86,24 @@ fn Computer.best_errand(self, outlook: Outlook, sock_count: Int) -> Errand? {
   @best_of(errands.filter(errand => errand.is_safe(outlook)), outlook)
 }
 
+// The best way to move socks out of a stash that another ferret knows of. A pair that's moved a
+// turn at a time might be caught apart, so there has to be time for all of it.
+fn Computer.best_move(self, outlook: Outlook) -> Errand? {
+  if @kind is :gentle { return none }
+  colors = Color.all.filter(color => {
+    finds = outlook.finds(color, may_raid: true)
+    stash = finds.first()?.stash else return false
+    outlook.is_gathered(finds) and outlook.is_exposed(stash.hideout)
+  })
+
+  errands = colors.flat_map(color => @errands_for(color)).filter(errand => {
+    is_secret = not outlook.is_exposed(errand.hideout) and not outlook.is_watched(errand.hideout)
+    is_secret and errand.length(outlook) <= outlook.time_left()
+  })
+
+  @best_of(errands, outlook)
+}
+
 fn Computer.errands_for(self, color: Color) -> List<Errand> {
   Hideout.all.map(hideout => Errand { color, hideout, may_raid: @kind is :sly })
 }
@@ -95,4 +121,19 @@ fn Computer.best_lookout(self, outlook: Outlook) -> Cell? {
   house.floor.filter(spot => spot != outlook.here()).max_by(spot => {
     F64(house.floor_in_sight[spot].count(cell => @unseen.has(cell))) / F64(outlook.runs_to(spot))
   })
+}
+
+// What a sly ferret does with nothing better to do. It may not roam if it's only waiting for a
+// fresh turn to take a sock.
+fn Computer.pass_time(edit self, outlook: Outlook, may_roam: Bool) -> Action? {
+  if outlook.here().hideout() is some(hideout) and @unsniffed.swap_remove(hideout) { return :sniff }
+
+  // Lurking ends a turn, so a ferret that could roam saves it for its last action.
+  is_tempted = not may_roam or (outlook.turn.actions_left == 1 and @luck.chance(lurk_chance))
+  if is_tempted and outlook.can_lurk_near_hideout() { return :lurk }
+  if not may_roam { return none }
+
+  if @unsniffed.is_empty() { @unsniffed = Set.of(Hideout.all) }
+  spots = @unsniffed.map(hideout => hideout.cell()).filter(spot => spot != outlook.here())
+  :run(try spots.min_by(spot => outlook.runs_to(spot)))
 }

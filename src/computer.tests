@@ -174,3 +174,57 @@ test "over 300 games, a sly ferret wins at least three for every two that a gent
 
   expect 2 * wins[:sly] >= 3 * wins[:gentle] and wins[:sly] > 0
 }
+
+test "a sly ferret moves a pair that it knows was watched or sniffed, and otherwise leaves it" {
+  socks = [(left(:red), "d5"), (right(:red), "d5")]
+  (kind, snoop) = (each(Kind.all), each("watches", "sniffs", "sees nothing"))
+  var table = table_with(kind, [if snoop == "watches" { "h5" } else { "c3" }, "d5", "m9"], socks)
+  table.play([])
+  table.play([:pick_up(any_sock), :pick_up(any_sock), :stash(any_sock)])
+  for _ in 0..2 { table.play([]) }
+  table.play([:stash(any_sock)])
+  table.play([])
+  table.play(if snoop == "sniffs" { [:run(at("d5")), :sniff] } else { [] })
+  final = table.play_out()
+  has_moved = final.socks_at(:stashed(Stash { owner: bandit, hideout: :sofa })).is_empty()
+  expect has_moved == (kind is :sly and snoop != "sees nothing")
+  expect score.score(final, bandit).pairs == 1
+}
+
+// Plays out a game, and returns each trick that was played in it, with the kind that played it.
+fn Table.tricks(edit self) -> Set<(Kind, Text)> {
+  var tricks = Set<(Kind, Text)>()
+  while not @game.is_over() {
+    seat = @game.turn.seat
+    mind = @game.view(seat).mind
+    for deed in @play_turn() {
+      trick: Text = match deed {
+        :raided(stash, _) if stash.owner != seat => "raid"
+        :raided(stash, some(sock))
+          if mind.socks_at(:stashed(stash)).count(other => other.color == sock.color) == 2 => "move"
+        :pretended(_, _) => "pretend"
+        :sniffed(_) => "sniff"
+        :lurked(spot) => {
+          expect Hideout.all.any(hideout => house.is_in_sight(spot, hideout.cell()))
+          "lurk"
+        }
+        else => continue
+      }
+
+      tricks.add((@computers[seat].kind, trick))
+    }
+  }
+
+  tricks
+}
+
+test "a sly ferret plays each trick in ordinary games, and a gentle one plays none" {
+  var game_counts = Map<(Kind, Text), Int>()
+  for seed in 0..300 {
+    var table = random_table([:sly, :gentle, none], seed)
+    for trick in table.tricks() { game_counts.increment(trick) }
+  }
+
+  expect game_counts.size == 5
+  expect game_counts.all(((kind, _), count) => kind is :sly and count >= 30)
+}

@@ -27,6 +27,11 @@ pub fn Outlook.is_exposed(self, hideout: Hideout) -> Bool {
   visitors.witnesses.any(seat => seat != @view.seat) or not visitors.sniffers.is_empty()
 }
 
+pub fn Outlook.can_lurk_near_hideout(self) -> Bool {
+  not @view.ferret.is_lurking
+    and house.floor_in_sight[@here()].any(cell => cell != @here() and cell.hideout() is not none)
+}
+
 pub fn Outlook.runs_to(self, goal: Cell) -> Int { runs_between(@here(), goal) }
 
 fn runs_between(start: Cell, goal: Cell) -> Int {
