@@ -77,6 +77,42 @@ test "a computer ferret gives up on a sock that it finds gone from the floor" {
   expect score.score(table.play_out(), bandit).socks == 1
 }
 
+// Has a person chase socks, stash, pretend and raid at random, to upset the computer ferrets'
+// plans.
+fn Table.meddle(edit self, edit rng: random.Rng) {
+  seat = @game.turn.seat
+  while @game.turn.seat == seat {
+    view = @game.view(seat)
+    action: Action = match rng.below(7) {
+      0 => :run(view.mind.nearest_on_floor(any_sock, view.ferret.at) else at("d5"))
+      1 => :run(Hideout.all[rng.below(Hideout.all.size)].cell())
+      2 => :pick_up(any_sock)
+      3 => :stash(any_sock)
+      4 => :pretend(any_sock)
+      5 => :raid(rng.below(3), any_sock)
+      else => :sniff
+    }
+
+    _ = @game.act(seat, action) catch _ { [] }
+  }
+}
+
+test "whatever a person does, no computer ferret is refused or caught with a sock" (seed: u32) {
+  var rng = random.new(seed)
+  kinds = List.filled_by(each(2..=4), _ => some(Kind.all[rng.below(2)]))
+  var table = random_table(kinds + [none], Int(seed))
+  while not table.game.is_over() {
+    if table.computers.has(table.game.turn.seat) {
+      _ = table.play_turn()
+    } else {
+      table.meddle(edit rng)
+    }
+  }
+
+  final = table.play_out()
+  expect table.computers.all((seat, _) => final.socks_at(:carried(seat)).is_empty())
+}
+
 test "no computer ferret is refused, or caught with a sock in its mouth" {
   count = each(3..=5)
   for seed in 0..20 {

@@ -1,6 +1,6 @@
 import tasks
 import ./helpers { ann, at, bob, cy, left, right }
-import ./house
+import ./house { Cell }
 import ./senses { Observation }
 import ./socks { Color, Place, Stash }
 import ./world { Deed, Ferret, World }
@@ -287,9 +287,13 @@ type Referee {
   news: List<Text>,
   turn_age: Duration = 0s,
   wait_ages: Map<Seat, Duration> = Map(),  // Each player who is being waited for.
+  computers: Map<Seat, Computer> = Map(),
+  marks: Map<Text, Text> = Map(),  // What follows a computer ferret's name in "Here now".
 }
 
-fn Referee.has_turns(self, seat: Seat) -> Bool { @is_here[seat] or @wait_ages.has(seat) }
+fn Referee.has_turns(self, seat: Seat) -> Bool {
+  @is_here[seat] or @wait_ages.has(seat) or @computers.has(seat)
+}
 
 fn Referee.name(self, seat: Seat) -> Text { capitalized(cast[seat]) }
 
@@ -330,7 +334,9 @@ fn Referee.begin_turn(edit self) {
   @turn_age = 0s
   if @game.final_world() is some(final) {
     names = @narrator(0).names
-    here = names.filter(name => @is_here[names.find(name) else panic("it's one of them")])
+    here = names
+      .filter(name => @is_here[names.find(name) else panic("it's one of them")] or @marks.has(name))
+      .map(name => "{name}{@marks.get(name) else ""}")
     hint = if here.size >= 3 { " Type start to play." } else { "" }
     return @announce("\n{results.announce(final, names)}\nHere now: {here.join(", ")}.{hint}")
   }
@@ -378,10 +384,20 @@ fn Referee.act(edit self, actor: Seat, action: Action) {
   if @game.turn.seat == actor { @tell(actor, @prompt(actor)) } else { @begin_turn() }
 }
 
+// A computer ferret moves as a person does, and it's an error if it's refused.
+fn Referee.play_computer_turns(edit self) {
+  while not @game.is_over() and @computers.has(@game.turn.seat) {
+    seat = @game.turn.seat
+    action = @computers[seat].choose(Outlook { view: @game.view(seat), turn: @game.turn })
+    if action is some(chosen) { @act(seat, chosen) } else { @end_turn(seat) }
+  }
+}
+
 // Has one random thing happen to both the party and its referee.
 fn take_random_step(edit party: Party, edit referee: Referee, edit rng: random.Rng) {
   mover = referee.game.turn.seat
   seat = if rng.below(4) == 0 { rng.below(referee.is_here.size) } else { mover }
+  if referee.computers.has(seat) { return }
   kind = rng.below(32)
   can_leave = referee.is_here[seat] and referee.is_here.count(is_here => is_here) > 1
   if kind == 0 or (not referee.is_here[seat] and kind >= 20) {
@@ -417,18 +433,29 @@ test "in a whole game, each player is sent just what they may know, and nothing 
   last_round = each(10..=13)
   count = each(FerretCount(3), 4, 5)
   var rng = random.new(10 * last_round + count), party = waiting_party(count)
+  var marks = Map<Text, Text>()
+  for seat in rng.sample(List.filled_by(count, seat => seat), each(0, 2, count - 1)) {
+    kind = Kind.all[rng.below(2)]
+    party.players[seat] = Player { name: Name(cast[seat]), presence: :computer(kind), key: none }
+    marks[capitalized(cast[seat])] = " ({kind.name})"
+  }
+
+  party.wake_computers(edit rng)
   game = Game(World.scatter(count, edit rng), last_round)
   party.begin(game)
   var referee = Referee {
     game,
-    is_here: List.filled(count, true),
+    is_here: party.players.map(player => not player.is_computer()),
     news: List.filled(max_ferrets, ""),
+    computers: party.computers,
+    marks,
   }
 
   referee.announce(
     "The front door shuts. The order of play is {referee.narrator(0).names.join(", ")}."
   )
   for seat, player in party.players {
+    if player.is_computer() { continue }
     key = player.key else panic("a person has a key")
     referee.tell(seat, "If you're cut off, connect again and type: rejoin den {key}")
     if seat > 0 { referee.tell(seat, referee.look(seat).cut_last('\n').0) }
@@ -436,6 +463,8 @@ test "in a whole game, each player is sent just what they may know, and nothing 
 
   referee.begin_turn()
   loop {
+    party.play_computer_turns()
+    referee.play_computer_turns()
     expect party.heard() == replace(edit referee.news, List.filled(max_ferrets, ""))
     if referee.game.is_over() { break }
     (seat, report) = (rng.below(count), Report.all[rng.below(3)])
@@ -507,4 +536,115 @@ test "no word of the news can be taken as a name that changes its meaning" {
     sentences = sentences_about(name)
     expect Set.of(sentences).size == sentences.size
   }
+}
+
+// Ann goes first, and then a computer ferret of each of those kinds.
+fn solo_party(kinds: [Kind], dealt: Game, luck: Int) -> Party {
+  var party = Party("den"), rng = random.new(luck)
+  party.join(ClientId(ann), "ann")
+  for kind in kinds { party.invite(ClientId(ann), kind) }
+  party.wake_computers(edit rng)
+  party.begin(dealt)
+  party
+}
+
+// A computer ferret's action, or none for a wait, and where it was taken.
+data Step { seat: Seat, spot: Cell, action: Action? }
+
+// Has Ann type these moves, which may be refused, and then wait. Returns what the others then do.
+fn Party.play_round(edit self, lines: [Text]) -> List<Step> {
+  for line in lines + ["wait"] {
+    if @running_game().turn.seat == ann {
+      _ = @enter(ann, line) catch _ { [] }
+    }
+  }
+
+  var steps = List<Step>()
+  while @is_computers_turn() {
+    var twin = copy self
+    view = @running_game().view(@running_game().turn.seat)
+    steps.push(Step { seat: view.seat, spot: view.ferret.at, action: twin.ask_computer() })
+    @play_computer_move()
+  }
+
+  steps
+}
+
+// What the computer ferrets do in a game in which Ann tucks a sock under the sofa, in Bandit's
+// sight.
+fn steps_after_tuck(verb: Str, luck: Int) -> List<Step> {
+  var rng = random.new(luck)
+  var places = copy World.scatter(3, edit rng).places
+  places[left(:red)] = :floor(at("d5"))
+  ferrets = ["d5", "h5", "c3"].map(name => Ferret { at: at(name) })
+  kinds = [Kind.sly, Kind.all[luck % 2]]
+  var party = solo_party(kinds, Game(World(ferrets, places), last_round: 13), luck)
+  var steps = party.play_round(["take left red", "{verb} left red"])
+  while party.game is not none { steps.append(party.play_round([])) }
+  steps
+}
+
+test "computer ferrets can't tell a pretended stash from a real one until they search it" {
+  var fooled_count = 0
+  for luck in 0..40 {
+    (real, pretended) = (steps_after_tuck("stash", luck), steps_after_tuck("pretend", luck))
+    search = real.find_where(
+      step => step.spot == at("d5") and step.action is some(:sniff | :raid(helpers.ann, _))
+    )
+    expect if search is some(last) {
+      real[..=last] == pretended[..=last]
+    } else {
+      real == pretended
+    }
+
+    raid_count =
+      pretended.count(step => step.seat == 1 and step.action is some(:raid(helpers.ann, _)))
+    expect raid_count <= 1
+    fooled_count += raid_count
+  }
+
+  expect fooled_count >= 10
+}
+
+test "computer ferrets play the same through round 10, whenever the humans are due" {
+  luck = each(0..10)
+  var rng = random.new(luck)
+  kinds = List.filled_by(2 + luck % 3, _ => Kind.all[rng.below(2)])
+  start = World.scatter(kinds.size + 1, edit rng)
+  var short = solo_party(kinds, Game(start, 10), luck)
+  var long = solo_party(kinds, Game(start, 13), luck)
+  for _ in 0..10 {
+    lines = List.filled_by(6, _ => random_move(edit rng))
+    expect short.play_round(lines) == long.play_round(lines)
+  }
+
+  expect short.game is none and long.game is not none
+}
+
+// Plays a game in which Ann only waits, and returns all that she's told.
+fn Party.play_idly(edit self, seed: Int) -> Text {
+  var rng = random.new(seed)
+  _ = @take_messages()
+  @start(edit rng)
+  loop {
+    @play_computer_turns()
+    if @game is none { return @heard()[ann] }
+    @play(ClientId(ann), :wait)
+  }
+}
+
+test "computer ferrets remember nothing of the last game, and have a random place in the order" {
+  var fresh = waiting_party(3), places = Set<Seat>()
+  for seat in [cy, bob] { fresh.leave(ClientId(seat)) }
+  for kind in Kind.all { fresh.invite(ClientId(ann), kind) }
+  var veterans = copy fresh
+  for seed in 0..10 {
+    var novices = Party { ..fresh, players: veterans.players }
+    expect veterans.play_idly(seed) == novices.play_idly(seed)
+    places.add(
+      veterans.players.find_where(player => player.name == "bandit") else panic("he stays")
+    )
+  }
+
+  expect places.size == 3
 }
