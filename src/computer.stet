@@ -21,11 +21,22 @@ pub type Computer {
   errand: Errand? = none,
   next_pretense: Sock? = none,
 }
+  claim if @kind is :gentle { @next_pretense is none and @errand?.may_raid != true }
+  claim every method { @kind == old @kind }
 
 pub fn Computer.new(kind: Kind, seed: Int) -> Computer { Computer { kind, luck: random.new(seed) } }
 
 // Chooses the next action of the ferret's turn, or none to wait.
 pub fn Computer.choose(edit self, outlook: Outlook) -> Action? {
+  // A gentle ferret never sniffs, pretends, lurks or raids another's stash.
+  claim if @kind is :gentle and result is some(action) {
+    action is :run(_) | :pick_up(_) | :stash(_)
+      or (action is :raid(owner, _) and owner == outlook.view.seat)
+  }
+
+  // No ferret raids for a sock that it has found to be gone, or that it never saw there.
+  claim if result is some(:raid(owner, wish)) { outlook.expects_loot(owner, wish) }
+
   for cell in house.floor_in_sight[outlook.here()] { _ = @unseen.swap_remove(cell) }
   if @next_pretense.take() is some(sock) { return :pretend(wish_for(sock)) }
 
@@ -47,6 +58,8 @@ pub fn Computer.choose(edit self, outlook: Outlook) -> Action? {
 }
 
 fn Computer.run_errand(edit self, errand: Errand, outlook: Outlook) -> Action? {
+  proved require @kind is :sly or not errand.may_raid
+
   @errand = errand
   action = try errand.next_action(outlook)
   :stash(wish) = action else return action
@@ -77,18 +90,23 @@ fn Computer.errand_after_pretense(self, errand: Errand, outlook: Outlook) -> Err
 // The best errand for a color of which the ferret can get just that many socks, and hasn't already
 // got them in one stash.
 fn Computer.best_errand(self, outlook: Outlook, sock_count: Int) -> Errand? {
+  claim if result is some(errand) { errand.may_raid == (@kind is :sly) }
+
   colors = Color.all.filter(color => {
     finds = outlook.finds(color, may_raid: @kind is :sly)
     finds.size == sock_count and not outlook.is_gathered(finds)
   })
 
   errands = colors.flat_map(color => @errands_for(color))
+  prove every errand in errands { errand.may_raid == (@kind is :sly) }
   @best_of(errands.filter(errand => errand.is_safe(outlook)), outlook)
 }
 
 // The best way to move socks out of a stash that another ferret knows of. A pair that's moved a
 // turn at a time might be caught apart, so there has to be time for all of it.
 fn Computer.best_move(self, outlook: Outlook) -> Errand? {
+  claim if @kind is :gentle { result is none }
+
   if @kind is :gentle { return none }
   colors = Color.all.filter(color => {
     finds = outlook.finds(color, may_raid: true)
@@ -105,10 +123,14 @@ fn Computer.best_move(self, outlook: Outlook) -> Errand? {
 }
 
 fn Computer.errands_for(self, color: Color) -> List<Errand> {
+  claim every errand in result { errand.may_raid == (@kind is :sly) }
+
   Hideout.all.map(hideout => Errand { color, hideout, may_raid: @kind is :sly })
 }
 
 fn Computer.best_of(self, errands: [Errand], outlook: Outlook) -> Errand? {
+  claim if result is some(errand) { errands.has(errand) }
+
   errands.min_by(errand => {
     is_shunned = @kind is :sly and outlook.is_exposed(errand.hideout)
     errand.length(outlook) + if is_shunned { secrecy_detour } else { 0 }
@@ -126,6 +148,8 @@ fn Computer.best_lookout(self, outlook: Outlook) -> Cell? {
 // What a sly ferret does with nothing better to do. It may not roam if it's only waiting for a
 // fresh turn to take a sock.
 fn Computer.pass_time(edit self, outlook: Outlook, may_roam: Bool) -> Action? {
+  claim result is not some(:raid(_, _))
+
   if outlook.here().hideout() is some(hideout) and @unsniffed.swap_remove(hideout) { return :sniff }
 
   // Lurking ends a turn, so a ferret that could roam saves it for its last action.

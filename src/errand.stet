@@ -1,7 +1,7 @@
 // How a computer ferret gets the socks of one color into one stash of its own.
 import ./game { Turn, View, actions_per_turn, min_rounds }
 import ./house { Cell, Hideout }
-import ./socks { Color, Place, Side, Sock, Stash, Wish }
+import ./socks { Color, Place, Seat, Side, Sock, Stash, Wish }
 import ./world { Action, max_carried, steps_per_run }
 
 // All that a computer ferret is told on its turn, which is what `look`, `socks` and `stashes` show.
@@ -30,6 +30,15 @@ pub fn Outlook.is_exposed(self, hideout: Hideout) -> Bool {
 pub fn Outlook.can_lurk_near_hideout(self) -> Bool {
   not @view.ferret.is_lurking
     and house.floor_in_sight[@here()].any(cell => cell != @here() and cell.hideout() is not none)
+}
+
+// Whether the ferret believes that such a sock is in a stash of that owner's, where it stands.
+pub spec fn Outlook.expects_loot(self, owner: Seat, wish: Wish) -> Bool {
+  any sock: Sock, hideout: Hideout {
+    wish.matches(sock)
+      and hideout.cell() == @here()
+      and @view.mind.believes(sock, :stashed(Stash { owner, hideout }))
+  }
 }
 
 pub fn Outlook.runs_to(self, goal: Cell) -> Int { runs_between(@here(), goal) }
@@ -106,6 +115,11 @@ pub fn Errand.is_safe(self, outlook: Outlook) -> Bool {
 
 // Returns none to wait for a fresh turn, if this one is too far gone to get a sock stashed.
 pub fn Errand.next_action(self, outlook: Outlook) -> Action? {
+  claim result is none | some(:run(_) | :pick_up(_) | :stash(_) | :raid(_, _))
+  claim if result is some(:raid(owner, wish)) {
+    outlook.expects_loot(owner, wish) and (@may_raid or owner == outlook.view.seat)
+  }
+
   mouthful = outlook.mouthful()
   if @strays(outlook).first() is some(find) and mouthful.size < max_carried {
     has_time = @trip_length(outlook, [find]) <= outlook.time_left()

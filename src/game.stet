@@ -328,6 +328,14 @@ pub spec fn differ_only_in_turn(a: Game, b: Game) -> Bool {
     }
 }
 
+// Whether a ferret stands or lurks in the same place in both games, with the same socks in its
+// mouth.
+pub spec fn is_ferret_the_same(a: Game, b: Game, seat: Seat) -> Bool {
+  a.world.ferrets.get(seat) == b.world.ferrets.get(seat) and every sock: Sock {
+    (a.world.places.get(sock) == :carried(seat)) == (b.world.places.get(sock) == :carried(seat))
+  }
+}
+
 // Gives up the rest of a turn.
 pub fn Game.pass(edit self, seat: Seat) fails Refusal {
   claim succeeds == (seat == old @turn.seat and old @turn.round <= @last_round)

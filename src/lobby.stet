@@ -141,6 +141,9 @@ fn Lobby.change_party<R: Owned, E>(
   name: Name,
   change: fn(edit Party) -> R fails E,
 ) -> R {
+  // No computer ferret holds up a game, or keeps a party alive.
+  claim if succeeds and @parties.get(name) is some(kept) { kept.waits_for_person() }
+
   edit party = @parties.at_to_edit(name)
   was_unattended = party.is_unattended()
   outcome = change(edit party)

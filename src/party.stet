@@ -59,7 +59,14 @@ pub type Party {
   // A private helper that's excepted is still covered through its callers.
   claim every method except [begin, begin_turn, running_game] { buys_no_time(old self, self) }
   // Only a player's move does anything to a ferret or a sock, or to where one is remembered.
-  claim every method except [play, act, begin, running_game] {
+  claim every method except [
+    play,
+    play_computer_turns,
+    play_computer_move,
+    act,
+    begin,
+    running_game,
+  ] {
     if old @game is some(was) and @game is some(now) { game.differ_only_in_turn(was, now) }
   }
 
@@ -91,6 +98,15 @@ spec fn keeps_later_turns(before: Party, after: Party, seat: Seat) -> Bool {
   }
 }
 
+// Whether a seat still has every turn that it had left, with its ferret and its mouthful as they
+// were.
+spec fn is_undisturbed(before: Party, after: Party, seat: Seat) -> Bool {
+  was = before.game else return true
+  (if after.game is some(now) { game.is_ferret_the_same(was, now, seat) }) and every round: Int {
+    if was.has_turn_left(round, seat) { after.game is some(now) and now.has_turn_left(round, seat) }
+  }
+}
+
 // Whether the player is connected, is a computer ferret, or was cut off less than two minutes ago.
 spec fn Player.is_expected(self, now: MonotonicTime) -> Bool {
   @presence is :connected(_) | :computer(_) or (@presence is :cut_off(since) and now - since < 2m)
@@ -102,10 +118,22 @@ spec fn Party.has_turn(self, client: ClientId) -> Bool {
     and player.presence == :connected(client)
 }
 
+spec fn Party.waits_for_computer(self) -> Bool {
+  @game is some(running) and @players.get(running.turn.seat)?.presence is some(:computer(_))
+}
+
+// Whether a person is connected or being waited for, and it isn't a computer ferret's turn.
+pub spec fn Party.waits_for_person(self) -> Bool {
+  @players.any(player => player.presence is :connected(_) | :cut_off(_))
+    and not @waits_for_computer()
+}
+
 pub fn Party.new(name: Name) -> Party { Party { name } }
 
 // Whether no person is connected or being waited for.
 pub fn Party.is_deserted(self) -> Bool {
+  claim result == not @players.any(player => player.presence is :connected(_) | :cut_off(_))
+
   @players.all(player => player.presence is :dropped_out | :computer(_))
 }
 
@@ -297,10 +325,32 @@ pub fn Party.play(edit self, client: ClientId, move: Move) fails Refused {
 // Plays on until it's a person's turn, or the game ends. This has to follow any change that can end
 // a turn. A deserted party is about to be dropped, so its game isn't played out.
 pub fn Party.play_computer_turns(edit self) {
+  // The game is never left waiting for a computer ferret, and none moves out of turn.
+  claim @is_deserted() or not @waits_for_computer()
+  claim if not (old self).waits_for_computer() { identical(self, old self) }
+
+  // They never play for a person who is connected or being waited for, or cost one a turn.
+  claim every seat, player in old @players {
+    if player.presence is :connected(_) | :cut_off(_) { is_undisturbed(old self, self, seat) }
+  }
+
   while @is_computers_turn() and not @is_deserted() { @play_computer_move() }
 }
 
 fn Party.play_computer_move(edit self) {
+  proved require @waits_for_computer()
+
+  // Whatever it chooses, it uses up an action or its turn.
+  claim has_moved_on(old self, self)
+    or (old @game is some(was)
+      and @game is some(now)
+      and now.turn.actions_left < was.turn.actions_left)
+
+  claim if @game is not none { @players == old @players }
+  claim every seat, player in old @players {
+    if player.presence is :connected(_) | :cut_off(_) { is_undisturbed(old self, self, seat) }
+  }
+
   seat = @running_game().turn.seat
   action = @ask_computer() else return @skip_turn()
 
@@ -315,6 +365,8 @@ fn Party.play_computer_move(edit self) {
 
 // This is all that a computer ferret is ever given.
 fn Party.ask_computer(edit self) -> Action? {
+  claim identical(@game, old @game) and @turn_began == old @turn_began and @players == old @players
+
   turn = @running_game().turn
   outlook = Outlook { view: @running_game().view(turn.seat), turn }
   @computers[turn.seat].choose(outlook)
@@ -339,6 +391,9 @@ fn Party.act(edit self, actor: Seat, action: Action) {
   }
 
   claim @turn_began == old @turn_began
+  claim if old @game is some(was) and @game is some(now) {
+    every seat: Seat { seat == actor or game.is_ferret_the_same(was, now, seat) }
+  }
 
   observations = @running_game().act(actor, action)
   for seat, observed in observations {
@@ -442,6 +497,14 @@ fn Party.is_out_of_time(self, now: MonotonicTime) -> Bool {
 }
 
 fn Party.skip_turn(edit self) {
+  claim has_moved_on(old self, self)
+  claim if @game is not none { @players == old @players }
+  claim every seat, player in old @players {
+    if player.presence != :dropped_out and (old @game)?.turn.seat != seat {
+      is_undisturbed(old self, self, seat)
+    }
+  }
+
   @pass_current_turn()
   @begin_turn()
 }
