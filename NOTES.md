@@ -61,14 +61,15 @@ None.
 - A stranger's wrong key closes the connection. Anyone in a party who tries a key, right or wrong, is
   told "You're already in a party.", and nothing changes.
 - A party is told of at most 30 joins, rejoins, departures, cut-offs and dropouts a minute, counting
-  those of computer ferrets. Any more still happen, but only the player who arrives, invites or shoos
-  is told.
+  those of computer ferrets. Any more still happen, but only the player who arrives, invites or
+  shoos is told.
 - Nobody can join a game that has begun. Afterward, those still connected can start another.
 - Games are kept only in memory. One with no person connected goes on, and keeps its party's name,
   until it ends or nobody is being waited for. At most 1,000 such games are kept, and one more is
   dropped at once. Those places are shared by all, with no share for each address.
-- Between games, anyone in a party can invite or shoo a computer ferret. It takes the first of Bandit,
-  Noodle, Pickle, Slinky and Ziggy that nobody in the party is called. Only "Here now" shows its kind.
+- Between games, anyone in a party can invite or shoo a computer ferret. It takes the first of
+  Bandit, Noodle, Pickle, Slinky and Ziggy that nobody in the party is called. Only "Here now" shows
+  its kind.
 - A computer ferret counts toward the three to five, and has a random place in the order of play. It
   stays for the next game, and remembers nothing of the last.
 - A computer ferret finishes its turn within a second. It has no key, is never cut off, and never
@@ -76,8 +77,18 @@ None.
   once.
 - A computer ferret plays for itself, and treats people and computer ferrets alike. It doesn't keep
   going back for a sock that it has found to be gone.
+- A computer ferret goes for a pair that it knows how to get, then explores, and takes odd socks
+  last. It takes a sock only if it can stash it by the end of round 10, or after that within the
+  same turn.
+- A sly ferret pretends only when it sees someone watching, has time to stash elsewhere, and doesn't
+  remember the sock's mate in its stash there. It then pretends 4 times in 10, with all that it
+  carries.
+- A sly ferret that knows of no pair to get moves its socks from a stash that it saw watched, raided
+  or sniffed, if it has time to move them all. It sniffs and lurks when it has nothing to get or
+  explore, or is waiting for a fresh turn to take a sock.
 - Over 300 games with one person who only waits, two computer ferrets of any kinds average at least
-  3.5 pairs between them, and a sly one wins at least three games for every two that a gentle one wins.
+  3.5 pairs between them, and a sly one wins at least three games for every two that a gentle one
+  wins.
 - Commands and names ignore case. A name is 1 to 12 ASCII letters or digits, and can't be "you" or
   "nobody".
 - A connection is closed after an hour's silence, a minute's pause within a line, a line over 256

@@ -10,6 +10,20 @@ Each player connects, as with `nc 127.0.0.1 9000`, and types `join den ann`, wit
 name and a name of their own. Anyone in the party can then type `start`. `help` lists the commands.
 Parties aren't private: anyone who knows a party's name can join it.
 
+## Playing alone
+
+Computer ferrets can fill the empty seats. For a first game, connect and type:
+
+    join den ann
+    invite gentle
+    invite gentle
+    start
+
+A gentle ferret just explores and gathers pairs. Plain `invite`, or `invite sly`, brings one that
+also raids, pretends, sniffs, lurks and moves its socks. Either kind knows only what you would in
+its seat, so you can fool it. They stay for the next game, and between games `shoo bandit` sends
+Bandit away.
+
 ## Playing
 
         a b c d e f g h i j k l m    F fridge
@@ -88,8 +102,9 @@ undone and ends just that connection.
 
 **Turns**
 - Only the player whose turn it is can move, and a ferret never moves another. Joining, leaving,
-  being cut off, rejoining and running out of time move no ferret or sock while the game goes on, and
-  change no memory but for the round of what's still in view.
+  being cut off, rejoining and running out of time move no ferret or sock while the game goes on,
+  and change no memory but for the round of what's still in view. Any computer ferrets whose turns
+  come next then make their own moves.
 - Turns go around in order, and each is three actions or ends at a lurk. The last round never changes.
 - A turn's clock is never stopped or restarted, even when a player is cut off or rejoins. Checking the
   clocks ends the turn if it has lasted two minutes.
@@ -98,6 +113,21 @@ undone and ends just that connection.
   way. A check at which no clock has run out changes nothing.
 - A player who is connected or being waited for loses no turn when another moves or quits. When the
   clocks are checked, that player can lose only a turn whose own clock shows two minutes.
+
+**Computer ferrets**
+- A computer ferret's choice, and what it's left thinking, are the same whatever is hidden from its
+  seat, as listed under Secrets, and whatever the other computer ferrets are thinking. So a
+  pretended stash, which leaves an onlooker with the same view as a real one, can't change its next
+  choice.
+- A gentle one never sniffs, pretends, lurks or raids another's stash. Neither kind raids or fetches
+  for a sock unless it remembers the sock there, and hasn't found it gone.
+- Each of its moves uses up an action or its turn. It never moves the ferret of a person who is
+  connected or being waited for, changes what that ferret carries, or costs that person a turn.
+- After any change to a party, the party is kept only if a person is connected or being waited for,
+  and it's never left on a computer ferret's turn. That its thinking comes to an end is only tested.
+
+A computer ferret's actions go through the same code as a person's, so all that's proved of socks,
+seeing and remembering holds for it too.
 
 ## What's only tested
 
@@ -108,10 +138,11 @@ undone and ends just that connection.
   checked as each game is set up.
 - That the party keeps no copy of a secret. The proofs about reports and refusals vary only the game.
 - The news that players are sent without asking, and who is sent it. Whole random games, with
-  cut-offs, dropouts, rejoins and timeouts, are compared line by line with a referee that tells each
-  player only what they may know. Others check that the last round doesn't show early, and that a
-  real stash and a pretended one read the same for as long as nobody searches there and the stasher
-  only runs or waits. One checks that they still do to an onlooker who sees a third ferret sniff.
+  cut-offs, dropouts, rejoins, timeouts and computer ferrets, are compared line by line with a
+  referee that tells each player only what they may know. Others check that the last round doesn't
+  show early, and that a real stash and a pretended one read the same for as long as nobody searches
+  there and the stasher only runs or waits. One checks that they still do to an onlooker who sees a
+  third ferret sniff.
 - That the words and the map say what the ferret saw and remembers, including the names after "Known
   to" and "Sniffed by" and their order, where `go red` leads, and the announcement of the scores.
 - That a typed move is carried out as the action that it names, and no other.
@@ -119,7 +150,15 @@ undone and ends just that connection.
   game ends at its last round.
 - Which ends of a connection count as being cut off, that a player who quits is skipped at once, and
   that games with nobody connected are kept, up to 1,000.
-- Parsing, parties, which connection has which seat, keeping keys secret, the limits on a connection,
-  players who act at once, and that nobody can flood another player with news.
+- How well computer ferrets play. Over 300 games with a person who only waits, any two average at
+  least 3.5 pairs, and a sly one wins at least three games for a gentle one's two. A sly one plays
+  each of its tricks, and neither kind is refused, is caught with a sock, or keeps going back for
+  one that has gone from the floor.
+- That a computer ferret takes its turn within a second, has no key, and remembers nothing of the
+  last game. Whole games check that it plays the same whichever round is the last, and whether or
+  not a stash that nobody has searched was pretended.
+- Parsing, parties, inviting and shooing, which connection has which seat, keeping keys secret, the
+  limits on a connection, players who act at once, and that nobody can flood another player with
+  news.
 
 The time that a reply takes isn't kept secret. It can show that another player has just acted.

@@ -30,8 +30,13 @@ pub fn text() -> Text {
 
     To get a game:
       join PARTY NAME   gather {min_ferrets} to {max_ferrets} players under any party name
+      invite KIND       add a computer ferret: gentle is for learners, and sly, which
+                        plain invite brings, also raids, pretends, sniffs and lurks
+      shoo NAME         send a computer ferret away
       start             begin the game
       rejoin PARTY KEY  take back your ferret after you were cut off; the game
                         waits {wait_limit.seconds()} seconds for you, and then skips your turns
+
+    To play alone, type: join den YOURNAME, then invite gentle twice, then start.
     """
 }

@@ -37,6 +37,7 @@ test "help is there before joining" with scenarios {
     expect text.contains("A turn is 3 actions, and ends after 120 seconds.")
     expect text.contains("pretend SOCK")
     expect text.contains("waits 120 seconds for you")
+    expect ["invite KIND", "shoo NAME", "To play alone"].all(words => text.contains(words))
   })
 }
 
