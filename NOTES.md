@@ -1,7 +1,10 @@
 # Notes
 
 ## Open questions
-None.
+1. Is it right that a player who is far behind misses talk, and that nobody is told? The ticket for
+   `say` gives talk to everyone connected, with no limit, but then a flood of it could get a slow
+   reader disconnected, which rule 7 forbids. So rule 7 wins, for just that reader. A limit on how
+   fast anyone may talk would also keep it, and would stop a pest from filling the others' screens.
 
 ## Rules that must always hold
 1. Every sock is in exactly one place. None is lost or copied, and none moves unless a ferret who
@@ -26,6 +29,9 @@ None.
     a real one without searching.
 14. Every rule about socks, sight, raids and turns binds a computer ferret as it binds me.
 15. No computer ferret holds up a game, or keeps a party alive.
+16. Talking changes nothing in the game: no turn, action, clock, ferret, sock or memory.
+17. What I say reaches only my own party, as one line under my own name, so it can't pass for the
+    game's news or for another player's words.
 
 ## Other rules
 - There are two pairs of socks for each ferret. Ferrets and socks begin on random squares of their
@@ -89,6 +95,13 @@ None.
 - Over 300 games with one person who only waits, two computer ferrets of any kinds average at least
   3.5 pairs between them, and a sly one wins at least three games for every two that a gentle one
   wins.
+- Anyone in a party can `say` something at any time, for no action. The people connected in it get it
+  wherever their ferrets are. It isn't kept for those who are away, and computer ferrets ignore it.
+- What's said is the rest of the line as typed, less the spaces at either end. It has to be UTF-8 with
+  no control character, even a tab at either end. Unicode's line and paragraph separators, and its
+  marks that change the direction of text, count as control characters.
+- A player who is far behind in reading misses talk until they catch up, but gets all of the game's
+  news. Talk doesn't count toward the unsent news that closes a connection.
 - Commands and names ignore case. A name is 1 to 12 ASCII letters or digits, and can't be "you" or
   "nobody".
 - A connection is closed after an hour's silence, a minute's pause within a line, a line over 256
