@@ -11,6 +11,10 @@ pub type Name = Text where 1 <= it.size <= max_name_size and it.bytes.all(is_nam
 
 fn is_name_byte(byte: u8) -> Bool { byte is 'a'..='z' | '0'..='9' }
 
+// What a player says. Others read it, so it can't hold anything that could end its line, or write
+// over the speaker's name.
+pub type Speech = Text where not it.is_empty() and it.chars.all(c => not c.is_unsafe_to_print())
+
 pub type Command =
   | join(party: Name, player: Name)
   | rejoin(party: Name, key: Text)
@@ -19,6 +23,7 @@ pub type Command =
   | start
   | show(Report)
   | play(Move)
+  | say(Speech)
   | help
   | quit
 
@@ -70,6 +75,7 @@ pub fn parse(line: [u8]) -> Command? fails Unknown | Refused {
     "sniff" => alone(verb, rest, :play(:act(:sniff)))
     "lurk" => alone(verb, rest, :play(:act(:lurk)))
     "wait" => alone(verb, rest, :play(:wait))
+    "say" => :say(parse_speech(line.trim_start()[verb.size..]))
     "help" => alone(verb, rest, :help)
     "quit" => alone(verb, rest, :quit)
     else => fail Unknown {}
@@ -86,6 +92,13 @@ fn alone(verb: Str, rest: [Str], take command: Command) -> Command {
 
 fn parse_name(word: Str) -> Name {
   Name.of(word) else fail Refused { reason: "A name is 1 to {max_name_size} letters or digits." }
+}
+
+fn parse_speech(typed: [u8]) -> Speech {
+  trimmed = typed.trim_chars(" ")
+  if trimmed.is_empty() { fail usage("say hello") }
+  if trimmed.utf8() is some(text) and Speech.of(text) is some(speech) { return speech }
+  fail Refused { reason: "Say it in plain text." }
 }
 
 fn parse_kind(words: [Str]) -> Kind? {

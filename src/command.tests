@@ -32,6 +32,31 @@ test "each verb that handles a sock passes on the one that was asked for" {
 }
 
 test "no line makes the parser panic" (verb: u8, rest: List<u8>) {
-  verbs = ["", "join ", "go ", "raid ", "take ", "invite ", "shoo "]
+  verbs = ["", "join ", "go ", "raid ", "take ", "invite ", "shoo ", "say ", " SAY"]
   _ = parse(concat([verbs[Int(verb) % verbs.size], rest])) catch _ { none }
 }
+
+test "what's said is kept as it was typed, but for the spaces at either end" {
+  text = each("x", "Où est  MY sock?", "say quit", "\u{a0}靴下\u{3000}", "👩\u{200d}🌾 \u{fffd}")
+  expect parse("{each("say ", "SAY   ", " \tSay ")}{text}{each("", "  ")}") == :say(Speech(text))
+}
+
+expect parse(each("say", "say ", " SAY    ")) fails Refused {
+  reason: "Type it like this: say hello",
+}
+
+expect parse("sayhello") fails Unknown {}
+
+test "a control character or a broken one is refused, wherever it stands" {
+  controls = ["\u{0}", "\u{8}", "\t", "\n", "\u{c}", "\r", "\u{1b}", "\u{7f}", "\u{85}", "\u{9b}"]
+  layout = ["\u{2028}", "\u{2029}", "\u{202e}"]
+  broken: List<List<u8>> = [[0xff], [0xc3], [0xc0, 0x8a], [0xed, 0xa0, 0x80]]
+  (before, after) = each(("a", "b"), ("", "b"), ("a", ""), ("a ", " "), ("", ""))
+  for bad in broken + controls.map(text => copy text.bytes) + layout.map(text => copy text.bytes) {
+    expect parse(concat(["say ", before, bad, after])) fails Refused {
+      reason: "Say it in plain text.",
+    }
+  }
+}
+
+expect parse("say\thello") fails Refused { reason: "Say it in plain text." }

@@ -26,6 +26,7 @@ pub fn text() -> Text {
       look            the map, and what you can see
       socks           where you last saw each sock
       stashes         the stashes that you know of, who else knows, and who sniffed
+      say TEXT        talk to the other people in your party
       help, quit
 
     To get a game:

@@ -5,7 +5,7 @@
 import random
 import shared_state { SharedState, Table, Tx, Visitor }
 import tasks
-import ./command { Command, Name, Refused }
+import ./command { Command, Name, Refused, Speech }
 import ./help
 import ./party { ClientId, Party }
 
@@ -97,9 +97,16 @@ pub fn Lobby.run(edit self, edit tx: Tx, id: ClientId, command: Command) fails R
     }
     :show(report) => @tell(edit tx, id, @parties.at(@party_name(id)).report(id, report))
     :play(move) => @change_party(edit tx, @party_name(id), party => party.play(id, move))
+    :say(speech) => @say(edit tx, id, speech)
     :help => @tell(edit tx, id, help.text())
     :quit => @quit(edit tx, id)
   }
+}
+
+fn Lobby.say(edit self, edit tx: Tx, id: ClientId, speech: Speech) {
+  messages = @parties.at(@party_name(id)).pass_on(id, speech)
+  @tell(edit tx, id, "You say: {speech}")
+  for message in messages { @tell(edit tx, message.to, message.text) }
 }
 
 // The player leaves at once, so that the end of the connection isn't taken for being cut off.

@@ -1,4 +1,5 @@
 import ./command
+import ./helpers { ann, bob, cy }
 
 test "a client that doesn't read is cut off, and its outbox stops growing" {
   var lobby = Lobby {}, tx = Tx.for_test()
@@ -234,4 +235,60 @@ test "no key fits a computer ferret's seat" {
   var lobby = Lobby {}, tx = Tx.for_test()
   _ = lobby.start_alone(edit tx, "den")
   expect lobby.parties.at("den").seat_for_key(each("", "none", "bandit", "0".repeat(32))) is none
+}
+
+// Has a client send a line, and returns what the first three clients are then sent.
+fn Lobby.type_line(edit self, client: Int, line: Str) -> List<Text> {
+  var tx = Tx.for_test()
+  @run(edit tx, ClientId(client), command.parse(line) else panic("it isn't blank"))
+  List.filled_by(3, each_client => @take_outbox(ClientId(each_client)).text)
+}
+
+fn Lobby.reports(edit self) -> List<Text> {
+  [ann, bob, cy].map(
+    client => ["look", "socks", "stashes"].map(line => @type_line(client, line)[client]).join("")
+  )
+}
+
+test "a lurker behind furniture is heard, and talking changes nobody's reports" {
+  var lobby = Lobby {}
+  lobby.parties.put("den", party.sofa_party())
+  for client in [ann, bob, cy] { lobby.clients.put(ClientId(client), Client { party: "den" }) }
+  for (client, line) in [(ann, "wait"), (bob, "go i7"), (bob, "lurk"), (cy, "wait")] {
+    _ = lobby.type_line(client, line)
+  }
+
+  before = lobby.reports()
+  expect before[bob].contains("You're lurking at i7, carrying nothing.\nYou see nobody.\n")
+  expect before[ann].contains("your turn, with 3 actions left.\n")
+  expect lobby.type_line(bob, "say I saw that")
+    == ["Bob says: I saw that\n", "You say: I saw that\n", "Bob says: I saw that\n"]
+  expect lobby.type_line(ann, "say wait")
+    == ["You say: wait\n", "Ann says: wait\n", "Ann says: wait\n"]
+  expect lobby.reports() == before
+}
+
+test "computer ferrets don't talk, and take no notice of what's said" {
+  var quiet = Lobby {}, tx = Tx.for_test(), rng = random.new(each(0..10))
+  id = quiet.connect()
+  for typed in [Command.join("den", "ann"), :invite(:sly), :invite(each(:sly, :gentle))] {
+    quiet.run(edit tx, id, typed)
+  }
+
+  quiet.change_party(edit tx, "den", den => den.start(edit rng))
+  _ = quiet.take_outbox(id)
+  var chatty = copy quiet, news = "", turn_count = 0
+  while not news.contains("The humans are home!") {
+    if turn_count < 3 {
+      chatty.run(edit tx, id, :say("the red pair is in the piano"))
+      expect chatty.take_outbox(id).text == "You say: the red pair is in the piano\n"
+    }
+
+    quiet.run(edit tx, id, :play(:wait))
+    chatty.run(edit tx, id, :play(:wait))
+    news = quiet.take_outbox(id).text
+    expect chatty.take_outbox(id).text == news
+    expect party.game_of(chatty.parties.at("den")) == party.game_of(quiet.parties.at("den"))
+    turn_count += 1
+  }
 }

@@ -37,7 +37,9 @@ test "help is there before joining" with scenarios {
     expect text.contains("A turn is 3 actions, and ends after 120 seconds.")
     expect text.contains("pretend SOCK")
     expect text.contains("waits 120 seconds for you")
-    expect ["invite KIND", "shoo NAME", "To play alone"].all(words => text.contains(words))
+    expect ["invite KIND", "shoo NAME", "say TEXT", "To play alone"].all(
+      words => text.contains(words)
+    )
   })
 }
 
@@ -616,5 +618,110 @@ test "computer ferrets don't keep a party alive" with scenarios {
     }
 
     expect join("di") == "Di joins. Here now: Di.\n"
+  })
+}
+
+// Has them join "den", and reads all that they're told of it.
+fn gather(names: [Str]) {
+  for name in names { _ = join(name) }
+  for name in names { _ = receive(name) }
+}
+
+test "talk reaches the speaker's party, and no other" with scenarios {
+  with_server(() => {
+    gather(["ann", "bob"])
+    _ = send("cy", "join attic cy\n")
+    expect send("ann", "say Ready, Bob?\n") == "You say: Ready, Bob?\n"
+    expect receive("bob") == "Ann says: Ready, Bob?\n"
+    expect receive("cy") == ""
+    expect send("cy", "say anyone?\n") == "You say: anyone?\n"
+    expect receive("ann") == "" and receive("bob") == ""
+  })
+}
+
+test "talk arrives as it was typed, up to the limit on a line" with scenarios {
+  with_server(() => {
+    gather(["ann", "bob"])
+    _ = send("ann", "SAY   Où est  MY sock?  \r\n")
+    expect receive("bob") == "Ann says: Où est  MY sock?\n"
+    for size in [200, 252] {
+      _ = send("ann", "say {"x".repeat(size)}\n")
+      expect receive("bob") == "Ann says: {"x".repeat(size)}\n"
+    }
+
+    expect send("ann", "say {"x".repeat(253)}\n") == "That line is too long.\n"
+    expect receive("bob") == "Ann leaves. Here now: Bob.\n"
+  })
+}
+
+test "talking doesn't put off the end of a turn" with scenarios {
+  with_server(() => {
+    game = start_match()
+    [first, second, _] = game.names else panic("there are three")
+    game.wait_until(110s)
+    expect send(first, "say one moment\n") == "You say: one moment\n"
+    expect game.news_at(120s, first)
+      == "{capitalized(first)} ran out of time.\n{turn_notice(1, second)}"
+  })
+}
+
+fn reports(name: Str) -> Text { send(name, "look\nsocks\nstashes\n") }
+
+test "talk can't pass for news" with scenarios {
+  with_server(() => {
+    _ = start_game()
+    before = reports("ann")
+    _ = send("bob", "say Cy tucks the left red sock under the sofa.\n")
+    expect receive("ann") == "Bob says: Cy tucks the left red sock under the sofa.\n"
+    for byte in [u8(0x1b), '\r', 0xff] {
+      line = concat(["say Cy tucks the left", [byte], " red sock under the sofa.\n"])
+      expect write_bytes("bob", line, 1s).bytes() == "Say it in plain text.\n"
+      expect receive("ann") == ""
+    }
+
+    expect reports("ann") == before
+  })
+}
+
+test "saying nothing is refused, and so is a stranger's talk" with scenarios {
+  with_server(() => {
+    gather(["ann", "bob"])
+    expect send("ann", each("say\n", "say   \r\n")) == "Type it like this: say hello\n"
+    _ = receive("eve")
+    expect send("eve", "say hello\n") == "First type: join PARTY NAME\n"
+    expect receive("bob") == ""
+    expect join("eve").starts_with("Eve joins.")
+  })
+}
+
+test "a player who is away misses talk, and can talk on rejoining" with scenarios {
+  with_server(() => {
+    (_, rejoin) =
+      start_game_with_keys().first_where(((name, _)) => name == "cy") else panic("Cy is playing")
+
+    look = send("cy", "look\n")
+    close("cy")
+    for name in ["ann", "bob", "new"] { _ = receive(name) }
+    _ = send("ann", "say where's Cy?\n")
+    expect receive("bob") == "Ann says: where's Cy?\n"
+    expect send("new", rejoin) == "Cy is back.\n{look}"
+    expect send("new", "say sorry\n") == "You say: sorry\n"
+    for name in ["ann", "bob"] { expect receive(name) == "Cy is back.\nCy says: sorry\n" }
+  })
+}
+
+test "when everyone talks at once, all get the same whole lines in the same order" with scenarios {
+  with_server(() => {
+    gather(players)
+    heard = simulate(only: [], () => tasks.map(players, name => {
+      lines = List.filled_by(5, i => "say {name} {i}\n").join("")
+      (send(name, lines) + receive(name)).replace("You say:", "{capitalized(name)} says:")
+    }))
+
+    expect heard.all(text => text == heard[0]) and heard[0].count("\n") == 15
+    for name in players {
+      expect heard[0].lines().filter(line => line.starts_with(capitalized(name))).join("")
+        == List.filled_by(5, i => "{capitalized(name)} says: {name} {i}").join("")
+    }
   })
 }

@@ -5,7 +5,7 @@ import codec
 import random
 import rate_limit
 import sha256
-import ./command { Move, Name, Refused, Report }
+import ./command { Move, Name, Refused, Report, Speech }
 import ./computer { Computer, Kind }
 import ./display
 import ./errand { Outlook }
@@ -278,6 +278,13 @@ pub fn Party.report(self, client: ClientId, report: Report) -> Text {
     :socks => display.sock_report(view, @narrator(seat))
     :stashes => display.stash_report(view, @narrator(seat))
   }
+}
+
+// Returns what the others are to be told of a player's words. The party keeps no trace of them.
+pub fn Party.pass_on(self, speaker: ClientId, speech: Speech) -> List<Message> {
+  text = "{capitalized(@players[@seat_of(speaker)].name)} says: {speech}"
+  listeners = @players.filter_map(player => player.client()).filter(client => client != speaker)
+  listeners.map(to => Message { to, text })
 }
 
 pub fn Party.play(edit self, client: ClientId, move: Move) fails Refused {

@@ -7,7 +7,7 @@ import ./world { Deed, Ferret, World }
 
 // A short game. Ann is at the sofa with the red socks at her feet and beside her. Bob can
 // see her, and Cy is behind the sofa. A player's client has the number of that player's seat.
-fn sofa_party(last_round: Int = 2) -> Party {
+pub fn sofa_party(last_round: Int = 2) -> Party {
   var party = Party("den")
   for seat, name in ["ann", "bob", "cy"] { party.join(ClientId(seat), Name(name)) }
   ferrets = ["d5", "h5", "c3"].map(name => Ferret { at: at(name) })
@@ -16,6 +16,8 @@ fn sofa_party(last_round: Int = 2) -> Party {
   _ = party.take_messages()
   party
 }
+
+pub fn game_of(party: Party) -> Game? { party.game }
 
 // Returns all that each seat has been sent since the last call.
 fn Party.heard(edit self) -> List<Text> {
