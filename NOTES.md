@@ -100,10 +100,11 @@
 - What's said is the rest of the line as typed, less the spaces at either end. It has to be UTF-8 with
   no control character, even a tab at either end. Unicode's line and paragraph separators, and its
   marks that change the direction of text, count as control characters.
-- A player who is far behind in reading misses talk until they catch up, but gets all of the game's
-  news. Talk doesn't count toward the unsent news that closes a connection.
+- A player misses talk while more than 192 KB is waiting in their socket, or 100 lines of talk are
+  waiting to go into it. They still get all of the game's news, and talk keeps its place among it.
 - Commands and names ignore case. A name is 1 to 12 ASCII letters or digits, and can't be "you" or
   "nobody".
 - A connection is closed after an hour's silence, a minute's pause within a line, a line over 256
   bytes, a minute in which it accepts none of its news, or 64 KB of unsent news. Before joining, so
-  is one that sends an unknown command.
+  is one that sends an unknown command. Talk doesn't count toward the 64 KB, and while talk may be
+  what's filling the socket, the minute to accept news is an hour.

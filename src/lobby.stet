@@ -11,13 +11,30 @@ import ./party { ClientId, Party }
 
 pub const max_outbox_size = 64 << 10  // A client that falls further behind is disconnected.
 const max_unattended = 1000           // How many games are kept with nobody connected.
+pub const max_remarks = 100           // How many lines of talk an outbox holds.
 
 const output_added = tasks.Notify.new()
 
 pub shared port Shared = SharedState<Lobby>
 
 // What a client has yet to be sent. If `is_last` is set, its connection ends after that.
-pub data Outbox { text: Text = "", is_last: Bool = false }
+// Other players' talk is kept apart from `text`, so that it can't use up the room for news.
+pub data Outbox { text: Text = "", remarks: List<Remark> = [], is_last: Bool = false }
+
+// A line of talk, and the position in its outbox's text at which it was said.
+pub data Remark { line: Text, position: Size }
+
+// Returns the text, with each remark in its place.
+pub fn Outbox.with_remarks(self) -> Text {
+  var merged = "", position = 0
+  for remark in @remarks {
+    merged.add(@text[position..remark.position])
+    merged.add(remark.line)
+    position = remark.position
+  }
+
+  merged + @text[position..]
+}
 
 data Client { outbox: Outbox = Outbox {}, party: Name? = none }
 
@@ -57,7 +74,10 @@ pub fn Lobby.disconnect(edit self, edit tx: Tx, id: ClientId) {
 
 pub fn Lobby.is_in_party(self, id: ClientId) -> Bool { @clients.at(id).party is not none }
 
-pub fn Lobby.has_output(self, id: ClientId) -> Bool { not @clients.at(id).outbox.text.is_empty() }
+pub fn Lobby.has_output(self, id: ClientId) -> Bool {
+  outbox = @clients.at(id).outbox
+  not outbox.text.is_empty() or not outbox.remarks.is_empty()
+}
 
 pub fn Lobby.take_outbox(edit self, id: ClientId) -> Outbox {
   replace(edit @clients.at_to_edit(id).outbox, Outbox {})
@@ -106,7 +126,15 @@ pub fn Lobby.run(edit self, edit tx: Tx, id: ClientId, command: Command) fails R
 fn Lobby.say(edit self, edit tx: Tx, id: ClientId, speech: Speech) {
   messages = @parties.at(@party_name(id)).pass_on(id, speech)
   @tell(edit tx, id, "You say: {speech}")
-  for message in messages { @tell(edit tx, message.to, message.text) }
+  for message in messages { @offer_remark(edit tx, message.to, message.text) }
+}
+
+// Queues a line of talk, unless the client is too far behind. Unlike news, it can be missed.
+fn Lobby.offer_remark(edit self, edit tx: Tx, id: ClientId, text: Str) {
+  edit outbox = @clients.at_to_edit(id).outbox
+  if outbox.is_last or outbox.remarks.size >= max_remarks { return }
+  outbox.remarks.push(Remark { line: "{text}\n", position: outbox.text.size })
+  tx.wake_all(output_signal(id))
 }
 
 // The player leaves at once, so that the end of the connection isn't taken for being cut off.

@@ -131,7 +131,8 @@ test "a connection that has been sent its last line can do nothing more" {
   }
 
   before = copy lobby
-  line = each("rejoin den {key}", "join attic zed", "start", "look", "go sofa", "wait", "quit")
+  line =
+    each("rejoin den {key}", "join attic zed", "start", "look", "go sofa", "wait", "quit", "say hi")
   lobby.run(edit tx, id, command.parse(line) else panic("it isn't blank")) catch _ {}
   expect lobby.parties.keys() == ["den"]
   expect lobby.clients.keys().all(client => lobby.clients.at(client) == before.clients.at(client))
@@ -241,7 +242,7 @@ test "no key fits a computer ferret's seat" {
 fn Lobby.type_line(edit self, client: Int, line: Str) -> List<Text> {
   var tx = Tx.for_test()
   @run(edit tx, ClientId(client), command.parse(line) else panic("it isn't blank"))
-  List.filled_by(3, each_client => @take_outbox(ClientId(each_client)).text)
+  List.filled_by(3, each_client => @take_outbox(ClientId(each_client)).with_remarks())
 }
 
 fn Lobby.reports(edit self) -> List<Text> {
@@ -291,4 +292,34 @@ test "computer ferrets don't talk, and take no notice of what's said" {
     expect party.game_of(chatty.parties.at("den")) == party.game_of(quiet.parties.at("den"))
     turn_count += 1
   }
+}
+
+test "talk keeps its place among the news, and uses up none of the room for it" {
+  var lobby = Lobby {}, tx = Tx.for_test()
+  seats = lobby.start_game(edit tx)
+  (speaker, listener) = (seats[0].0, seats[1].0)
+  news = "x".repeat(max_outbox_size / 2 - 2)
+  var talk = List<Text>()
+  for round in 0..2 {
+    for i in 0..if round == 0 { 1 } else { 1000 } {
+      lobby.run(edit tx, speaker, :say(Speech(i.zero_pad(250))))
+      talk.push(lobby.take_outbox(speaker).text.replace("You say", "says"))
+    }
+
+    lobby.tell(edit tx, listener, news)
+  }
+
+  outbox = lobby.take_outbox(listener)
+  expect not outbox.is_last
+  name = outbox.with_remarks().cut(' ').0
+  lines = talk.map(line => "{name} {line}")
+  expect outbox.with_remarks() == "{lines[0]}{news}\n{lines[1..max_remarks].join("")}{news}\n"
+}
+
+test "no talk follows a connection's last line" {
+  var lobby = Lobby {}, tx = Tx.for_test()
+  seats = lobby.start_game(edit tx)
+  lobby.tell(edit tx, seats[1].0, "x".repeat(max_outbox_size))
+  lobby.run(edit tx, seats[0].0, :say("hello"))
+  expect lobby.take_outbox(seats[1].0).with_remarks() == "You fell too far behind.\n"
 }

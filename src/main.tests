@@ -288,6 +288,10 @@ test "a player who stops reading is cut off, and holds up the game for just thei
     with scenarios {
   with_server(() => {
     order = start_game()
+    if each(false, true) {
+      _ = send(order[1], "say Talk that has arrived is no excuse.\n")
+    }
+
     _ = write_bytes(order[0], "help\n".repeat(500), 0s)
     expect send(order[1], "look\n").contains("@ you")
     wait(90s)
@@ -723,5 +727,41 @@ test "when everyone talks at once, all get the same whole lines in the same orde
       expect heard[0].lines().filter(line => line.starts_with(capitalized(name))).join("")
         == List.filled_by(5, i => "{capitalized(name)} says: {name} {i}").join("")
     }
+  })
+}
+
+fn chatter(count: Int, opening: Str) -> Text {
+  List.filled_by(count, i => "{opening} {i.zero_pad(250)}\n").join("")
+}
+
+test "a player who keeps reading gets all of a flood of talk" with scenarios {
+  with_server(() => {
+    gather(["ann", "bob"])
+    for _ in 0..4 {
+      expect send("ann", chatter(100, "say")) == chatter(100, "You say:")
+      expect receive("bob") == chatter(100, "Ann says:")
+    }
+  })
+}
+
+test "a flood of talk doesn't cost a player who pauses their connection, or any news"
+    with scenarios {
+  with_server(() => {
+    [first, second, third] = start_game() else panic("there are three")
+    says = "{capitalized(first)} says:"
+    for _ in 0..each(2, 3, 8) {
+      expect send(first, chatter(100, "say")) == chatter(100, "You say:")
+      expect receive(third) == chatter(100, says)
+    }
+
+    _ = send(first, "wait\n")
+    wait(90s)
+    expect receive(third) == turn_notice(1, second)
+    (talk, news) = receive(second).cut_text("\n\n")
+    expect talk.starts_with(chatter(100, says))
+    expect talk.lines().all(line => line.starts_with(says) and line.size == says.size + 251)
+    expect news is some(text) and text.ends_with("Round 1: your turn, with 3 actions left.\n")
+    _ = send(first, "say caught up?\n")
+    expect receive(second) == "{says} caught up?\n"
   })
 }

@@ -4,19 +4,24 @@ import shared_state
 import tasks
 import server/listener
 import ./command { Refused, Unknown }
-import ./lobby { Shared }
+import ./lobby { Outbox, Shared }
 import ./party { ClientId }
 
 const max_line_size = 256
+const idle_timeout = 1h  // A player may have a long wait for friends.
+
+// A client with more than this waiting in its socket misses talk. A write has to wait at about
+// 256 KB, or sooner on some links, and the client's commands aren't read while it does.
+const max_backlog_for_talk = 192 << 10
 
 const greeting = "Welcome to Ferrets Under the Sofa. Type help, or join PARTY NAME to play.\n"
 
 pub const options: listener.Options = listener.Options {
-  idle_timeout: 1h,  // A player may have a long wait for friends.
+  idle_timeout,
   read_timeout: 1m,
   shutdown_timeout: 4s,
   files_per_connection: 0,
-  memory_per_connection: 2 * lobby.max_outbox_size,
+  memory_per_connection: 2 * (lobby.max_outbox_size + lobby.max_remarks * max_line_size),
   limits: tasks.Limits { cpu: :per_slice(10s), memory: 4 << 20 },
 }
 
@@ -32,7 +37,7 @@ pub fn handle_connection(edit connection: listener.Connection) {
   connection.send(greeting)
   loop {
     outbox = shared_state.change(Shared, (state, _) => state.take_outbox(guest.id))
-    connection.send(outbox.text)
+    send_outbox(edit connection, outbox)
     if outbox.is_last { return }
 
     connection.mark_idle()
@@ -49,6 +54,24 @@ pub fn handle_connection(edit connection: listener.Connection) {
       }
     }
   }
+}
+
+// Others decide how much talk there is, so a socket that's full of it isn't this client's fault.
+// The write timeout is lifted from when talk is sent until the socket is found empty.
+fn send_outbox(edit connection: listener.Connection, outbox: Outbox) {
+  if outbox.remarks.is_empty() and connection.write_timeout is none {
+    return connection.send(outbox.text)
+  }
+
+  connection.flush()  // The backlog doesn't count what the connection is holding back.
+  backlog = Net.unacked_bytes(connection.socket)
+  if backlog == 0 { connection.write_timeout = none }
+  if outbox.remarks.is_empty() or backlog > max_backlog_for_talk {
+    return connection.send(outbox.text)
+  }
+
+  connection.write_timeout = idle_timeout
+  connection.send(outbox.with_remarks())
 }
 
 fn run_line(id: ClientId, line: [u8]) {
