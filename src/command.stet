@@ -12,8 +12,11 @@ pub type Name = Text where 1 <= it.size <= max_name_size and it.bytes.all(is_nam
 fn is_name_byte(byte: u8) -> Bool { byte is 'a'..='z' | '0'..='9' }
 
 // What a player says. Others read it, so it can't hold anything that could end its line, or write
-// over the speaker's name.
-pub type Speech = Text where not it.is_empty() and it.chars.all(c => not c.is_unsafe_to_print())
+// over the speaker's name. The test of its characters implies that of its bytes, which proofs use.
+pub type Speech = Text
+  where not it.is_empty()
+    and it.bytes.all(byte => byte >= ' ')
+    and it.chars.all(c => not c.is_unsafe_to_print())
 
 pub type Command =
   | join(party: Name, player: Name)

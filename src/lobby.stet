@@ -99,6 +99,9 @@ pub fn Lobby.dismiss(edit self, edit tx: Tx, id: ClientId, text: Str) {
 }
 
 pub fn Lobby.run(edit self, edit tx: Tx, id: ClientId, command: Command) fails Refused {
+  // Talking changes nothing in any party or its game.
+  claim if command is :say(_) { identical(@parties, old @parties) }
+
   // A connection may have read a line before it finds out that it has been dismissed.
   if @clients.at(id).outbox.is_last { fail Refused { reason: "This connection is closing." } }
 
@@ -124,9 +127,25 @@ pub fn Lobby.run(edit self, edit tx: Tx, id: ClientId, command: Command) fails R
 }
 
 fn Lobby.say(edit self, edit tx: Tx, id: ClientId, speech: Speech) {
+  // Nobody outside the speaker's party is sent anything. Nobody else's news is touched, or is any
+  // nearer to the limit that ends a connection.
+  claim every other: ClientId {
+    if other != id and (old @clients).get(other) is some(was) {
+      @clients.get(other) is some(now)
+        and now == Client { ..was, outbox: Outbox { ..was.outbox, remarks: now.outbox.remarks } }
+        and (now == was or (old self).is_in_party_of(other, id))
+    }
+  }
+
   messages = @parties.at(@party_name(id)).pass_on(id, speech)
   @tell(edit tx, id, "You say: {speech}")
   for message in messages { @offer_remark(edit tx, message.to, message.text) }
+}
+
+spec fn Lobby.is_in_party_of(self, id: ClientId, speaker: ClientId) -> Bool {
+  @clients.get(speaker)?.party is some(name)
+    and @parties.get(name) is some(party)
+    and party.has_client(id)
 }
 
 // Queues a line of talk, unless the client is too far behind. Unlike news, it can be missed.

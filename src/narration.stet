@@ -108,7 +108,11 @@ pub fn listed(items: [Text]) -> Text {
   "{items[..items.size - 1].join(", ")} and {items[items.size - 1]}"
 }
 
-pub fn capitalized(text: Str) -> Text { text[..1].upper_ascii() + text[1..] }
+pub fn capitalized(text: Str) -> Text {
+  claim if text.bytes.all(byte => byte >= ' ') { result.bytes.all(byte => byte >= ' ') }
+
+  text[..1].upper_ascii() + text[1..]
+}
 
 pub table explain(refusal: Refusal) -> Str {
   :not_your_turn   => "It isn't your turn."

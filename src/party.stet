@@ -118,6 +118,10 @@ spec fn Party.has_turn(self, client: ClientId) -> Bool {
     and player.presence == :connected(client)
 }
 
+pub spec fn Party.has_client(self, client: ClientId) -> Bool {
+  @players.any(player => player.presence == :connected(client))
+}
+
 spec fn Party.waits_for_computer(self) -> Bool {
   @game is some(running) and @players.get(running.turn.seat)?.presence is some(:computer(_))
 }
@@ -282,6 +286,24 @@ pub fn Party.report(self, client: ClientId, report: Report) -> Text {
 
 // Returns what the others are to be told of a player's words. The party keeps no trace of them.
 pub fn Party.pass_on(self, speaker: ClientId, speech: Speech) -> List<Message> {
+  // It goes to just the other people who are connected in this party.
+  claim every client: ClientId {
+    result.any(message => message.to == client) == (client != speaker and @has_client(client))
+  }
+
+  // Each gets the words as they were said, after the speaker's own name.
+  claim every message in result {
+    any player in @players {
+      player.presence == :connected(speaker)
+        and message.text == "{capitalized(player.name)} says: {speech}"
+    }
+  }
+
+  // Nothing in it can begin another line, or move a terminal's cursor.
+  claim every message in result {
+    every byte in message.text.bytes { byte >= ' ' }
+  }
+
   text = "{capitalized(@players[@seat_of(speaker)].name)} says: {speech}"
   listeners = @players.filter_map(player => player.client()).filter(client => client != speaker)
   listeners.map(to => Message { to, text })
