@@ -52,9 +52,15 @@ pair in one stash of yours then scores. Socks in your mouth don't count.
 | `lurk` | end your turn unseen from over two squares away, until you next act |
 | `wait` | end your turn |
 | `look`, `socks`, `stashes` | see the map, your last sighting of each sock, or the stashes that you know of and who you've seen using, watching or sniffing them. These are free |
+| `say Ready, Bob?` | talk to the other people in your party. This is free too |
 
 To choose a sock, add `red` or `left red`, as in `raid bob left red`. When you see a stash used,
 you're told who else you can see watching. A lurker may have been watching too.
+
+You can `say` a line of plain text between games or on anyone's turn, and the others get `Ann says:
+Ready, Bob?`. It's you who talks and not your ferret, so furniture and lurking make no difference.
+Computer ferrets take no notice. Talk isn't kept, so you miss it while you're away, or if you're
+very far behind in reading a flood of it.
 
 If you're cut off, connect again and type the `rejoin` line that you were given at the start. The
 game waits two minutes for you, though a turn still ends after its own two minutes. After that, or
@@ -129,6 +135,16 @@ undone and ends just that connection.
 A computer ferret's actions go through the same code as a person's, so all that's proved of socks,
 seeing and remembering holds for it too.
 
+**Talk**
+- Talking changes nothing in any party or its game: no turn, action, clock, ferret, sock or memory,
+  and nothing that a computer ferret is thinking.
+- Talk is addressed to just the other people who are connected in the speaker's party, and nothing
+  is queued for anyone else but the speaker. Each message is the speaker's name, "says:" and the
+  words, with no line feed, carriage return, escape or other byte below a space. Reading the words
+  from the typed line, and sending the messages, are only tested.
+- Talk leaves the others' unsent news as it was, so it uses none of the 64 KB at which a connection
+  is closed.
+
 ## What's only tested
 
 - That lines of sight, routes and hiding places match the floor plan, and which socks `red` or
@@ -157,6 +173,9 @@ seeing and remembering holds for it too.
 - That a computer ferret takes its turn within a second, has no key, and remembers nothing of the
   last game. Whole games check that it plays the same whichever round is the last, and whether or
   not a stash that nobody has searched was pretended.
+- That talk arrives as it was typed and in order, and that the other control characters and broken
+  UTF-8 are refused. A player who keeps reading gets all of a flood of talk, and one who pauses
+  during it stays connected, gets the game's news, and hears talk again on catching up.
 - Parsing, parties, inviting and shooing, which connection has which seat, keeping keys secret, the
   limits on a connection, players who act at once, and that nobody can flood another player with
   news.
