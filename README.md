@@ -111,22 +111,24 @@ undone and ends just that connection.
   being cut off, rejoining and running out of time move no ferret or sock while the game goes on,
   and change no memory but for the round of what's still in view. Any computer ferrets whose turns
   come next then make their own moves.
-- Turns go around in order, and each is three actions or ends at a lurk. The last round never changes.
-- A turn's clock is never stopped or restarted, even when a player is cut off or rejoins. Checking the
-  clocks ends the turn if it has lasted two minutes.
-- Being cut off or rejoining costs no turn or action. Each cut-off starts a new wait, and checking the
-  clocks ends a wait just when it has lasted two minutes, along with that player's turn if it's under
-  way. A check at which no clock has run out changes nothing.
+- Turns go around in order. Each is three actions, unless it's cut short by a lurk, a `wait`, the
+  clock or its player dropping out. The last round never changes.
+- A turn's clock is never stopped or restarted, even when a player is cut off or rejoins. When the
+  server checks the clocks, it ends a turn that has lasted two minutes.
+- Being cut off or rejoining costs no turn or action. Each cut-off starts a new wait for that player.
+  A check of the clocks ends the wait just when it has lasted two minutes, and ends that player's turn
+  too if it's under way. A check at which no clock has run out changes nothing.
 - A player who is connected or being waited for loses no turn when another moves or quits. When the
   clocks are checked, that player can lose only a turn whose own clock shows two minutes.
 
 **Computer ferrets**
-- A computer ferret's choice, and what it's left thinking, are the same whatever is hidden from its
-  seat, as listed under Secrets, and whatever the other computer ferrets are thinking. So a
-  pretended stash, which leaves an onlooker with the same view as a real one, can't change its next
-  choice.
-- A gentle one never sniffs, pretends, lurks or raids another's stash. Neither kind raids or fetches
-  for a sock unless it remembers the sock there, and hasn't found it gone.
+- A computer ferret doesn't peek when it chooses a move. Its choice and its plans are the same
+  whatever is hidden from it, as listed under Secrets, and whatever the other computer ferrets are
+  planning. So its next choice is the same whether the stash that it just saw was real or pretended.
+- A gentle one never chooses to sniff, pretend, lurk or raid another's stash. That `invite gentle`
+  really brings a gentle one is neither proved nor tested.
+- Neither kind raids or fetches for a sock unless it remembers the sock there, and hasn't found it
+  gone.
 - Each of its moves uses up an action or its turn. It never moves the ferret of a person who is
   connected or being waited for, changes what that ferret carries, or costs that person a turn.
 - After any change to a party, the party is kept only if a person is connected or being waited for,
@@ -138,12 +140,14 @@ seeing and remembering holds for it too.
 **Talk**
 - Talking changes nothing in any party or its game: no turn, action, clock, ferret, sock or memory,
   and nothing that a computer ferret is thinking.
-- Talk is addressed to just the other people who are connected in the speaker's party, and nothing
-  is queued for anyone else but the speaker. Each message is the speaker's name, "says:" and the
-  words, with no line feed, carriage return, escape or other byte below a space. Reading the words
-  from the typed line, and sending the messages, are only tested.
-- Talk leaves the others' unsent news as it was, so it uses none of the 64 KB at which a connection
-  is closed.
+- Talk goes to nobody outside the speaker's party. A message is written for each other person who is
+  connected in it: the speaker's name, "says:" and the words. That the words are the ones typed, and
+  that the message is delivered as written, are only tested.
+- A message is one line, with no line feed, carriage return or escape. A terminal may still wrap a
+  long one, so that its second row looks like news.
+- Talk doesn't count toward the 64 KB of unsent news at which a player is disconnected. That a
+  flood of it disconnects nobody is only tested, and it can delay a slow reader's news by more than
+  a turn.
 
 ## What's only tested
 
@@ -152,7 +156,8 @@ seeing and remembering holds for it too.
   squares.
 - The deal, and that it differs from game to game. That nobody begins with a sock in their mouth is
   checked as each game is set up.
-- That the party keeps no copy of a secret. The proofs about reports and refusals vary only the game.
+- That no secret is copied out of the game, as by telling it to a computer ferret at the start. The
+  proofs about reports, refusals and a computer ferret's choices wouldn't notice such a copy.
 - The news that players are sent without asking, and who is sent it. Whole random games, with
   cut-offs, dropouts, rejoins, timeouts and computer ferrets, are compared line by line with a
   referee that tells each player only what they may know. Others check that the last round doesn't
@@ -161,7 +166,7 @@ seeing and remembering holds for it too.
   third ferret sniff.
 - That the words and the map say what the ferret saw and remembers, including the names after "Known
   to" and "Sniffed by" and their order, where `go red` leads, and the announcement of the scores.
-- That a typed move is carried out as the action that it names, and no other.
+- That the action which is carried out is the one that a person typed or a computer ferret chose.
 - That the clocks are checked every second, that each starts when its turn or wait does, and that a
   game ends at its last round.
 - Which ends of a connection count as being cut off, that a player who quits is skipped at once, and
@@ -174,8 +179,8 @@ seeing and remembering holds for it too.
   last game. Whole games check that it plays the same whichever round is the last, and whether or
   not a stash that nobody has searched was pretended.
 - That talk arrives as it was typed and in order, and that the other control characters and broken
-  UTF-8 are refused. A player who keeps reading gets all of a flood of talk, and one who pauses
-  during it stays connected, gets the game's news, and hears talk again on catching up.
+  UTF-8 are refused. A player who keeps up with a flood of talk gets all of it. One who falls far
+  behind misses some, but stays connected, gets the game's news, and hears talk again on catching up.
 - Parsing, parties, inviting and shooing, which connection has which seat, keeping keys secret, the
   limits on a connection, players who act at once, and that nobody can flood another player with
   news.
