@@ -765,3 +765,26 @@ test "a flood of talk doesn't cost a player who pauses their connection, or any 
     expect receive(second) == "{says} caught up?\n"
   })
 }
+
+const too_long = "That line is too long.\n"
+
+test "a long remark is refused, and its speaker stays in the party" with scenarios {
+  with_server(() => {
+    gather(["ann", "bob"])
+    line = each("say {"x".repeat(253)}", "say {"袜".repeat(85)}", "{" quit".pad_start(4096, 'x')}")
+    expect send("ann", "{line}{each("\n", "\r\n")}") == too_long
+    expect receive("bob") == ""
+    _ = send("ann", "say sorry\n")
+    expect receive("bob") == "Ann says: sorry\n"
+  })
+}
+
+test "a long line on a player's turn costs no action, and cuts nobody off" with scenarios {
+  with_server(() => {
+    order = start_game()
+    before = reports(order[0])
+    expect send(order[0], "{each("say x", "wait", "").pad_end(257)}\n") == too_long
+    expect receive(order[1]) == "" and receive(order[2]) == ""
+    expect reports(order[0]) == before
+  })
+}
