@@ -788,3 +788,28 @@ test "a long line on a player's turn costs no action, and cuts nobody off" with 
     expect reports(order[0]) == before
   })
 }
+
+type LineSize = Int where 0 <= it <= 4096
+
+test "no line of up to 4,096 bytes costs a player their place, whatever it holds" (
+  size: LineSize,
+  filling: List<u8>,
+  verb: u8,
+  pause_at: LineSize,
+  is_playing: Bool,
+) with scenarios {
+  with_server(() => {
+    if is_playing { _ = start_game() } else { gather(players) }
+    before = reports("ann")
+    verbs = ["dook", "say ", "go ", "wait ", "join den ", "rejoin den "]
+    pattern = filling.filter(byte => byte != '\n' and byte != '\r') + [' ', 'x']
+    body = List.filled_by(size, i => pattern[i % pattern.size])
+    line = concat([concat([verbs[Int(verb) % verbs.size], body])[..size], "\r\n"])
+    first_part = line.first_items(min(pause_at, size + 1))
+    expect write_bytes("ann", first_part, 1s).bytes().is_empty()
+    reply = write_bytes("ann", line[first_part.size..], 1s)
+    expect not reply.is_closed()
+    expect (reply.bytes() == too_long) == (size > 256)
+    if size > 256 { expect receive("bob") == "" and reports("ann") == before }
+  })
+}
