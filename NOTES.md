@@ -104,7 +104,9 @@
   waiting to go into it. They still get all of the game's news, and talk keeps its place among it.
 - Commands and names ignore case. A name is 1 to 12 ASCII letters or digits, and can't be "you" or
   "nobody".
-- A connection is closed after an hour's silence, a minute's pause within a line, a line over 256
+- For anyone in a party, a line of 257 to 4,096 bytes gets "That line is too long.", and does nothing
+  else. A line's size leaves out its ending.
+- A connection is closed after an hour's silence, a minute's pause within a line, a line over 4,096
   bytes, a minute in which it accepts none of its news, or 64 KB of unsent news. Before joining, so
-  is one that sends an unknown command. Talk doesn't count toward the 64 KB, and while talk may be
-  what's filling the socket, the minute to accept news is an hour.
+  is one that sends an unknown command or a line over 256 bytes. Talk doesn't count toward the 64 KB,
+  and while talk may be what's filling the socket, the minute to accept news is an hour.

@@ -1,4 +1,5 @@
 // The rules and commands, as a player reads them.
+import ./command { max_line_size }
 import ./game { actions_per_turn, max_rounds, min_rounds }
 import ./party { turn_limit, wait_limit }
 import ./senses { lurker_range }
@@ -28,6 +29,9 @@ pub fn text() -> Text {
       stashes         the stashes that you know of, who else knows, and who sniffed
       say TEXT        talk to the other people in your party
       help, quit
+
+    A line can have up to {max_line_size} bytes, counting the command. A plain letter is one
+    byte, and others are two to four.
 
     To get a game:
       join PARTY NAME   gather {min_ferrets} to {max_ferrets} players under any party name

@@ -37,6 +37,7 @@ test "help is there before joining" with scenarios {
     expect text.contains("A turn is 3 actions, and ends after 120 seconds.")
     expect text.contains("pretend SOCK")
     expect text.contains("waits 120 seconds for you")
+    expect text.contains("A line can have up to 256 bytes")
     expect ["invite KIND", "shoo NAME", "say TEXT", "To play alone"].all(
       words => text.contains(words)
     )
@@ -76,11 +77,15 @@ test "nonsense closes a stranger's connection, but not a player's" with scenario
   })
 }
 
-test "a line over the limit ends the connection" with scenarios {
+test "a player's line over 4,096 bytes ends the connection, and so does a stranger's over 256"
+    with scenarios {
   with_server(() => {
     _ = join("ann")
-    expect send("ann", "{"x".repeat(250)}\n").starts_with("That isn't a command.")
-    reply = write_bytes("ann", "{"x".repeat(300)}\n", 1s)
+    _ = receive("eve")
+    expect send("ann", "{"x".repeat(256)}\n").starts_with("That isn't a command.")
+    expect send("eve", "{"say x".pad_end(256)}\n") == "First type: join PARTY NAME\n"
+    (name, size) = each(("ann", 4097), ("eve", 257))
+    reply = write_bytes(name, "{"x".repeat(size)}{each("\n", "\r\n", "x")}", 1s)
     expect reply.bytes() == "That line is too long.\n"
     expect reply.is_closed()
   })
@@ -457,7 +462,7 @@ test "a player who quits isn't waited for" with scenarios {
 test "a player whose connection the server ends is waited for too" with scenarios {
   with_server(() => {
     order = start_game()
-    _ = send(order[0], each("{"x".repeat(300)}\n", "loo"))
+    _ = send(order[0], each("{"x".repeat(4097)}\n", "loo"))
     wait(65s)
     expect receive(order[1]) == cut_off_notice(order[0])
   })
@@ -654,7 +659,7 @@ test "talk arrives as it was typed, up to the limit on a line" with scenarios {
     }
 
     expect send("ann", "say {"x".repeat(253)}\n") == "That line is too long.\n"
-    expect receive("bob") == "Ann leaves. Here now: Bob.\n"
+    expect receive("bob") == ""
   })
 }
 

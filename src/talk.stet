@@ -3,18 +3,19 @@ import net
 import shared_state
 import tasks
 import server/listener
-import ./command { Refused, Unknown }
+import ./command { Refused, Unknown, max_line_size }
 import ./lobby { Outbox, Shared }
 import ./party { ClientId }
 
-const max_line_size = 256
-const idle_timeout = 1h  // A player may have a long wait for friends.
+const max_forgiven_size = 4096  // A player's line up to this size doesn't end the connection.
+const idle_timeout = 1h         // A player may have a long wait for friends.
 
 // A client with more than this waiting in its socket misses talk. A write has to wait at about
 // 256 KB, or sooner on some links, and the client's commands aren't read while it does.
 const max_backlog_for_talk = 192 << 10
 
 const greeting = "Welcome to Ferrets Under the Sofa. Type help, or join PARTY NAME to play.\n"
+const too_long = "That line is too long."
 
 pub const options: listener.Options = listener.Options {
   idle_timeout,
@@ -41,8 +42,9 @@ pub fn handle_connection(edit connection: listener.Connection) {
     if outbox.is_last { return }
 
     connection.mark_idle()
+    is_player = shared_state.read(Shared, state => state.is_in_party(guest.id))
     line = connection.read_line_or(
-      max_line_size,
+      if is_player { max_forgiven_size } else { max_line_size },
       lobby.output_signal(guest.id),
       () => shared_state.read(Shared, state => state.has_output(guest.id)),
     ) else continue
@@ -75,6 +77,7 @@ fn send_outbox(edit connection: listener.Connection, outbox: Outbox) {
 }
 
 fn run_line(id: ClientId, line: [u8]) {
+  if line.size > max_line_size { fail Refused { reason: too_long } }
   parsed = command.parse(line) else return
   shared_state.change(Shared, (state, tx) => state.run(edit tx, id, parsed))
 }
@@ -100,7 +103,7 @@ pub fn send_goodbye(socket: net.Conn, reason: listener.EndReason) {
     :full => _ = Net.write(socket, "The server is full. Try again later.\n")
     :draining => _ = Net.write(socket, "The server is shutting down.\n")
     :idle => _ = Net.write(socket, "You were silent for too long.\n")
-    :too_long => _ = Net.write(socket, "That line is too long.\n")
+    :too_long => _ = Net.write(socket, "{too_long}\n")
     :stopped(_) | :closed | :aborted => {}
   }
 }

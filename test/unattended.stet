@@ -21,7 +21,7 @@ fn abandon_game(port: net.Port, party: Int) {
   sockets = List.filled_by(3, _ => net.connect("127.0.0.1", port))
   for i, socket in sockets { ask(socket, "join den{party} f{i}", "F{i} joins.") }
   ask(sockets[0], "start", "The front door shuts.")
-  for socket in sockets { ask(socket, "x".repeat(300), "That line is too long.") }
+  for socket in sockets { ask(socket, "x".repeat(4097), "That line is too long.") }
 }
 
 fn main() {
