@@ -818,3 +818,87 @@ test "no line of up to 4,096 bytes costs a player their place, whatever it holds
     if size > 256 { expect receive("bob") == "" and reports("ann") == before }
   })
 }
+
+const no_seat = "That key doesn't fit any seat.\n"
+
+fn game_over(name: Str) -> Text { "That game is over. To play again, type: join den {name}\n" }
+
+// Returns the lines from "The humans are home!" to the one on who won.
+fn ending_in(news: Str) -> Text {
+  rest = news.cut_text("The humans are home!").1 else panic("no ending in {news}")
+  "The humans are home!{rest.cut_text("Here now: ").0}"
+}
+
+// Has everyone wait until the game ends, and returns its ending. `after_first_turn` runs after each
+// turn of the first player.
+fn Match.play_out(self, after_first_turn: fn()) -> Text {
+  loop {
+    _ = send(@names[0], "wait\n")
+    after_first_turn()
+    _ = send(@names[1], "wait\n")
+    news = send(@names[2], "wait\n")
+    if news.contains("The humans are home!") {
+      _ = receive(@names[1])
+      return ending_in(news)
+    }
+
+    _ = send(@names[0], @rejoins[0])
+  }
+}
+
+test "a player who was cut off as the game ended has two minutes to get its ending" with scenarios {
+  with_server(() => {
+    game = start_match()
+    [first, second, third] = game.names else panic("there are three")
+    ending = game.play_out(() => close(first))
+    ended_at = Clock.monotonic()
+    for wrong in ["rejoin den {"0".repeat(32)}\n", game.rejoins[0].replace(" den ", " attic ")] {
+      reply = write_bytes("eve", wrong, 1s)
+      expect reply.bytes().ends_with(no_seat) and reply.is_closed()
+      close("eve")
+    }
+
+    _ = receive("new")
+    wait(ended_at + 110s - Clock.monotonic())
+    expect send("new", game.rejoins[0]) == ending + game_over(first)
+    expect receive(second) == "" and receive(third) == ""
+    expect send("new", "join den {first}\n").starts_with("{capitalized(first)} joins.")
+    _ = receive("late")
+    wait(ended_at + 125s - Clock.monotonic())
+    reply = write_bytes("late", game.rejoins[0], 1s)
+    expect reply.bytes() == no_seat and reply.is_closed()
+  })
+}
+
+test "an ending outlasts its party, and doesn't keep the party's name in use" with scenarios {
+  with_server(() => {
+    var news = start_alone(2)
+    rejoin = "{between(news, "connect again and type: ", '\n')}\n"
+    while not news.contains("The humans are home!") { news = send("ann", "wait\n") }
+    close("ann")
+    for name in ["di", "new"] { _ = receive(name) }
+    expect join("di") == "Di joins. Here now: Di.\n"
+    expect send("new", rejoin) == ending_in(news) + game_over("ann")
+    expect receive("di") == ""
+  })
+}
+
+test "a key that still fits a seat gets the ending first, unless a new game has begun"
+    with scenarios {
+  with_server(() => {
+    game = start_match()
+    ending = game.play_out(() => {})
+    back = "{capitalized(game.names[0])} is back.\n"
+    var expected =
+      "{ending}{back}Here now: {game.names.map(capitalized).join(", ")}. Type start to play.\n"
+    if each(false, true) {
+      _ = send(game.names[1], "start\n")
+      _ = receive(game.names[0])
+      expected = back + send(game.names[0], "look\n")
+    }
+
+    _ = receive("new")
+    expect send("new", game.rejoins[0]) == expected
+    expect receive(game.names[1]) == back
+  })
+}
