@@ -1,5 +1,6 @@
 import ./command
 import ./helpers { ann, bob, cy }
+import ./narration { capitalized }
 
 test "a client that doesn't read is cut off, and its outbox stops growing" {
   var lobby = Lobby {}, tx = Tx.for_test()
@@ -322,4 +323,109 @@ test "no talk follows a connection's last line" {
   lobby.tell(edit tx, seats[1].0, "x".repeat(max_outbox_size))
   lobby.run(edit tx, seats[0].0, :say("hello"))
   expect lobby.take_outbox(seats[1].0).with_remarks() == "You fell too far behind.\n"
+}
+
+// Whose key it is, and the last ending of a game of theirs, as the host of their party heard it.
+data Holder { party: Name, name: Name, is_playing: Bool, ending: (Text, MonotonicTime)? = none }
+
+// Parties whose hosts stay throughout, while the guests come and go.
+type Evening {
+  lobby: Lobby = Lobby {},
+  hosts: Map<Name, ClientId> = Map(),
+  guests: Map<ClientId, (Name, Name)> = Map(),
+  holders: Map<Text, Holder> = Map(),
+}
+
+// Returns whether the command was carried out.
+fn Evening.attempt(edit self, id: ClientId, typed: Command) -> Bool {
+  var tx = Tx.for_test()
+  @lobby.run(edit tx, id, typed) catch _ { return false }
+  true
+}
+
+fn Evening.read_news(edit self) {
+  for id, (party, name) in @guests {
+    rest = copy (@lobby.take_outbox(id).text.cut_text("rejoin {party} ").1 else continue)
+    @holders.get_or_insert(rest.cut('\n').0, Holder { party, name, is_playing: true }).is_playing =
+      true
+  }
+
+  for party, host in @hosts {
+    rest = copy (@lobby.take_outbox(host).text.cut_text("The humans are home!").1 else continue)
+    for _, edit holder in @holders {
+      if holder.party != party or not holder.is_playing { continue }
+      holder.is_playing = false
+      holder.ending = ("The humans are home!{rest.cut_text("Here now").0}", Clock.monotonic())
+    }
+  }
+}
+
+// Checks what a new connection gets for a key, and returns which kind of answer that was.
+fn Evening.try_key(edit self, name: Name, key: Text) -> Text {
+  holder = copy @holders[key]
+  has_seat = @lobby.parties.at(name).seat_for_key(key) is not none
+  var due = ""
+  if holder.party == name and holder.ending is some((text, at)) and Clock.monotonic() - at < 2m {
+    due = text
+  }
+
+  id = @lobby.connect()
+  expect @attempt(id, :rejoin(name, key))
+  reply = @lobby.take_outbox(id)
+  expect reply.is_last == (not has_seat and due.is_empty())
+  expect @lobby.is_in_party(id) == has_seat
+  if has_seat {
+    @guests[id] = (name, holder.name)
+    opening = if holder.is_playing { "" } else { due }
+    expect reply.text.starts_with("{opening}{capitalized(holder.name)} is back.\n")
+  } else if due.is_empty() {
+    expect reply.text == "That key doesn't fit any seat.\n"
+  } else {
+    expect reply.text == "{due}That game is over. To play again, type: join {name} {holder.name}\n"
+  }
+
+  "{has_seat} {holder.is_playing} {due.is_empty()}"
+}
+
+test "however players come and go, a key gets the last ending of its own games, and no other" {
+  var evening = Evening {}, tx = Tx.for_test(), rng = random.new(each(0..3)), kinds = Set<Text>()
+  parties: List<Name> = ["den", "attic"]
+  for name in parties {
+    evening.hosts[name] = evening.lobby.connect()
+    for typed in [Command.join(name, "host"), :invite(:gentle)] {
+      expect evening.attempt(evening.hosts[name], typed)
+    }
+  }
+
+  for _ in 0..3000 {
+    name = parties[rng.below(2)]
+    guests = evening.guests.keys()
+    match rng.below(12) {
+      0 => {
+        (id, player) = (evening.lobby.connect(), Name(["bob", "cy"][rng.below(2)]))
+        if evening.attempt(id, :join(name, player)) { evening.guests[id] = (name, player) }
+      }
+      1 => _ = evening.attempt(evening.hosts[name], :start)
+      2 => if rng.choice(guests) is some(id) {
+        if rng.below(2) == 0 { _ = evening.attempt(id, :quit) }
+        evening.lobby.disconnect(edit tx, id)
+        _ = evening.guests.swap_remove(id)
+      }
+      3 => {
+        _ = tasks.sleep([1s, 10s, 1m, 2m][rng.below(4)])
+        evening.lobby.check_clocks(edit tx, name, Clock.monotonic())
+      }
+      4..=8 => if rng.choice(evening.holders.keys().last_items(6)) is some(key) {
+        kinds.add(evening.try_key(name, key))
+      }
+      else => for _ in 0..rng.below(16) {
+        for id in guests + evening.hosts.values() { _ = evening.attempt(id, :play(:wait)) }
+      }
+    }
+
+    evening.guests.retain((id, _) => evening.lobby.is_in_party(id))
+    evening.read_news()
+  }
+
+  expect kinds.size == 7  // Every mix, but that a player in a game has no seat and yet an ending.
 }
