@@ -6,6 +6,9 @@
    reader disconnected, which rule 7 forbids. So rule 7 wins, for just that reader. A limit on how
    fast anyone may talk would also keep it, and would stop a pest from filling the others' screens.
 
+2. Should a game that everyone has left have an ending? Once no person is connected or being waited
+   for, it's dropped unfinished, as it always was. So its keys get "That key doesn't fit any seat."
+
 ## Rules that must always hold
 1. Every sock is in exactly one place. None is lost or copied, and none moves unless a ferret who
    is there moves it.
@@ -32,6 +35,7 @@
 16. Talking changes nothing in the game: no turn, action, clock, ferret, sock or memory.
 17. What I say reaches only my own party, as one line under my own name, so it can't pass for the
     game's news or for another player's words.
+18. A key gives only the ending of a game that its player was in, and only once that game is over.
 
 ## Other rules
 - There are two pairs of socks for each ferret. Ferrets and socks begin on random squares of their
@@ -64,6 +68,11 @@
   time only if it runs out before the wait does. If both run out together, just that turn is lost.
 - An absent player's ferret still sees, and its stashes still score. The key given at the start takes
   it back, even from a live connection. Whoever is away when the game ends loses their seat.
+- For two minutes after a game ends, the key of anyone who played in it, even one who quit, gets its
+  ending, or the latest if there are several. If the key still fits a seat, the usual rejoin follows,
+  but a seat in a new game gets only the rejoin. Otherwise the player is told how to join again, and
+  the connection stays open, in no party.
+- At most 1,000 endings are kept, and the oldest goes first. One doesn't keep its party's name in use.
 - A stranger's wrong key closes the connection. Anyone in a party who tries a key, right or wrong, is
   told "You're already in a party.", and nothing changes.
 - A party is told of at most 30 joins, rejoins, departures, cut-offs and dropouts a minute, counting

@@ -65,7 +65,8 @@ very far behind in reading a flood of it.
 
 If you're cut off, connect again and type the `rejoin` line that you were given at the start. The
 game waits two minutes for you, though a turn still ends after its own two minutes. After that, or
-if you `quit`, your turns are skipped until you rejoin.
+if you `quit`, your turns are skipped until you rejoin. If the game ends without you, the same line
+gets you the scores for two minutes more.
 
 ## What's proved
 

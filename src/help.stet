@@ -1,7 +1,7 @@
 // The rules and commands, as a player reads them.
 import ./command { max_line_size }
 import ./game { actions_per_turn, max_rounds, min_rounds }
-import ./party { turn_limit, wait_limit }
+import ./party { ending_limit, turn_limit, wait_limit }
 import ./senses { lurker_range }
 import ./world { max_carried, max_ferrets, min_ferrets, steps_per_run }
 
@@ -40,7 +40,8 @@ pub fn text() -> Text {
       shoo NAME         send a computer ferret away
       start             begin the game
       rejoin PARTY KEY  take back your ferret after you were cut off; the game
-                        waits {wait_limit.seconds()} seconds for you, and then skips your turns
+                        waits {wait_limit.seconds()} seconds for you, and then skips your turns;
+                        for {ending_limit.seconds()} seconds after it ends, this tells you who won
 
     To play alone, type: join den YOURNAME, then invite gentle twice, then start.
     """

@@ -1,17 +1,19 @@
 // The state that all connections share: the parties, and each client's outbox. A change runs on a
 // draft, so if it fails or panics, the state stays as it was and the other connections carry on.
 //
-// The listener's limit on connections bounds all this, apart from the games with nobody connected.
+// The listener's limit on connections bounds all this, apart from the games with nobody connected
+// and the endings.
 import random
-import shared_state { SharedState, Table, Tx, Visitor }
+import shared_state { Queue, SharedState, Table, Tx, Visitor }
 import tasks
 import ./command { Command, Name, Refused, Speech }
 import ./help
-import ./party { ClientId, Party }
+import ./party { ClientId, Ending, Party, Recap }
 
 pub const max_outbox_size = 64 << 10  // A client that falls further behind is disconnected.
 const max_unattended = 1000           // How many games are kept with nobody connected.
-pub const max_remarks = 100           // How many lines of talk an outbox holds.
+const max_endings = 1000
+pub const max_remarks = 100  // How many lines of talk an outbox holds.
 
 const output_added = tasks.Notify.new()
 
@@ -41,6 +43,7 @@ data Client { outbox: Outbox = Outbox {}, party: Name? = none }
 pub type Lobby {
   clients: Table<ClientId, Client> = Table(),
   parties: Table<Name, Party> = Table(),
+  endings: Queue<Ending> = Queue(),  // The oldest is first. Some may be too old to give out.
   connection_count: Int = 0,
   unattended_count: Int = 0,  // Only change_party keeps this in step with `parties`.
 }
@@ -48,6 +51,7 @@ pub type Lobby {
 fn Lobby.visit_tables(edit self, edit visitor: Visitor) {
   @clients.visit(edit visitor)
   @parties.visit(edit visitor)
+  @endings.visit(edit visitor)
 }
 
 pub fn new() -> SharedState<Lobby> { shared_state.new(Lobby {}, Lobby.visit_tables) }
@@ -165,13 +169,31 @@ fn Lobby.quit(edit self, edit tx: Tx, id: ClientId) {
 
 fn Lobby.rejoin(edit self, edit tx: Tx, id: ClientId, name: Name, key: Str) {
   @check_not_in_party(id)  // This comes first, so that a wrong key can't cost a player their seat.
-  seat = @parties.get(name)?.seat_for_key(key)
-    else return @dismiss(edit tx, id, "That key doesn't fit any seat.")
+  recap = @latest_recap(name, key, Clock.monotonic())
+  seat = @parties.get(name)?.seat_for_key(key) else {
+    Recap { announcement, player } =
+      recap else return @dismiss(edit tx, id, "That key doesn't fit any seat.")
+
+    advice = "That game is over. To play again, type: join {name} {player}"
+    return @tell(edit tx, id, "{announcement}\n{advice}")
+  }
+
+  if recap is some(last) and not @parties.at(name).is_playing() {
+    @tell(edit tx, id, last.announcement)
+  }
 
   @enter(id, name)
   previous = @change_party(edit tx, name, party => party.rejoin(id, seat)) else return
   @clients.at_to_edit(previous).party = none
   @dismiss(edit tx, previous, "Your ferret has been taken over by a new connection.")
+}
+
+fn Lobby.latest_recap(self, name: Name, key: Str, now: MonotonicTime) -> Recap? {
+  for index in reverse 0..@endings.size() {
+    if @endings.get(index)?.recap_for(name, key, now) is some(recap) { return recap }
+  }
+
+  none
 }
 
 fn Lobby.enter(edit self, id: ClientId, name: Name) {
@@ -188,7 +210,7 @@ fn Lobby.party_name(self, id: ClientId) -> Name {
 }
 
 // Changes a party, plays any turns that then fall to its computer ferrets, delivers what it has to
-// say, and drops it if it isn't to be kept.
+// say, keeps any ending, and drops the party if it isn't to be kept.
 fn Lobby.change_party<R: Owned, E>(
   edit self,
   edit tx: Tx,
@@ -203,6 +225,11 @@ fn Lobby.change_party<R: Owned, E>(
   outcome = change(edit party)
   party.play_computer_turns()
   messages = party.take_messages()
+  if party.take_ending() is some(ending) {
+    if @endings.size() >= max_endings { @endings.pop_front() }
+    @endings.push_back(ending)
+  }
+
   if was_unattended { @unattended_count -= 1 }
   if party.is_unattended() and @unattended_count < max_unattended {
     @unattended_count += 1

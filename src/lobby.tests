@@ -231,6 +231,8 @@ test "a party is dropped if its game ends while its only person is being waited 
   }
 
   expect 10 <= turn_count <= 13 and lobby.unattended_count == 0
+  expect lobby.latest_recap("den", key, Clock.monotonic() + 2m - 1ms)?.player == "ann"
+  expect lobby.latest_recap("den", key, Clock.monotonic() + 2m) is none
 }
 
 test "no key fits a computer ferret's seat" {
@@ -428,4 +430,16 @@ test "however players come and go, a key gets the last ending of its own games, 
   }
 
   expect kinds.size == 7  // Every mix, but that a player in a game has no seat and yet an ending.
+}
+
+test "a game that everyone has left has no ending, with or without computer ferrets" {
+  var lobby = Lobby {}, tx = Tx.for_test()
+  ids = if each(false, true) {
+    [lobby.start_alone(edit tx, "den")]
+  } else {
+    lobby.start_game(edit tx).map(((id, _)) => id)
+  }
+
+  for id in ids { lobby.run(edit tx, id, :quit) }
+  expect lobby.parties.is_empty() and lobby.endings.is_empty()
 }

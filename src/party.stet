@@ -16,7 +16,8 @@ import ./socks { Seat, Wish }
 import ./world { Action, FerretCount, max_ferrets, min_ferrets }
 
 pub const turn_limit = 2m
-pub const wait_limit = 2m  // How long a game waits for a player who is cut off.
+pub const wait_limit = 2m    // How long a game waits for a player who is cut off.
+pub const ending_limit = 2m  // How long a key gets its game's ending.
 
 // How many comings and goings a party is told of. They cost nothing and needn't wait for a turn, so
 // without a limit anyone could send the others more news than they can keep up with.
@@ -38,12 +39,28 @@ data Player { name: Name, presence: Presence, key: Text? }
 
 fn Player.is_computer(self) -> Bool { @presence is :computer(_) }
 
+fn Player.has_key(self, key: Str) -> Bool {
+  @key is some(own) and sha256.constant_time_eq(own, key)
+}
+
 fn Player.client(self) -> ClientId? {
   if @presence is :connected(client) { client } else { none }
 }
 
 fn Player.is_overdue(self, now: MonotonicTime) -> Bool {
   @presence is :cut_off(since) and now - since >= wait_limit
+}
+
+// How a game ended, for those who played in it. This can outlast the party.
+pub type Ending { party: Name, players: List<Player>, announcement: Text, at: MonotonicTime }
+
+// An ending, and the name under which its reader played.
+pub data Recap { announcement: Text, player: Name }
+
+pub fn Ending.recap_for(self, party: Name, key: Str, now: MonotonicTime) -> Recap? {
+  if @party != party or now - @at >= ending_limit { return none }
+  player = try @players.first_where(each => each.has_key(key))
+  Recap { announcement: @announcement, player: player.name }
 }
 
 pub type Party {
@@ -53,6 +70,7 @@ pub type Party {
   computers: Map<Seat, Computer> = Map(),  // These last for just one game.
   turn_began: MonotonicTime? = none,
   outgoing: List<Message> = [],
+  ending: Ending? = none,
   presence_notices: rate_limit.Window = rate_limit.Window.new(),
 }
   // Nobody can buy time. The clock runs throughout a game, and only a later turn restarts it.
@@ -149,6 +167,11 @@ pub fn Party.is_unattended(self) -> Bool {
 // Returns what the players have to be sent, in order.
 pub fn Party.take_messages(edit self) -> List<Message> { replace(edit @outgoing, []) }
 
+// Returns the ending of a game that has ended since the last call.
+pub fn Party.take_ending(edit self) -> Ending? { @ending.take() }
+
+pub fn Party.is_playing(self) -> Bool { @game is not none }
+
 pub fn Party.join(edit self, client: ClientId, name: Name) {
   @check_room()
   if narration.is_reserved(name) or @has_name(name) {
@@ -221,7 +244,7 @@ fn Party.drop_out(edit self, seat: Seat) {
 }
 
 pub fn Party.seat_for_key(self, key: Str) -> Seat? {
-  @players.find_where(player => player.key is some(own) and sha256.constant_time_eq(own, key))
+  @players.find_where(player => player.has_key(key))
 }
 
 // Gives a seat to a new connection. Returns the one that had it, which may be dead without the
@@ -582,6 +605,11 @@ fn Party.begin_turn(edit self) {
 }
 
 fn Party.finish(edit self, announcement: Str) {
+  // A deserted game only gets here by skipping every turn that was left, so it has no ending.
+  if not @is_deserted() {
+    @ending = Ending { party: @name, players: @players, announcement, at: Clock.monotonic() }
+  }
+
   @game = none
   @computers = Map()
   @turn_began = none
