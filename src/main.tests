@@ -902,3 +902,32 @@ test "a key that still fits a seat gets the ending first, unless a new game has 
     expect receive(game.names[1]) == back
   })
 }
+
+const too_fast = "You're talking too fast. Wait a moment.\n"
+
+fn numbered(opening: Str, first: Int, last: Int) -> Text {
+  List.filled_by(last - first + 1, i => "{opening} {first + i}\n").join("")
+}
+
+test "a player has 20 remarks a minute, and rejoining doesn't renew them" with scenarios {
+  with_server(() => {
+    game = start_match()
+    [first, second, _] = game.names else panic("there are three")
+    says = "{capitalized(first)} says:"
+    expect send(first, numbered("say", 1, 25)) == numbered("You say:", 1, 20) + too_fast.repeat(5)
+    expect receive(second) == numbered(says, 1, 20)
+    _ = send(second, "say hush\n")
+    expect receive(first) == "{capitalized(second)} says: hush\n"
+    expect send(first, "look\n").ends_with("your turn, with 3 actions left.\n")
+    expect send(first, "lurk\n").starts_with("You slink")
+    close(first)
+    game.wait_until(30s)
+    _ = send("new", game.rejoins[0])
+    _ = receive(second)
+    expect send("new", numbered("say", 26, 50)) == too_fast.repeat(25)
+    expect receive(second) == ""
+    game.wait_until(61s)
+    expect send("new", numbered("say", 51, 71)) == numbered("You say:", 51, 70) + too_fast
+    expect receive(second) == numbered(says, 51, 70)
+  })
+}
