@@ -443,3 +443,55 @@ test "a game that everyone has left has no ending, with or without computer ferr
   for id in ids { lobby.run(edit tx, id, :quit) }
   expect lobby.parties.is_empty() and lobby.endings.is_empty()
 }
+
+type Burst = Int where 1 <= it <= 25
+type Seconds = Int where 0 <= it <= 61
+
+// Each of these but a pause is done by one player, and may be done to get more remarks.
+type TalkStep = say(Burst) | pause(Seconds) | reconnect | quit_and_rejoin | take_over | play_again
+
+test "whatever they do, the others hear just 20 of a player's remarks in any minute" (
+  steps: List<(Bool, TalkStep)>,
+) {
+  var lobby = Lobby {}, tx = Tx.for_test()
+  var seats = lobby.start_game(edit tx), heard = List<(Int, MonotonicTime)>()
+  listener = seats[2].0
+  for (is_first, step) in steps {
+    speaker = if is_first { 0 } else { 1 }
+    id = seats[speaker].0
+    match step {
+      :say(count) => for _ in 0..count {
+        now = Clock.monotonic()
+        is_due = heard.count(((who, at)) => who == speaker and now - at < 1m) < 20
+        refusal: Text? = {
+          lobby.run(edit tx, id, :say("hi"))
+          none
+        } catch refused {
+          refused.reason
+        }
+
+        expect refusal
+          == if is_due { none } else { some("You're talking too fast. Wait a moment.") }
+        expect lobby.take_outbox(listener).remarks.size == if is_due { 1 } else { 0 }
+        if is_due { heard.push((speaker, now)) }
+      }
+      :pause(seconds) => _ = tasks.sleep(1s * seconds)
+      :reconnect | :quit_and_rejoin | :take_over => {
+        if step is :quit_and_rejoin { lobby.run(edit tx, id, :quit) }
+        if step is not :take_over { lobby.disconnect(edit tx, id) }
+        seats[speaker].0 = lobby.connect()
+        lobby.run(edit tx, seats[speaker].0, :rejoin("den", seats[speaker].1))
+      }
+      :play_again => {
+        while lobby.parties.at("den").is_playing() {
+          for (each_id, _) in seats {
+            lobby.run(edit tx, each_id, :play(:wait)) catch _ {}
+          }
+        }
+
+        lobby.run(edit tx, id, :start)
+        for (each_id, _) in seats { _ = lobby.take_outbox(each_id) }
+      }
+    }
+  }
+}
