@@ -1,12 +1,7 @@
 # Notes
 
 ## Open questions
-1. Is it right that a player who is far behind misses talk, and that nobody is told? The ticket for
-   `say` gives talk to everyone connected, with no limit, but then a flood of it could get a slow
-   reader disconnected, which rule 7 forbids. So rule 7 wins, for just that reader. A limit on how
-   fast anyone may talk would also keep it, and would stop a pest from filling the others' screens.
-
-2. Should a game that everyone has left have an ending? Once no person is connected or being waited
+1. Should a game that everyone has left have an ending? Once no person is connected or being waited
    for, it's dropped unfinished, as it always was. So its keys get "That key doesn't fit any seat."
 
 ## Rules that must always hold
@@ -36,6 +31,7 @@
 17. What I say reaches only my own party, as one line under my own name, so it can't pass for the
     game's news or for another player's words.
 18. A key gives only the ending of a game that its player was in, and only once that game is over.
+19. In a game, nobody sends me over 20 remarks a minute.
 
 ## Other rules
 - There are two pairs of socks for each ferret. Ferrets and socks begin on random squares of their
@@ -106,11 +102,15 @@
   wins.
 - Anyone in a party can `say` something at any time, for no action. The people connected in it get it
   wherever their ferrets are. It isn't kept for those who are away, and computer ferrets ignore it.
+- Each player is allowed 20 remarks in any minute. One more is refused, and nobody else hears it.
+  Refused remarks don't count. Neither `rejoin` nor a new game renews the allowance, but someone who
+  leaves between games and joins again is a new player.
 - What's said is the rest of the line as typed, less the spaces at either end. It has to be UTF-8 with
   no control character, even a tab at either end. Unicode's line and paragraph separators, and its
   marks that change the direction of text, count as control characters.
 - A player misses talk while more than 192 KB is waiting in their socket, or 100 lines of talk are
-  waiting to go into it. They still get all of the game's news, and talk keeps its place among it.
+  waiting to go into it, and nobody is told. They still get all of the game's news, and talk keeps
+  its place among it.
 - Commands and names ignore case. A name is 1 to 12 ASCII letters or digits, and can't be "you" or
   "nobody".
 - For anyone in a party, a line of 257 to 4,096 bytes gets "That line is too long.", and does nothing

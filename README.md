@@ -60,8 +60,8 @@ you're told who else you can see watching. A lurker may have been watching too.
 
 You can `say` a line of plain text between games or on anyone's turn, and the others get `Ann says:
 Ready, Bob?`. It's you who talks and not your ferret, so furniture and lurking make no difference.
-Computer ferrets take no notice. Talk isn't kept, so you miss it while you're away, or if you're
-very far behind in reading a flood of it.
+Computer ferrets take no notice. You have 20 remarks in any minute. Talk isn't kept, so you miss it
+while you're away, or if you're very far behind in reading.
 
 If you're cut off, connect again and type the `rejoin` line that you were given at the start. The
 game waits two minutes for you, though a turn still ends after its own two minutes. After that, or

@@ -1,7 +1,7 @@
 // The rules and commands, as a player reads them.
 import ./command { max_line_size }
 import ./game { actions_per_turn, max_rounds, min_rounds }
-import ./party { ending_limit, turn_limit, wait_limit }
+import ./party { ending_limit, talk_limit, turn_limit, wait_limit }
 import ./senses { lurker_range }
 import ./world { max_carried, max_ferrets, min_ferrets, steps_per_run }
 
@@ -27,7 +27,7 @@ pub fn text() -> Text {
       look            the map, and what you can see
       socks           where you last saw each sock
       stashes         the stashes that you know of, who else knows, and who sniffed
-      say TEXT        talk to the other people in your party
+      say TEXT        talk to the other people in your party, {talk_limit.n} times a minute
       help, quit
 
     A line can have up to {max_line_size} bytes, counting the command. A plain letter is one

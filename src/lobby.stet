@@ -103,8 +103,8 @@ pub fn Lobby.dismiss(edit self, edit tx: Tx, id: ClientId, text: Str) {
 }
 
 pub fn Lobby.run(edit self, edit tx: Tx, id: ClientId, command: Command) fails Refused {
-  // Talking changes nothing in any party or its game.
-  claim if command is :say(_) { identical(@parties, old @parties) }
+  // Talking changes nothing in any party or its game, but the count of the speaker's remarks.
+  claim if command is :say(_) { has_only_counted_remark(old self, self, id) }
 
   // A connection may have read a line before it finds out that it has been dismissed.
   if @clients.at(id).outbox.is_last { fail Refused { reason: "This connection is closing." } }
@@ -131,6 +131,8 @@ pub fn Lobby.run(edit self, edit tx: Tx, id: ClientId, command: Command) fails R
 }
 
 fn Lobby.say(edit self, edit tx: Tx, id: ClientId, speech: Speech) {
+  claim has_only_counted_remark(old self, self, id)
+
   // Nobody outside the speaker's party is sent anything. Nobody else's news is touched, or is any
   // nearer to the limit that ends a connection.
   claim every other: ClientId {
@@ -141,9 +143,19 @@ fn Lobby.say(edit self, edit tx: Tx, id: ClientId, speech: Speech) {
     }
   }
 
-  messages = @parties.at(@party_name(id)).pass_on(id, speech)
+  messages = @parties.at_to_edit(@party_name(id)).pass_on(id, speech)
   @tell(edit tx, id, "You say: {speech}")
   for message in messages { @offer_remark(edit tx, message.to, message.text) }
+}
+
+spec fn has_only_counted_remark(before: Lobby, after: Lobby, speaker: ClientId) -> Bool {
+  every name: Name {
+    if before.parties.get(name) is some(was) {
+      after.parties.get(name) is some(now) and party.differ_only_in_remarks(was, now, speaker)
+    } else {
+      not after.parties.has(name)
+    }
+  }
 }
 
 spec fn Lobby.is_in_party_of(self, id: ClientId, speaker: ClientId) -> Bool {

@@ -305,6 +305,7 @@ test "talk keeps its place among the news, and uses up none of the room for it" 
   var talk = List<Text>()
   for round in 0..2 {
     for i in 0..if round == 0 { 1 } else { 1000 } {
+      _ = tasks.sleep(4s)
       lobby.run(edit tx, speaker, :say(Speech(i.zero_pad(250))))
       talk.push(lobby.take_outbox(speaker).text.replace("You say", "says"))
     }

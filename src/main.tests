@@ -742,9 +742,10 @@ fn chatter(count: Int, opening: Str) -> Text {
 test "a player who keeps reading gets all of a flood of talk" with scenarios {
   with_server(() => {
     gather(["ann", "bob"])
-    for _ in 0..4 {
-      expect send("ann", chatter(100, "say")) == chatter(100, "You say:")
-      expect receive("bob") == chatter(100, "Ann says:")
+    for _ in 0..20 {
+      expect send("ann", chatter(20, "say")) == chatter(20, "You say:")
+      expect receive("bob") == chatter(20, "Ann says:")
+      wait(1m)
     }
   })
 }
@@ -752,22 +753,22 @@ test "a player who keeps reading gets all of a flood of talk" with scenarios {
 test "a flood of talk doesn't cost a player who pauses their connection, or any news"
     with scenarios {
   with_server(() => {
-    [first, second, third] = start_game() else panic("there are three")
-    says = "{capitalized(first)} says:"
-    for _ in 0..each(2, 3, 8) {
-      expect send(first, chatter(100, "say")) == chatter(100, "You say:")
-      expect receive(third) == chatter(100, says)
+    gather(players)
+    for _ in 0..each(10, 15, 40) {
+      expect send("ann", chatter(20, "say")) == chatter(20, "You say:")
+      expect receive("cy") == chatter(20, "Ann says:")
+      wait(1m)
     }
 
-    _ = send(first, "wait\n")
+    _ = send("cy", "start\n")
     wait(90s)
-    expect receive(third) == turn_notice(1, second)
-    (talk, news) = receive(second).cut_text("\n\n")
-    expect talk.starts_with(chatter(100, says))
-    expect talk.lines().all(line => line.starts_with(says) and line.size == says.size + 251)
-    expect news is some(text) and text.ends_with("Round 1: your turn, with 3 actions left.\n")
-    _ = send(first, "say caught up?\n")
-    expect receive(second) == "{says} caught up?\n"
+    expect receive("cy") == ""
+    (talk, news) = receive("bob").cut_text("The front door shuts.")
+    expect talk.starts_with(chatter(20, "Ann says:").repeat(5))
+    expect talk.lines().all(line => chatter(20, "Ann says:").lines().has(line))
+    expect news is some(text) and text.ends_with(send("bob", "look\n"))
+    _ = send("ann", "say caught up?\n")
+    expect receive("bob") == "Ann says: caught up?\n"
   })
 }
 

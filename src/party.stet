@@ -23,6 +23,9 @@ pub const ending_limit = 2m  // How long a key gets its game's ending.
 // without a limit anyone could send the others more news than they can keep up with.
 const presence_limit = rate_limit.WindowLimit { n: 30, per: 1m }
 
+// How many remarks each player is allowed. A flood of them would hold up a slow reader's news.
+pub const talk_limit = rate_limit.WindowLimit { n: 20, per: 1m }
+
 const computer_names: List<Name> = ["bandit", "noodle", "pickle", "slinky", "ziggy"]
 
 // Identifies a connection, and is never used again.
@@ -35,7 +38,12 @@ type Presence = connected(ClientId) | cut_off(since: MonotonicTime) | dropped_ou
 
 // An absent player keeps the seat until the game ends. Whoever has the key can take it back. A
 // computer ferret has no key.
-data Player { name: Name, presence: Presence, key: Text? }
+data Player {
+  name: Name,
+  presence: Presence,
+  key: Text?,
+  remarks: rate_limit.Window = rate_limit.Window.new(),
+}
 
 fn Player.is_computer(self) -> Bool { @presence is :computer(_) }
 
@@ -134,6 +142,19 @@ spec fn Party.has_turn(self, client: ClientId) -> Bool {
   @game is some(running)
     and @players.get(running.turn.seat) is some(player)
     and player.presence == :connected(client)
+}
+
+// Whether nothing has changed but the count of that client's remarks.
+pub spec fn differ_only_in_remarks(before: Party, after: Party, speaker: ClientId) -> Bool {
+  identical(after, Party { ..before, players: after.players })
+    and after.players.size == before.players.size
+    and every seat, was in before.players {
+      identical(after.players[seat], was)
+        or (was.presence == :connected(speaker) and identical(after.players[seat], Player {
+          ..was,
+          remarks: after.players[seat].remarks,
+        }))
+    }
 }
 
 pub spec fn Party.has_client(self, client: ClientId) -> Bool {
@@ -307,27 +328,40 @@ pub fn Party.report(self, client: ClientId, report: Report) -> Text {
   }
 }
 
-// Returns what the others are to be told of a player's words. The party keeps no trace of them.
-pub fn Party.pass_on(self, speaker: ClientId, speech: Speech) -> List<Message> {
+// Counts a remark, and returns what the others are to be told. The party doesn't keep the words.
+pub fn Party.pass_on(edit self, speaker: ClientId, speech: Speech) -> List<Message> fails Refused {
+  claim differ_only_in_remarks(old self, self, speaker)
+
   // It goes to just the other people who are connected in this party.
-  claim every client: ClientId {
-    result.any(message => message.to == client) == (client != speaker and @has_client(client))
+  claim if succeeds {
+    every client: ClientId {
+      result.any(message => message.to == client) == (client != speaker and @has_client(client))
+    }
   }
 
   // Each gets the words as they were said, after the speaker's own name.
-  claim every message in result {
-    any player in @players {
-      player.presence == :connected(speaker)
-        and message.text == "{capitalized(player.name)} says: {speech}"
+  claim if succeeds {
+    every message in result {
+      any player in @players {
+        player.presence == :connected(speaker)
+          and message.text == "{capitalized(player.name)} says: {speech}"
+      }
     }
   }
 
   // Nothing in it can begin another line, or move a terminal's cursor.
-  claim every message in result {
-    every byte in message.text.bytes { byte >= ' ' }
+  claim if succeeds {
+    every message in result {
+      every byte in message.text.bytes { byte >= ' ' }
+    }
   }
 
-  text = "{capitalized(@players[@seat_of(speaker)].name)} says: {speech}"
+  seat = @seat_of(speaker)
+  if @players[seat].remarks.try_take(talk_limit, Clock.monotonic()) is not :allowed {
+    fail Refused { reason: "You're talking too fast. Wait a moment." }
+  }
+
+  text = "{capitalized(@players[seat].name)} says: {speech}"
   listeners = @players.filter_map(player => player.client()).filter(client => client != speaker)
   listeners.map(to => Message { to, text })
 }

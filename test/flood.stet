@@ -1,5 +1,5 @@
-// Checks that on the built server, a flood of the longest talk doesn't disconnect a player who
-// isn't reading, or keep that player's commands from being carried out.
+// Checks that on the built server, just 20 remarks of a flood of the longest talk reach a player
+// who isn't reading. slow/backlog.stet takes the minutes that it needs to fill that socket.
 //
 // This runs in an empty folder, with the program's path in PROGRAM and a free port in PORT.
 import exec
@@ -38,21 +38,15 @@ fn main() {
   ann = join(port, "Ann")
   bob = join(port, "Bob")
   text = "x".repeat(252)
-  for _ in 0..batch_count {
+  for batch in 0..batch_count {
+    refused_count = if batch == 0 { batch_size - 20 } else { batch_size }
     ann.add("say {text}\n".repeat(batch_size).bytes)
-    _ = read_through(ann, "You say: {text}\n".repeat(batch_size))
+    _ = read_through(ann, "You're talking too fast. Wait a moment.\n".repeat(refused_count))
   }
 
   bob.add("say enough!\n".bytes)
   _ = tasks.limit_waits(10s, () => read_through(ann, "Bob says: enough!\n"))
   news = read_through(bob, "You say: enough!\n")
-  talk_count = news.count("Ann says: {text}\n")
-  if talk_count != news.count("\n") - 1 { panic("a line was broken") }
-  if talk_count < 700 {
-    panic("just {talk_count} lines of talk were kept, which is under 192 KB")
-  }
-
-  ann.add("say sorry\n".bytes)
-  _ = read_through(bob, "Ann says: sorry\n")
+  if news != "{"Ann says: {text}\n".repeat(20)}You say: enough!\n" { panic("Bob got: {news}") }
   if exec.stop(server, :term, 10s) is not :exited(0) { panic("the server didn't stop cleanly") }
 }
