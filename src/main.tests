@@ -932,3 +932,36 @@ test "a player has 20 remarks a minute, and rejoining doesn't renew them" with s
     expect receive(second) == numbered(says, 51, 70)
   })
 }
+
+test "nobody can join while the party wouldn't be told" with scenarios {
+  with_server(() => {
+    busy = "That party is busy. Try again in a minute.\n"
+    gather(["ann", "bob"])
+    for _ in 0..14 {
+      expect send("eve", "join den eve\nquit\n").ends_with("Goodbye.\n")
+      close("eve")
+    }
+
+    for name in ["ann", "eve", "stranger"] { _ = receive(name) }
+    expect join("eve") == busy
+    expect send("eve", "join den ann\n") == "That name is taken.\n"
+    expect send("ann", "say secret\n") == "You say: secret\n"
+    expect receive("eve") == ""
+    close("bob")
+    expect receive("ann") == ""
+    expect send("stranger", "join den bob\n") == busy
+    wait(61s)
+    expect join("eve") == "Eve joins. Here now: Ann, Eve.\n"
+    expect receive("ann") == "Eve joins. Here now: Ann, Eve.\n"
+  })
+}
+
+test "of two who join at once when one notice is left, one gets in" with scenarios {
+  with_server(() => {
+    _ = join("ann")
+    _ = send("ann", "invite\nshoo bandit\n".repeat(14))
+    replies = simulate(only: [], () => tasks.map(["bob", "cy"], name => join(name)))
+    expect replies.count(reply => reply.contains("That party is busy.")) == 1
+    expect receive("ann").count("joins.") == 1
+  })
+}
