@@ -95,6 +95,24 @@ pub type Party {
   ] {
     if old @game is some(was) and @game is some(now) { game.differ_only_in_turn(was, now) }
   }
+  // No person joins without everyone being told.
+  claim every method except [running_game] { announces_newcomers(old self, self) }
+
+// Whether each person is one who was there before, or else the whole party has new word of them.
+spec fn announces_newcomers(before: Party, after: Party) -> Bool {
+  every person in after.players {
+    person.presence is :computer(_)
+      or before.players.any(was => was.name == person.name and was.key == person.key)
+      or every listener in after.players {
+        if listener.presence is :connected(client) {
+          any index in before.outgoing.size..after.outgoing.size {
+            after.outgoing[index].to == client
+              and after.outgoing[index].text == after.join_notice(person.name)
+          }
+        }
+      }
+  }
+}
 
 spec fn buys_no_time(before: Party, after: Party) -> Bool {
   now = after.game else return true
@@ -200,7 +218,7 @@ pub fn Party.join(edit self, client: ClientId, name: Name) {
   }
 
   @players.push(Player { name, presence: :connected(client), key: codec.hex(Random.bytes(16)) })
-  @tell_of_presence("{capitalized(name)} joins. {@roll_call()}", cause: client)
+  @tell_of_presence(@join_notice(name), cause: client)
 }
 
 pub fn Party.invite(edit self, client: ClientId, kind: Kind) {
@@ -209,7 +227,7 @@ pub fn Party.invite(edit self, client: ClientId, kind: Kind) {
     else panic("there's a name for every seat")
 
   @players.push(Player { name, presence: :computer(kind), key: none })
-  @tell_of_presence("{capitalized(name)} joins. {@roll_call()}", cause: client)
+  @tell_of_presence(@join_notice(name), cause: client)
 }
 
 pub fn Party.shoo(edit self, client: ClientId, name: Name) {
@@ -693,6 +711,8 @@ fn Party.has_name(self, name: Name) -> Bool { @players.any(player => player.name
 fn Party.names(self) -> List<Text> { @players.map(player => capitalized(player.name)) }
 
 fn Party.narrator(self, listener: Seat) -> Narrator { Narrator { listener, names: @names() } }
+
+fn Party.join_notice(self, name: Name) -> Text { "{capitalized(name)} joins. {@roll_call()}" }
 
 fn Party.roll_call(self) -> Text {
   hint = if @players.size >= min_ferrets { " Type start to play." } else { "" }
