@@ -32,6 +32,7 @@
     game's news or for another player's words.
 18. A key gives only the ending of a game that its player was in, and only once that game is over.
 19. In a game, nobody sends me over 20 remarks a minute.
+20. No person joins my party without my being told.
 
 ## Other rules
 - There are two pairs of socks for each ferret. Ferrets and socks begin on random squares of their
@@ -72,8 +73,9 @@
 - A stranger's wrong key closes the connection. Anyone in a party who tries a key, right or wrong, is
   told "You're already in a party.", and nothing changes.
 - A party is told of at most 30 joins, rejoins, departures, cut-offs and dropouts a minute, counting
-  those of computer ferrets. Any more still happen, but only the player who arrives, invites or
-  shoos is told.
+  those of computer ferrets. While those are used up, a `join` that would otherwise succeed is told
+  that the party is busy, and the connection stays open. The rest still happen, but only the player
+  who rejoins, invites or shoos is told.
 - Nobody can join a game that has begun. Afterward, those still connected can start another.
 - Games are kept only in memory. One with no person connected goes on, and keeps its party's name,
   until it ends or nobody is being waited for. At most 1,000 such games are kept, and one more is

@@ -9,7 +9,7 @@ stash them and who saw them watching. It's a TCP server, and any line-by-line cl
 Each player connects, as with `nc 127.0.0.1 9000`, and types `join den ann`, with the same party
 name and a name of their own. Anyone in the party can then type `start`. `help` lists the commands.
 A line can have up to 256 bytes, so `say` takes 252 plain letters, or 84 Chinese ones.
-Parties aren't private: anyone who knows a party's name can join it.
+Parties aren't private: anyone who knows a party's name can join it, though never unannounced.
 
 ## Playing alone
 

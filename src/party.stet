@@ -217,8 +217,12 @@ pub fn Party.join(edit self, client: ClientId, name: Name) {
     fail Refused { reason: "That name is taken." }
   }
 
+  if not @try_take_notice() {
+    fail Refused { reason: "That party is busy. Try again in a minute." }
+  }
+
   @players.push(Player { name, presence: :connected(client), key: codec.hex(Random.bytes(16)) })
-  @tell_of_presence(@join_notice(name), cause: client)
+  @tell_everyone(@join_notice(name))
 }
 
 pub fn Party.invite(edit self, client: ClientId, kind: Kind) {
@@ -730,11 +734,15 @@ fn Party.tell(edit self, seat: Seat, text: Str) {
 
 // Tells of a coming or going. Past the limit, only the player who caused it is told, if given.
 fn Party.tell_of_presence(edit self, text: Str, cause: ClientId? = none) {
-  if @presence_notices.try_take(presence_limit, Clock.monotonic()) is :allowed {
+  if @try_take_notice() {
     @tell_everyone(text)
   } else if cause is some(to) {
     @outgoing.push(Message { to, text })
   }
+}
+
+fn Party.try_take_notice(edit self) -> Bool {
+  @presence_notices.try_take(presence_limit, Clock.monotonic()) is :allowed
 }
 
 fn Party.tell_everyone(edit self, text: Str) {

@@ -104,7 +104,7 @@ test "the turns of a player who drops out are skipped" {
   expect party.enter(cy, "wait")[cy].ends_with("so the humans win.\nHere now: Cy.\n")
 }
 
-test "a party hears of 30 comings and goings a minute, and nobody is kept out past that" {
+test "a party hears of 30 comings and goings a minute, and no rejoin is refused past that" {
   var party = sofa_party()
   _ = tasks.sleep(2m)
   for _ in 0..40 { _ = party.rejoin(ClientId(cy), cy) }
