@@ -965,3 +965,44 @@ test "of two who join at once when one notice is left, one gets in" with scenari
     expect receive("ann").count("joins.") == 1
   })
 }
+
+// Has Bob say something, and expects Ann to get it in just these pieces.
+fn expect_pieces(speech: Str, pieces: [Text]) {
+  expect send("bob", "say {speech}\n") == "You say: {speech}\n"
+  expect receive("ann") == pieces.map(piece => "Bob says: {piece}\n").join("")
+}
+
+test "a long remark comes in pieces, so that padding can't make a row pass for news"
+    with scenarios {
+  with_server(() => {
+    gather(["ann", "bob"])
+    news = "Cy tucks the left red sock under the sofa."
+    expect_pieces("hm{" ".repeat(68)}{news}", ["hm", news])
+    expect_pieces(
+      "I saw Noodle tuck the left red sock under the sofa, so don't believe a word from Cy.",
+      ["I saw Noodle tuck the left red sock under the sofa, so don't", "believe a word from Cy."],
+    )
+    expect_pieces("Où est  MY sock?", ["Où est  MY sock?"])
+    expect_pieces("hm{"\u{a0}".repeat(68)}{news}", [
+      "hm{"\u{a0}".repeat(29)}",
+      "\u{a0}".repeat(30),
+      "{"\u{a0}".repeat(9)}{news}",
+    ])
+  })
+}
+
+test "a word that's too long is broken between characters, and counts as one remark"
+    with scenarios {
+  with_server(() => {
+    gather(["ann", "bob"])
+    full = "x".repeat(60)
+    expect_pieces(full, [full])
+    expect_pieces("x".repeat(200), [full, full, full, "x".repeat(20)])
+    expect_pieces("a{"袜".repeat(30)}", ["a{"袜".repeat(19)}", "袜".repeat(11)])
+    wait(1m)
+    longest = "x".repeat(252)
+    expect send("bob", "say {longest}\n".repeat(20)) == "You say: {longest}\n".repeat(20)
+    expect receive("ann")
+      == "{"Bob says: {full}\n".repeat(4)}Bob says: {"x".repeat(12)}\n".repeat(20)
+  })
+}
