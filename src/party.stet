@@ -378,6 +378,11 @@ pub fn Party.pass_on(edit self, speaker: ClientId, speech: Speech) -> List<Messa
     }
   }
 
+  // No line wraps at 80 columns, since no character takes more columns than bytes.
+  claim if succeeds {
+    every message in result { message.text.size < 80 }
+  }
+
   seat = @seat_of(speaker)
   if @players[seat].remarks.try_take(talk_limit, Clock.monotonic()) is not :allowed {
     fail Refused { reason: "You're talking too fast. Wait a moment." }
