@@ -28,10 +28,11 @@
 14. Every rule about socks, sight, raids and turns binds a computer ferret as it binds me.
 15. No computer ferret holds up a game, or keeps a party alive.
 16. Talking changes nothing in the game: no turn, action, clock, ferret, sock or memory.
-17. What I say reaches only my own party, as one line under my own name, so it can't pass for the
-    game's news or for another player's words.
+17. What I say reaches only my own party, together and in order, with my own name on every line, so
+    it can't pass for the game's news or for another player's words.
 18. A key gives only the ending of a game that its player was in, and only once that game is over.
-19. In a game, nobody sends me over 20 remarks a minute.
+19. In a game, nobody sends me over 20 remarks a minute, and every row of them at 80 columns begins
+    with the speaker's name.
 20. No person joins my party without my being told.
 
 ## Other rules
@@ -110,7 +111,11 @@
 - What's said is the rest of the line as typed, less the spaces at either end. It has to be UTF-8 with
   no control character, even a tab at either end. Unicode's line and paragraph separators, and its
   marks that change the direction of text, count as control characters.
-- A player misses talk while more than 192 KB is waiting in their socket, or 100 lines of talk are
+- A remark over 60 bytes reaches the others in pieces, each on its own line. A piece is as long as it
+  can be within 60 bytes, and ends at the end of a word, or between code points if no word ends
+  there. Only spaces part words, and those at a break are dropped. It counts as one remark, and
+  "You say:" is one line.
+- A player misses whole remarks while more than 192 KB is waiting in their socket, or 100 remarks are
   waiting to go into it, and nobody is told. They still get all of the game's news, and talk keeps
   its place among it.
 - Commands and names ignore case. A name is 1 to 12 ASCII letters or digits, and can't be "you" or

@@ -63,6 +63,9 @@ Ready, Bob?`. It's you who talks and not your ferret, so furniture and lurking m
 Computer ferrets take no notice. You have 20 remarks in any minute. Talk isn't kept, so you miss it
 while you're away, or if you're very far behind in reading.
 
+A remark over 60 bytes arrives in pieces, each on its own line after `Ann says:`, so that at 80
+columns no row of it can pass for the game's news. Narrower terminals may still wrap it.
+
 If you're cut off, connect again and type the `rejoin` line that you were given at the start. The
 game waits two minutes for you, though a turn still ends after its own two minutes. After that, or
 if you `quit`, your turns are skipped until you rejoin. If the game ends without you, the same line

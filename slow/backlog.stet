@@ -53,7 +53,7 @@ fn main() {
   bob.add("say enough!\n".bytes)
   _ = tasks.limit_waits(10s, () => read_through(ann, "Bob says: enough!\n"))
   news = read_through(bob, "You say: enough!\n")
-  remark = "Eve says: {text}\n"
+  remark = "{"Eve says: {text[..60]}\n".repeat(4)}Eve says: {text[240..]}\n"
   visit =
     "Eve joins. Here now: Ann, Bob, Eve. Type start to play.\nEve leaves. Here now: Ann, Bob.\n"
   visit_count = round_count * guests_per_round

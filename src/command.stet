@@ -16,6 +16,7 @@ fn is_name_byte(byte: u8) -> Bool { byte is 'a'..='z' | '0'..='9' }
 // over the speaker's name. The test of its characters implies that of its bytes, which proofs use.
 pub type Speech = Text
   where not it.is_empty()
+    and it == it.trim_chars(" ")
     and it.bytes.all(byte => byte >= ' ')
     and it.chars.all(c => not c.is_unsafe_to_print())
 

@@ -13,7 +13,7 @@ import ./party { ClientId, Ending, Party, Recap }
 pub const max_outbox_size = 64 << 10  // A client that falls further behind is disconnected.
 const max_unattended = 1000           // How many games are kept with nobody connected.
 const max_endings = 1000
-pub const max_remarks = 100  // How many lines of talk an outbox holds.
+pub const max_remarks = 100  // How many remarks an outbox holds.
 
 const output_added = tasks.Notify.new()
 
@@ -23,15 +23,15 @@ pub shared port Shared = SharedState<Lobby>
 // Other players' talk is kept apart from `text`, so that it can't use up the room for news.
 pub data Outbox { text: Text = "", remarks: List<Remark> = [], is_last: Bool = false }
 
-// A line of talk, and the position in its outbox's text at which it was said.
-pub data Remark { line: Text, position: Size }
+// All the lines of a remark, and the position in its outbox's text at which it was said.
+pub data Remark { text: Text, position: Size }
 
 // Returns the text, with each remark in its place.
 pub fn Outbox.with_remarks(self) -> Text {
   var merged = "", position = 0
   for remark in @remarks {
     merged.add(@text[position..remark.position])
-    merged.add(remark.line)
+    merged.add(remark.text)
     position = remark.position
   }
 
@@ -143,9 +143,9 @@ fn Lobby.say(edit self, edit tx: Tx, id: ClientId, speech: Speech) {
     }
   }
 
-  messages = @parties.at_to_edit(@party_name(id)).pass_on(id, speech)
+  talk = @parties.at_to_edit(@party_name(id)).pass_on(id, speech)
   @tell(edit tx, id, "You say: {speech}")
-  for message in messages { @offer_remark(edit tx, message.to, message.text) }
+  for listener in talk.listeners { @offer_remark(edit tx, listener, talk.lines.join("\n")) }
 }
 
 spec fn has_only_counted_remark(before: Lobby, after: Lobby, speaker: ClientId) -> Bool {
@@ -164,11 +164,11 @@ spec fn Lobby.is_in_party_of(self, id: ClientId, speaker: ClientId) -> Bool {
     and party.has_client(id)
 }
 
-// Queues a line of talk, unless the client is too far behind. Unlike news, it can be missed.
+// Queues the lines of a remark, unless the client is too far behind. Unlike news, it can be missed.
 fn Lobby.offer_remark(edit self, edit tx: Tx, id: ClientId, text: Str) {
   edit outbox = @clients.at_to_edit(id).outbox
   if outbox.is_last or outbox.remarks.size >= max_remarks { return }
-  outbox.remarks.push(Remark { line: "{text}\n", position: outbox.text.size })
+  outbox.remarks.push(Remark { text: "{text}\n", position: outbox.text.size })
   tx.wake_all(output_signal(id))
 }
 

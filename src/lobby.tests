@@ -308,7 +308,8 @@ test "talk keeps its place among the news, and uses up none of the room for it" 
     for i in 0..if round == 0 { 1 } else { 1000 } {
       _ = tasks.sleep(4s)
       lobby.run(edit tx, speaker, :say(Speech(i.zero_pad(250))))
-      talk.push(lobby.take_outbox(speaker).text.replace("You say", "says"))
+      expect lobby.take_outbox(speaker).text == "You say: {i.zero_pad(250)}\n"
+      talk.push(i.zero_pad(250))
     }
 
     lobby.tell(edit tx, listener, news)
@@ -317,8 +318,10 @@ test "talk keeps its place among the news, and uses up none of the room for it" 
   outbox = lobby.take_outbox(listener)
   expect not outbox.is_last
   name = outbox.with_remarks().cut(' ').0
-  lines = talk.map(line => "{name} {line}")
-  expect outbox.with_remarks() == "{lines[0]}{news}\n{lines[1..max_remarks].join("")}{news}\n"
+  heard = talk[..max_remarks].map(
+    speech => slow_pieces(speech).map(piece => "{name} says: {piece}\n").join("")
+  )
+  expect outbox.with_remarks() == "{heard[0]}{news}\n{heard[1..].join("")}{news}\n"
 }
 
 test "no talk follows a connection's last line" {

@@ -648,6 +648,11 @@ test "talk reaches the speaker's party, and no other" with scenarios {
   })
 }
 
+// What the others get when Ann says one long word of plain letters or digits.
+fn word_from_ann(word: Str) -> Text {
+  word.bytes.chunks(60).map(piece => "Ann says: {piece.utf8_lossy()}\n").join("")
+}
+
 test "talk arrives as it was typed, up to the limit on a line" with scenarios {
   with_server(() => {
     gather(["ann", "bob"])
@@ -655,7 +660,7 @@ test "talk arrives as it was typed, up to the limit on a line" with scenarios {
     expect receive("bob") == "Ann says: Où est  MY sock?\n"
     for size in [200, 252] {
       _ = send("ann", "say {"x".repeat(size)}\n")
-      expect receive("bob") == "Ann says: {"x".repeat(size)}\n"
+      expect receive("bob") == word_from_ann("x".repeat(size))
     }
 
     expect send("ann", "say {"x".repeat(253)}\n") == "That line is too long.\n"
@@ -735,16 +740,21 @@ test "when everyone talks at once, all get the same whole lines in the same orde
   })
 }
 
-fn chatter(count: Int, opening: Str) -> Text {
-  List.filled_by(count, i => "{opening} {i.zero_pad(250)}\n").join("")
+// A minute's worth of long remarks.
+fn chatter(opening: Str) -> Text {
+  List.filled_by(20, i => "{opening} {i.zero_pad(250)}\n").join("")
+}
+
+fn chatter_heard() -> Text {
+  List.filled_by(20, i => word_from_ann(i.zero_pad(250))).join("")
 }
 
 test "a player who keeps reading gets all of a flood of talk" with scenarios {
   with_server(() => {
     gather(["ann", "bob"])
     for _ in 0..20 {
-      expect send("ann", chatter(20, "say")) == chatter(20, "You say:")
-      expect receive("bob") == chatter(20, "Ann says:")
+      expect send("ann", chatter("say")) == chatter("You say:")
+      expect receive("bob") == chatter_heard()
       wait(1m)
     }
   })
@@ -755,8 +765,8 @@ test "a flood of talk doesn't cost a player who pauses their connection, or any 
   with_server(() => {
     gather(players)
     for _ in 0..each(10, 15, 40) {
-      expect send("ann", chatter(20, "say")) == chatter(20, "You say:")
-      expect receive("cy") == chatter(20, "Ann says:")
+      expect send("ann", chatter("say")) == chatter("You say:")
+      expect receive("cy") == chatter_heard()
       wait(1m)
     }
 
@@ -764,8 +774,9 @@ test "a flood of talk doesn't cost a player who pauses their connection, or any 
     wait(90s)
     expect receive("cy") == ""
     (talk, news) = receive("bob").cut_text("The front door shuts.")
-    expect talk.starts_with(chatter(20, "Ann says:").repeat(5))
-    expect talk.lines().all(line => chatter(20, "Ann says:").lines().has(line))
+    expect talk.starts_with(chatter_heard().repeat(5))
+    remarks = List.filled_by(20, i => word_from_ann(i.zero_pad(250)))
+    expect talk.lines().chunks(5).all(lines => remarks.has("{lines.join("\n")}\n"))
     expect news is some(text) and text.ends_with(send("bob", "look\n"))
     _ = send("ann", "say caught up?\n")
     expect receive("bob") == "Ann says: caught up?\n"

@@ -14,6 +14,7 @@ import ./narration { Narrator, capitalized }
 import ./results
 import ./socks { Seat, Wish }
 import ./world { Action, FerretCount, max_ferrets, min_ferrets }
+import ./wrapping
 
 pub const turn_limit = 2m
 pub const wait_limit = 2m    // How long a game waits for a player who is cut off.
@@ -32,6 +33,9 @@ const computer_names: List<Name> = ["bandit", "noodle", "pickle", "slinky", "zig
 pub type ClientId = distinct Int
 
 pub data Message { to: ClientId, text: Text }
+
+// One remark, whose lines have to reach each listener together.
+pub data Talk { listeners: List<ClientId>, lines: List<Text> }
 
 // A player who is cut off is being waited for. Only one who has dropped out has turns skipped.
 type Presence = connected(ClientId) | cut_off(since: MonotonicTime) | dropped_out | computer(Kind)
@@ -351,36 +355,35 @@ pub fn Party.report(self, client: ClientId, report: Report) -> Text {
 }
 
 // Counts a remark, and returns what the others are to be told. The party doesn't keep the words.
-pub fn Party.pass_on(edit self, speaker: ClientId, speech: Speech) -> List<Message> fails Refused {
+pub fn Party.pass_on(edit self, speaker: ClientId, speech: Speech) -> Talk fails Refused {
   claim differ_only_in_remarks(old self, self, speaker)
 
   // It goes to just the other people who are connected in this party.
   claim if succeeds {
     every client: ClientId {
-      result.any(message => message.to == client) == (client != speaker and @has_client(client))
+      result.listeners.has(client) == (client != speaker and @has_client(client))
     }
   }
 
-  // Each gets the words as they were said, after the speaker's own name.
+  // Each piece of what was said is on its own line, after the speaker's own name.
   claim if succeeds {
-    every message in result {
-      any player in @players {
-        player.presence == :connected(speaker)
-          and message.text == "{capitalized(player.name)} says: {speech}"
-      }
+    any player in @players {
+      player.presence == :connected(speaker)
+        and result.lines
+          == wrapping.pieces(speech).map(piece => "{capitalized(player.name)} says: {piece}")
     }
   }
 
-  // Nothing in it can begin another line, or move a terminal's cursor.
+  // Nothing in a line can begin another, or move a terminal's cursor.
   claim if succeeds {
-    every message in result {
-      every byte in message.text.bytes { byte >= ' ' }
+    every line in result.lines {
+      every byte in line.bytes { byte >= ' ' }
     }
   }
 
   // No line wraps at 80 columns, since no character takes more columns than bytes.
   claim if succeeds {
-    every message in result { message.text.size < 80 }
+    every line in result.lines { line.size < 80 }
   }
 
   seat = @seat_of(speaker)
@@ -388,9 +391,11 @@ pub fn Party.pass_on(edit self, speaker: ClientId, speech: Speech) -> List<Messa
     fail Refused { reason: "You're talking too fast. Wait a moment." }
   }
 
-  text = "{capitalized(@players[seat].name)} says: {speech}"
-  listeners = @players.filter_map(player => player.client()).filter(client => client != speaker)
-  listeners.map(to => Message { to, text })
+  name = capitalized(@players[seat].name)
+  Talk {
+    listeners: @players.filter_map(player => player.client()).filter(client => client != speaker),
+    lines: wrapping.pieces(speech).map(piece => "{name} says: {piece}"),
+  }
 }
 
 pub fn Party.play(edit self, client: ClientId, move: Move) fails Refused {

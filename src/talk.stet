@@ -8,7 +8,8 @@ import ./lobby { Outbox, Shared }
 import ./party { ClientId }
 
 const max_forgiven_size = 4096  // A player's line up to this size doesn't end the connection.
-const idle_timeout = 1h         // A player may have a long wait for friends.
+const max_remark_size = 2 * max_line_size  // This allows for the name before each piece.
+const idle_timeout = 1h  // A player may have a long wait for friends.
 
 // A client with more than this waiting in its socket misses talk. A write has to wait at about
 // 256 KB, or sooner on some links, and the client's commands aren't read while it does.
@@ -22,7 +23,7 @@ pub const options: listener.Options = listener.Options {
   read_timeout: 1m,
   shutdown_timeout: 4s,
   files_per_connection: 0,
-  memory_per_connection: 2 * (lobby.max_outbox_size + lobby.max_remarks * max_line_size),
+  memory_per_connection: 2 * (lobby.max_outbox_size + lobby.max_remarks * max_remark_size),
   limits: tasks.Limits { cpu: :per_slice(10s), memory: 4 << 20 },
 }
 

@@ -47,6 +47,7 @@ fn main() {
   bob.add("say enough!\n".bytes)
   _ = tasks.limit_waits(10s, () => read_through(ann, "Bob says: enough!\n"))
   news = read_through(bob, "You say: enough!\n")
-  if news != "{"Ann says: {text}\n".repeat(20)}You say: enough!\n" { panic("Bob got: {news}") }
+  remark = "{"Ann says: {text[..60]}\n".repeat(4)}Ann says: {text[240..]}\n"
+  if news != "{remark.repeat(20)}You say: enough!\n" { panic("Bob got: {news}") }
   if exec.stop(server, :term, 10s) is not :exited(0) { panic("the server didn't stop cleanly") }
 }
