@@ -126,6 +126,13 @@ undone and ends just that connection.
 - A player who is connected or being waited for loses no turn when another moves or quits. When the
   clocks are checked, that player can lose only a turn whose own clock shows two minutes.
 
+**Endings**
+- A party makes an ending only as its game stops, and lists nobody in it but its own players. That it
+  lists them all, and that the game had reached its last round, are only tested.
+- Of the endings that are kept, the one found for a key is the latest that lists that key, has the
+  party's name and is under two minutes old. If there's no such ending, none is found. Keeping them,
+  up to 1,000, and what `rejoin` then sends, are only tested.
+
 **Computer ferrets**
 - A computer ferret doesn't peek when it chooses a move. Its choice and its plans are the same
   whatever is hidden from it, as listed under Secrets, and whatever the other computer ferrets are

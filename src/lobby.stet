@@ -201,6 +201,18 @@ fn Lobby.rejoin(edit self, edit tx: Tx, id: ClientId, name: Name, key: Str) {
 }
 
 fn Lobby.latest_recap(self, name: Name, key: Str, now: MonotonicTime) -> Recap? {
+  // It comes from the latest ending that the key fits, and is none only if it fits none.
+  claim every index in 0..@endings.size() {
+    if @endings.get(index)?.recap_for(name, key, now) is not none {
+      any later in index..@endings.size() {
+        result is not none and result == @endings.get(later)?.recap_for(name, key, now)
+      }
+    }
+  }
+
+  claim result is none
+    or any index in 0..@endings.size() { result == @endings.get(index)?.recap_for(name, key, now) }
+
   for index in reverse 0..@endings.size() {
     if @endings.get(index)?.recap_for(name, key, now) is some(recap) { return recap }
   }

@@ -70,6 +70,16 @@ pub type Ending { party: Name, players: List<Player>, announcement: Text, at: Mo
 pub data Recap { announcement: Text, player: Name }
 
 pub fn Ending.recap_for(self, party: Name, key: Str, now: MonotonicTime) -> Recap? {
+  // It's given for two minutes, for just the keys of those who played.
+  claim (result is not none)
+    == (@party == party
+      and now - @at < 2m
+      and @players.any(each => each.key is some(own) and own == key))
+  claim if result is some(recap) {
+    recap.announcement == @announcement
+      and @players.any(each => each.name == recap.player and each.key is some(own) and own == key)
+  }
+
   if @party != party or now - @at >= ending_limit { return none }
   player = try @players.first_where(each => each.has_key(key))
   Recap { announcement: @announcement, player: player.name }
@@ -101,6 +111,16 @@ pub type Party {
   }
   // No person joins without everyone being told.
   claim every method except [running_game] { announces_newcomers(old self, self) }
+  // An ending is only made once the game is over, and for nobody but its players.
+  claim every method except [running_game] { makes_no_false_ending(old self, self) }
+
+spec fn makes_no_false_ending(before: Party, after: Party) -> Bool {
+  ending = after.ending else return true
+  identical(after.ending, before.ending)
+    or (after.game is none and ending.party == before.name and every person in ending.players {
+      before.players.any(was => was.name == person.name and was.key == person.key)
+    })
+}
 
 // Whether each person is one who was there before, or else the whole party has new word of them.
 spec fn announces_newcomers(before: Party, after: Party) -> Bool {
