@@ -3,6 +3,9 @@
 ## Open questions
 1. Should a game that everyone has left have an ending? Once no person is connected or being waited
    for, it's dropped unfinished, as it always was. So its keys get "That key doesn't fit any seat."
+2. Should a waiting party have more protection from a pest? One who joins and quits 15 times a minute
+   keeps it busy, so that friends can't join, and has 20 new remarks on each visit. The players can
+   only start their game, or move to another party name.
 
 ## Rules that must always hold
 1. Every sock is in exactly one place. None is lost or copied, and none moves unless a ferret who
@@ -96,7 +99,7 @@
   same turn.
 - A sly ferret pretends only when it sees someone watching, has time to stash elsewhere, and doesn't
   remember the sock's mate in its stash there. It then pretends 4 times in 10, with all that it
-  carries.
+  carries, and finishes doing so even if its watcher has gone.
 - A sly ferret that knows of no pair to get moves its socks from a stash that it saw watched, raided
   or sniffed, if it has time to move them all. It sniffs and lurks when it has nothing to get or
   explore, or is waiting for a fresh turn to take a sock.
@@ -110,7 +113,8 @@
   leaves between games and joins again is a new player.
 - What's said is the rest of the line as typed, less the spaces at either end. It has to be UTF-8 with
   no control character, even a tab at either end. Unicode's line and paragraph separators, and its
-  marks that change the direction of text, count as control characters.
+  marks that change the direction of text, count as control characters. So do the private-use
+  characters U+10FE80 to U+10FEFF.
 - A remark over 60 bytes reaches the others in pieces, each on its own line. A piece is as long as it
   can be within 60 bytes, and ends at the end of a word, or between code points if no word ends
   there. Only spaces part words, and those at a break are dropped. It counts as one remark, and

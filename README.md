@@ -1,7 +1,8 @@
 # Ferrets Under the Sofa
 
 A game of hiding and stealing socks for three to five players, where what matters is who saw you
-stash them and who saw them watching. It's a TCP server, and any line-by-line client will do.
+stash them and who saw them watching. It's a TCP server for a plain line-by-line client, which
+has to end its lines in LF or CR LF, and send no byte order mark or telnet options.
 
     stet build
     tmp/main --listen 127.0.0.1:9000
@@ -150,16 +151,18 @@ A computer ferret's actions go through the same code as a person's, so all that'
 seeing and remembering holds for it too.
 
 **Talk**
-- Talking changes nothing in any party or its game: no turn, action, clock, ferret, sock or memory,
-  and nothing that a computer ferret is thinking.
-- Talk goes to nobody outside the speaker's party. A message is written for each other person who is
-  connected in it: the speaker's name, "says:" and the words. That the words are the ones typed, and
-  that the message is delivered as written, are only tested.
-- A message is one line, with no line feed, carriage return or escape. A terminal may still wrap a
-  long one, so that its second row looks like news.
+- Talking changes nothing in any party or its game but the count of the speaker's remarks: no turn,
+  action, clock, ferret, sock or memory, and nothing that a computer ferret is thinking.
+- Talk goes to nobody outside the speaker's party. A remark that's allowed is addressed to each other
+  person who is connected in it, and each of its lines is the speaker's name, "says:" and a piece.
+  A remark of up to 60 bytes is one piece, and a longer one's pieces hold all of it in order, apart
+  from spaces. Where it's broken, that the words are the ones typed, and that the lines are delivered
+  as written, are only tested.
+- Each line of talk for the others is under 80 bytes, with no line feed, carriage return or escape.
 - Talk doesn't count toward the 64 KB of unsent news at which a player is disconnected. That a
-  flood of it disconnects nobody is only tested, and it can delay a slow reader's news by more than
-  a turn.
+  flood of it disconnects nobody is only tested.
+- Whenever a person joins a party, a notice is written for everyone who is connected in it. Its
+  words and its delivery are only tested. A `rejoin` isn't a join, and can go untold.
 
 ## What's only tested
 
@@ -193,6 +196,9 @@ seeing and remembering holds for it too.
 - That talk arrives as it was typed and in order, and that the other control characters and broken
   UTF-8 are refused. A player who keeps up with a flood of talk gets all of it. One who falls far
   behind misses some, but stays connected, gets the game's news, and hears talk again on catching up.
+  `slow/backlog.stet` checks that on real sockets, and has to be run by hand.
+- That a player is allowed just 20 remarks in any minute, however they rejoin, and that a `join` is
+  refused while the party's notices are used up.
 - Parsing, parties, inviting and shooing, which connection has which seat, keeping keys secret, the
   limits on a connection, players who act at once, and that nobody can flood another player with
   news.
