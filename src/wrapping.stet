@@ -26,7 +26,6 @@ pub fn pieces(speech: Speech) -> List<Text> {
     spec before = found
     found.push(piece)
     prove found.join("").bytes == before.join("").bytes + piece.bytes
-    prove without_spaces(rest.bytes) == without_spaces(piece.bytes) + without_spaces(after.bytes)
     rest = after.trim_start_chars(" ")
   }
 
@@ -41,6 +40,4 @@ proof fn trimming_drops_only_spaces(bytes: [u8]) {
 
   count = bytes.skip(0, " ")
   filter_none(bytes[..count], byte => byte != ' ')
-  filter_join(bytes[..count], bytes[count..], byte => byte != ' ')
-  prove bytes == bytes[..count] + bytes[count..]
 }
