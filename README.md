@@ -10,7 +10,9 @@ has to end its lines in LF or CR LF, and send no byte order mark or telnet optio
 Each player connects, as with `nc 127.0.0.1 9000`, and types `join den ann`, with the same party
 name and a name of their own. Anyone in the party can then type `start`. `help` lists the commands.
 A line can have up to 256 bytes, so `say` takes 252 plain letters, or 84 Chinese ones.
-Parties aren't private: anyone who knows a party's name can join it, though never unannounced.
+Parties aren't private: anyone who knows a party's name can join it between games, though never
+unannounced, and a pest who keeps coming and going can keep your friends out. So choose a party name
+that's hard to guess.
 
 ## Playing alone
 
