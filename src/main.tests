@@ -105,6 +105,28 @@ test "an hour's silence or a minute's pause within a line ends the connection" w
   })
 }
 
+test "a player who types nothing for an hour is told why the connection ends" with scenarios {
+  with_server(() => {
+    _ = join("ann")
+    wait(1h)
+    goodbye = write_bytes("ann", "", 1s)
+    expect goodbye.bytes() == "You were silent for too long.\n"
+    expect goodbye.is_closed()
+  })
+}
+
+test "a server with no address exits with 2, and one whose port is taken exits with 1"
+    with scenarios {
+  with_server(() => {
+    _ = join("ann")
+    (arguments, exit_code) = each(("", 2), ("--listen 127.0.0.1:8090", 1))
+    second = scenarios.run_command(arguments)
+    expect second.exit_code == exit_code
+    expect not (second.stdout + second.stderr).contains("listening on")
+    expect join("bob").ends_with("Bob joins. Here now: Ann, Bob.\n")
+  })
+}
+
 test "a shutdown doesn't wait for an idle player" with scenarios {
   with_server(() => {
     _ = join("ann")
@@ -478,6 +500,20 @@ test "a takeover starts no wait" with scenarios {
   })
 }
 
+test "a takeover closes the old connection, and the others hear only that the player is back"
+    with scenarios {
+  with_server(() => {
+    (_, rejoin) =
+      start_game_with_keys().first_where(((name, _)) => name == "ann") else panic("Ann is playing")
+
+    _ = send("new", rejoin)
+    goodbye = write_bytes("ann", "", 1s)
+    expect goodbye.bytes() == "Your ferret has been taken over by a new connection.\n"
+    expect goodbye.is_closed()
+    expect receive("bob") == "Ann is back.\n"
+  })
+}
+
 test "a game goes on with nobody connected" with scenarios {
   with_server(() => {
     game = start_match()
@@ -596,6 +632,28 @@ test "a person plays a whole game with four computer ferrets, who stay for the n
     }
 
     expect send("ann", "start\n").starts_with("The front door shuts.")
+  })
+}
+
+// Whether the line tells of a computer ferret that sniffs, lurks or raids another's stash.
+fn is_trick(line: Str) -> Bool {
+  ["Bandit", "Noodle"].any(name => {
+    line.starts_with("{name} sniffs ")
+      or line.starts_with("{name} slinks into the shadows ")
+      or (line.starts_with("{name} pulls ") and not line.contains(" out of {name}'s stash "))
+  })
+}
+
+test "invite gentle brings a ferret that plays no tricks, and invite sly one that does"
+    with scenarios {
+  with_server(() => {
+    kind = each("gentle", "sly")
+    _ = join("ann")
+    _ = send("ann", "invite {kind}\n".repeat(2))
+    var news = ""
+    for _ in 0..20 { news.add(send("ann", "start\n{"wait\n".repeat(13)}")) }
+    expect news.count("The humans are home!") == 20
+    expect news.lines().any(is_trick) == (kind == "sly")
   })
 }
 

@@ -36,6 +36,12 @@ fn Party.enter(edit self, seat: Seat, lines: Str) -> List<Text> {
   @heard()
 }
 
+// Tries a move, and returns the reason if it's refused.
+fn Party.refusal(edit self, seat: Seat, line: Str) -> Text? {
+  _ = @enter(seat, line) catch Refused(refused) { return refused.reason }
+  none
+}
+
 test "a deed is told to those who see it, and the rest hear nothing" {
   var party = sofa_party()
   heard = party.enter(ann, "take")
@@ -56,6 +62,29 @@ test "a move that can't be made is refused, with a reason" {
   expect party.join(ClientId(3), "di") fails Refused {
     reason: "That party is in the middle of a game.",
   }
+}
+
+test "a move that the place rules out is refused, in words that say why" {
+  var party = sofa_party()
+  (line, reason) = each(
+    ("go d4", "That's furniture."),
+    ("go sofa", "You're already there."),
+    ("take blue", "There's no such sock at your feet."),
+    ("stash", "You have no such sock in your mouth."),
+    ("raid bob", "You know of no such stash here. Watch it being used, or sniff it out."),
+  )
+  expect party.refusal(ann, line) == reason
+}
+
+test "a full mouth, a bare floor and a second lurk are refused, in words that say why" {
+  var party = sofa_party()
+  _ = party.enter(ann, "take; go c5; take")
+  _ = party.enter(bob, "lurk")
+  _ = party.enter(cy, "wait")
+  expect party.refusal(ann, "take") == "Your mouth is full."
+  expect party.refusal(ann, "sniff") == "There's no hiding place here."
+  _ = party.enter(ann, "wait")
+  expect party.refusal(bob, "lurk") == "You're already lurking. Type wait to stay put."
 }
 
 test "a stolen pair scores for the thief, and the party can play again" {
@@ -649,4 +678,20 @@ test "computer ferrets remember nothing of the last game, and have a random plac
   }
 
   expect places.size == 3
+}
+
+test "a party's computer ferrets have new luck in each game" {
+  ferrets = ["h5", "d5", "m9"].map(name => Ferret { at: at(name) })
+  places = Map.of([left(:red), right(:red)], sock => (sock, Place.floor(at("d5"))))
+  dealt = Game(World(ferrets, places), last_round: 1)
+  var party = solo_party([:sly, :gentle], dealt, luck: 0), rng = random.new(1), pretense_count = 0
+  for _ in 0..100 {
+    actions = party.play_round([]).filter(step => step.seat == 1).map(step => step.action)
+    expect actions is [some(:pick_up(_)), some(:pick_up(_)), some(:pretend(_) | :stash(_))]
+    if actions[2] is some(:pretend(_)) { pretense_count += 1 }
+    party.wake_computers(edit rng)
+    party.begin(dealt)
+  }
+
+  expect 0 < pretense_count < 100
 }
