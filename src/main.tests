@@ -841,6 +841,29 @@ test "a flood of talk doesn't cost a player who pauses their connection, or any 
   })
 }
 
+// A simulated socket holds only 64 KB, so this test sets the backlog that the server is told of.
+test "a player with over 192 KB waiting in their socket misses talk, but none of the news"
+    with scenarios {
+  with_server(() => {
+    gather(["ann", "bob"])
+    help = send("bob", "help\n")
+
+    // While a write to Bob is waiting, the remark and the news gather in his outbox together.
+    help_count = each(0, 50)
+    _ = write_bytes("bob", "help\n".repeat(help_count), 0s)
+    (backlog, talk) = each((192 << 10, "Ann says: hello\n"), ((192 << 10) + 1, ""))
+    Net.unacked_bytes.answer_next(backlog)
+    _ = send("ann", "say hello\ninvite\n")
+    heard = receive("bob")
+    expect heard.count(help) == help_count
+    expect heard.replace(help, "")
+      == "{talk}Bandit joins. Here now: Ann, Bob, Bandit (sly). Type start to play.\n"
+
+    _ = send("ann", "say again\n")
+    expect receive("bob") == "Ann says: again\n"
+  })
+}
+
 const too_long = "That line is too long.\n"
 
 test "a long remark is refused, and its speaker stays in the party" with scenarios {
