@@ -1,5 +1,5 @@
 // The players who share a house, and what each of them is told.
-part party_secrecy
+part party_seating, party_notices, party_talk, party_secrecy
 
 import codec
 import random
@@ -20,22 +20,8 @@ pub const turn_limit = 2m
 pub const wait_limit = 2m    // How long a game waits for a player who is cut off.
 pub const ending_limit = 2m  // How long a key gets its game's ending.
 
-// How many comings and goings a party is told of. They cost nothing and needn't wait for a turn, so
-// without a limit anyone could send the others more news than they can keep up with.
-const presence_limit = rate_limit.WindowLimit { n: 30, per: 1m }
-
-// How many remarks each player is allowed. A flood of them would hold up a slow reader's news.
-pub const talk_limit = rate_limit.WindowLimit { n: 20, per: 1m }
-
-const computer_names: List<Name> = ["bandit", "noodle", "pickle", "slinky", "ziggy"]
-
 // Identifies a connection, and is never used again.
 pub type ClientId = distinct Int
-
-pub data Message { to: ClientId, text: Text }
-
-// One remark, whose lines have to reach each listener together.
-pub data Talk { listeners: List<ClientId>, lines: List<Text> }
 
 // A player who is cut off is being waited for. Only one who has dropped out has turns skipped.
 type Presence = connected(ClientId) | cut_off(since: MonotonicTime) | dropped_out | computer(Kind)
@@ -50,10 +36,6 @@ data Player {
 }
 
 fn Player.is_computer(self) -> Bool { @presence is :computer(_) }
-
-fn Player.has_key(self, key: Str) -> Bool {
-  @key is some(own) and sha256.constant_time_eq(own, key)
-}
 
 fn Player.client(self) -> ClientId? {
   if @presence is :connected(client) { client } else { none }
@@ -122,22 +104,6 @@ spec fn makes_no_false_ending(before: Party, after: Party) -> Bool {
     })
 }
 
-// Whether each person is one who was there before, or else the whole party has new word of them.
-spec fn announces_newcomers(before: Party, after: Party) -> Bool {
-  every person in after.players {
-    person.presence is :computer(_)
-      or before.players.any(was => was.name == person.name and was.key == person.key)
-      or every listener in after.players {
-        if listener.presence is :connected(client) {
-          any index in before.outgoing.size..after.outgoing.size {
-            after.outgoing[index].to == client
-              and after.outgoing[index].text == after.join_notice(person.name)
-          }
-        }
-      }
-  }
-}
-
 spec fn buys_no_time(before: Party, after: Party) -> Bool {
   now = after.game else return true
   was = before.game else return after.turn_began is not none
@@ -186,23 +152,6 @@ spec fn Party.has_turn(self, client: ClientId) -> Bool {
     and player.presence == :connected(client)
 }
 
-// Whether nothing has changed but the count of that client's remarks.
-pub spec fn differ_only_in_remarks(before: Party, after: Party, speaker: ClientId) -> Bool {
-  identical(after, Party { ..before, players: after.players })
-    and after.players.size == before.players.size
-    and every seat, was in before.players {
-      identical(after.players[seat], was)
-        or (was.presence == :connected(speaker) and identical(after.players[seat], Player {
-          ..was,
-          remarks: after.players[seat].remarks,
-        }))
-    }
-}
-
-pub spec fn Party.has_client(self, client: ClientId) -> Bool {
-  @players.any(player => player.presence == :connected(client))
-}
-
 spec fn Party.waits_for_computer(self) -> Bool {
   @game is some(running) and @players.get(running.turn.seat)?.presence is some(:computer(_))
 }
@@ -227,108 +176,10 @@ pub fn Party.is_unattended(self) -> Bool {
   @players.all(player => player.client() is none) and not @is_deserted()
 }
 
-// Returns what the players have to be sent, in order.
-pub fn Party.take_messages(edit self) -> List<Message> { replace(edit @outgoing, []) }
-
 // Returns the ending of a game that has ended since the last call.
 pub fn Party.take_ending(edit self) -> Ending? { @ending.take() }
 
 pub fn Party.is_playing(self) -> Bool { @game is not none }
-
-pub fn Party.join(edit self, client: ClientId, name: Name) {
-  @check_room()
-  if narration.is_reserved(name) or @has_name(name) {
-    fail Refused { reason: "That name is taken." }
-  }
-
-  if not @try_take_notice() {
-    fail Refused { reason: "That party is busy. Try again in a minute." }
-  }
-
-  @players.push(Player { name, presence: :connected(client), key: codec.hex(Random.bytes(16)) })
-  @tell_everyone(@join_notice(name))
-}
-
-pub fn Party.invite(edit self, client: ClientId, kind: Kind) {
-  @check_room()
-  name = computer_names.first_where(each => not @has_name(each))
-    else panic("there's a name for every seat")
-
-  @players.push(Player { name, presence: :computer(kind), key: none })
-  @tell_of_presence(@join_notice(name), cause: client)
-}
-
-pub fn Party.shoo(edit self, client: ClientId, name: Name) {
-  @check_between_games()
-  seat = @players.find_where(player => player.is_computer() and player.name == name)
-    else fail Refused { reason: "No computer ferret here has that name." }
-
-  _ = @players.remove(seat)
-  @tell_of_presence("{capitalized(name)} leaves. {@roll_call()}", cause: client)
-}
-
-// For a player who leaves on purpose, and so isn't waited for.
-pub fn Party.leave(edit self, client: ClientId) {
-  claim if not (old self).has_turn(client) { identical(@game, old @game) }
-
-  // Nobody else loses a turn, or stops being waited for.
-  claim every seat, player in old @players {
-    if player.presence != :connected(client) and player.presence != :dropped_out {
-      keeps_later_turns(old self, self, seat) and (@game is none or @players[seat] == player)
-    }
-  }
-
-  seat = @seat_of(client)
-  name = capitalized(@players[seat].name)
-  if @game is none {
-    _ = @players.remove(seat)
-    return @tell_of_presence("{name} leaves. {@roll_call()}")
-  }
-
-  @drop_out(seat)
-  if @game?.turn.seat == seat { @skip_turn() }
-}
-
-pub fn Party.cut_off(edit self, client: ClientId, now: MonotonicTime) {
-  // Being cut off costs no turn or action, and begins a whole new wait for just that player.
-  claim identical(@game, old @game)
-  claim if @game is not none {
-    every seat, player in old @players {
-      @players[seat].presence
-        == if seat == (old self).seat_of(client) { Presence.cut_off(now) } else { player.presence }
-    }
-  }
-
-  if @game is none { return @leave(client) }
-  seat = @seat_of(client)
-  @players[seat].presence = :cut_off(now)
-  @tell_of_presence("{@names()[seat]} has been cut off, and has two minutes to come back.")
-}
-
-fn Party.drop_out(edit self, seat: Seat) {
-  @players[seat].presence = :dropped_out
-  @tell_of_presence("{@names()[seat]} has dropped out, and that ferret dozes where it is.")
-}
-
-pub fn Party.seat_for_key(self, key: Str) -> Seat? {
-  @players.find_where(player => player.has_key(key))
-}
-
-// Gives a seat to a new connection. Returns the one that had it, which may be dead without the
-// server knowing yet.
-pub fn Party.rejoin(edit self, client: ClientId, seat: Seat) -> ClientId? {
-  claim identical(@game, old @game)
-  claim every other, player in old @players {
-    @players[other].presence
-      == if other == seat { Presence.connected(client) } else { player.presence }
-  }
-
-  previous = @players[seat].client()
-  @players[seat].presence = :connected(client)
-  @tell_of_presence("{@names()[seat]} is back.", cause: client)
-  @tell(seat, if @game is none { @roll_call() } else { @report(client, :look) })
-  previous
-}
 
 pub fn Party.start(edit self, edit rng: random.Rng) {
   if @game is not none { fail Refused { reason: "The game has already started." } }
@@ -371,50 +222,6 @@ pub fn Party.report(self, client: ClientId, report: Report) -> Text {
     :look => "{@look(seat)}\n{@prompt(seat)}"
     :socks => display.sock_report(view, @narrator(seat))
     :stashes => display.stash_report(view, @narrator(seat))
-  }
-}
-
-// Counts a remark, and returns what the others are to be told. The party doesn't keep the words.
-pub fn Party.pass_on(edit self, speaker: ClientId, speech: Speech) -> Talk fails Refused {
-  claim differ_only_in_remarks(old self, self, speaker)
-
-  // It goes to just the other people who are connected in this party.
-  claim if succeeds {
-    every client: ClientId {
-      result.listeners.has(client) == (client != speaker and @has_client(client))
-    }
-  }
-
-  // Each piece of what was said is on its own line, after the speaker's own name.
-  claim if succeeds {
-    any player in @players {
-      player.presence == :connected(speaker)
-        and result.lines
-          == wrapping.pieces(speech).map(piece => "{capitalized(player.name)} says: {piece}")
-    }
-  }
-
-  // Nothing in a line can begin another, or move a terminal's cursor.
-  claim if succeeds {
-    every line in result.lines {
-      every byte in line.bytes { byte >= ' ' }
-    }
-  }
-
-  // No line wraps at 80 columns, since no character takes more columns than bytes.
-  claim if succeeds {
-    every line in result.lines { line.size < 80 }
-  }
-
-  seat = @seat_of(speaker)
-  if @players[seat].remarks.try_take(talk_limit, Clock.monotonic()) is not :allowed {
-    fail Refused { reason: "You're talking too fast. Wait a moment." }
-  }
-
-  name = capitalized(@players[seat].name)
-  Talk {
-    listeners: @players.filter_map(player => player.client()).filter(client => client != speaker),
-    lines: wrapping.pieces(speech).map(piece => "{name} says: {piece}"),
   }
 }
 
@@ -703,17 +510,6 @@ fn Party.finish(edit self, announcement: Str) {
   @tell_everyone("\n{announcement}\n{@roll_call()}")
 }
 
-fn Party.check_between_games(self) {
-  if @game is not none {
-    fail Refused { reason: "That party is in the middle of a game." }
-  }
-}
-
-fn Party.check_room(self) {
-  @check_between_games()
-  if @players.size >= max_ferrets { fail Refused { reason: "That party is full." } }
-}
-
 fn Party.check_started(self) {
   if @game is none {
     fail Refused { reason: "No game has started. {@roll_call()}" }
@@ -740,41 +536,6 @@ fn Party.seat_of(self, client: ClientId) -> Seat {
   @players.find_where(player => player.client() == client) else panic("the client is in this party")
 }
 
-fn Party.has_name(self, name: Name) -> Bool { @players.any(player => player.name == name) }
-
 fn Party.names(self) -> List<Text> { @players.map(player => capitalized(player.name)) }
 
 fn Party.narrator(self, listener: Seat) -> Narrator { Narrator { listener, names: @names() } }
-
-fn Party.join_notice(self, name: Name) -> Text { "{capitalized(name)} joins. {@roll_call()}" }
-
-fn Party.roll_call(self) -> Text {
-  hint = if @players.size >= min_ferrets { " Type start to play." } else { "" }
-  entries = @players.map(player => {
-    mark = if player.presence is :computer(kind) { " ({kind.name})" } else { "" }
-    "{capitalized(player.name)}{mark}"
-  })
-
-  "Here now: {entries.join(", ")}.{hint}"
-}
-
-fn Party.tell(edit self, seat: Seat, text: Str) {
-  if @players[seat].client() is some(to) { @outgoing.push(Message { to, text }) }
-}
-
-// Tells of a coming or going. Past the limit, only the player who caused it is told, if given.
-fn Party.tell_of_presence(edit self, text: Str, cause: ClientId? = none) {
-  if @try_take_notice() {
-    @tell_everyone(text)
-  } else if cause is some(to) {
-    @outgoing.push(Message { to, text })
-  }
-}
-
-fn Party.try_take_notice(edit self) -> Bool {
-  @presence_notices.try_take(presence_limit, Clock.monotonic()) is :allowed
-}
-
-fn Party.tell_everyone(edit self, text: Str) {
-  for seat in 0..@players.size { @tell(seat, text) }
-}
