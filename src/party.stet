@@ -1,5 +1,6 @@
 // The players who share a house, and what each of them is told.
-part party_seating, party_notices, party_talk, party_secrecy
+part party_seating, party_notices, party_talk, party_clocks, party_computers, party_reports
+part party_secrecy
 
 import codec
 import random
@@ -16,8 +17,6 @@ import ./socks { Seat, Wish }
 import ./world { Action, FerretCount, max_ferrets, min_ferrets }
 import ./wrapping
 
-pub const turn_limit = 2m
-pub const wait_limit = 2m    // How long a game waits for a player who is cut off.
 pub const ending_limit = 2m  // How long a key gets its game's ending.
 
 // Identifies a connection, and is never used again.
@@ -39,10 +38,6 @@ fn Player.is_computer(self) -> Bool { @presence is :computer(_) }
 
 fn Player.client(self) -> ClientId? {
   if @presence is :connected(client) { client } else { none }
-}
-
-fn Player.is_overdue(self, now: MonotonicTime) -> Bool {
-  @presence is :cut_off(since) and now - since >= wait_limit
 }
 
 // How a game ended, for those who played in it. This can outlast the party.
@@ -104,18 +99,6 @@ spec fn makes_no_false_ending(before: Party, after: Party) -> Bool {
     })
 }
 
-spec fn buys_no_time(before: Party, after: Party) -> Bool {
-  now = after.game else return true
-  was = before.game else return after.turn_began is not none
-  if now.turn.is_after(was.turn) {
-    return before.turn_began is none or after.turn_began is not none
-  }
-
-  after.turn_began == before.turn_began
-    and now.turn == Turn { ..was.turn, actions_left: now.turn.actions_left }
-    and now.turn.actions_left <= was.turn.actions_left
-}
-
 // Whether the game has ended, or has gone on to a later turn.
 spec fn has_moved_on(before: Party, after: Party) -> Bool {
   after.game is none
@@ -141,25 +124,10 @@ spec fn is_undisturbed(before: Party, after: Party, seat: Seat) -> Bool {
   }
 }
 
-// Whether the player is connected, is a computer ferret, or was cut off less than two minutes ago.
-spec fn Player.is_expected(self, now: MonotonicTime) -> Bool {
-  @presence is :connected(_) | :computer(_) or (@presence is :cut_off(since) and now - since < 2m)
-}
-
 spec fn Party.has_turn(self, client: ClientId) -> Bool {
   @game is some(running)
     and @players.get(running.turn.seat) is some(player)
     and player.presence == :connected(client)
-}
-
-spec fn Party.waits_for_computer(self) -> Bool {
-  @game is some(running) and @players.get(running.turn.seat)?.presence is some(:computer(_))
-}
-
-// Whether a person is connected or being waited for, and it isn't a computer ferret's turn.
-pub spec fn Party.waits_for_person(self) -> Bool {
-  @players.any(player => player.presence is :connected(_) | :cut_off(_))
-    and not @waits_for_computer()
 }
 
 pub fn Party.new(name: Name) -> Party { Party { name } }
@@ -192,14 +160,6 @@ pub fn Party.start(edit self, edit rng: random.Rng) {
   @begin(Game.deal(count, edit rng))
 }
 
-fn Party.wake_computers(edit self, edit rng: random.Rng) {
-  for seat, player in @players {
-    if player.presence is :computer(kind) {
-      @computers[seat] = Computer(kind, rng.below(Int.max_value()))
-    }
-  }
-}
-
 fn Party.begin(edit self, take dealt: Game) {
   claim @game is none or @turn_began is not none
 
@@ -212,17 +172,6 @@ fn Party.begin(edit self, take dealt: Game) {
   }
 
   @begin_turn()
-}
-
-pub fn Party.report(self, client: ClientId, report: Report) -> Text {
-  seat = @seat_of(client)
-  @check_started()
-  view = @running_game().view(seat)
-  match report {
-    :look => "{@look(seat)}\n{@prompt(seat)}"
-    :socks => display.sock_report(view, @narrator(seat))
-    :stashes => display.stash_report(view, @narrator(seat))
-  }
 }
 
 pub fn Party.play(edit self, client: ClientId, move: Move) fails Refused {
@@ -265,60 +214,6 @@ pub fn Party.play(edit self, client: ClientId, move: Move) fails Refused {
   }
 
   if @running_game().turn.seat == seat { @tell(seat, @prompt(seat)) } else { @begin_turn() }
-}
-
-// Plays on until it's a person's turn, or the game ends. This has to follow any change that can end
-// a turn. A deserted party is about to be dropped, so its game isn't played out.
-pub fn Party.play_computer_turns(edit self) {
-  // The game is never left waiting for a computer ferret, and none moves out of turn.
-  claim @is_deserted() or not @waits_for_computer()
-  claim if not (old self).waits_for_computer() { identical(self, old self) }
-
-  // They never play for a person who is connected or being waited for, or cost one a turn.
-  claim every seat, player in old @players {
-    if player.presence is :connected(_) | :cut_off(_) { is_undisturbed(old self, self, seat) }
-  }
-
-  while @is_computers_turn() and not @is_deserted() { @play_computer_move() }
-}
-
-fn Party.play_computer_move(edit self) {
-  proved require @waits_for_computer()
-
-  // Whatever it chooses, it uses up an action or its turn.
-  claim has_moved_on(old self, self)
-    or (old @game is some(was)
-      and @game is some(now)
-      and now.turn.actions_left < was.turn.actions_left)
-
-  claim if @game is not none { @players == old @players }
-  claim every seat, player in old @players {
-    if player.presence is :connected(_) | :cut_off(_) { is_undisturbed(old self, self, seat) }
-  }
-
-  seat = @running_game().turn.seat
-  action = @ask_computer() else return @skip_turn()
-
-  // Only a bug gets a computer ferret refused, and that mustn't hold up the game.
-  @act(seat, action) catch refusal {
-    Log.line("a computer ferret's move was refused: {refusal}")
-    return @skip_turn()
-  }
-
-  if @running_game().turn.seat != seat { @begin_turn() }
-}
-
-// This is all that a computer ferret is ever given.
-fn Party.ask_computer(edit self) -> Action? {
-  claim identical(@game, old @game) and @turn_began == old @turn_began and @players == old @players
-
-  turn = @running_game().turn
-  outlook = Outlook { view: @running_game().view(turn.seat), turn }
-  @computers[turn.seat].choose(outlook)
-}
-
-fn Party.is_computers_turn(self) -> Bool {
-  @game is some(running) and @players[running.turn.seat].is_computer()
 }
 
 fn Party.act(edit self, actor: Seat, action: Action) {
@@ -366,79 +261,6 @@ fn Party.action_for(self, view: View, move: Move) -> Action? {
     :fetch(wish) => Action.raid(view.seat, wish)
     :wait => none
   }
-}
-
-// Whether the turn, or the wait for any player, has run out.
-pub fn Party.is_overdue(self, now: MonotonicTime) -> Bool {
-  (@turn_began is some(began) and now - began >= turn_limit)
-    or @players.any(player => player.is_overdue(now))
-}
-
-pub fn Party.enforce_time_limits(edit self, now: MonotonicTime) {
-  claim if old @turn_began is some(began) and now - began >= 2m {
-    has_moved_on(old self, self)
-  } else if not (old @players).any(
-    player => player.presence is :cut_off(since) and now - since >= 2m
-  ) {
-    identical(self, old self)
-  }
-
-  // A player who is connected or being waited for can lose only a turn that has lasted two minutes.
-  claim every seat, player in old @players {
-    if player.is_expected(now) { keeps_later_turns(old self, self, seat) }
-  }
-
-  claim if old @game is some(was) and old @turn_began is some(began) and now - began < 2m {
-    if (old @players).get(was.turn.seat) is some(player) and player.is_expected(now) {
-      identical(@game, old @game) and @turn_began == began
-    }
-  }
-
-  // A wait ends just when it has lasted two minutes, and so does that player's turn.
-  claim if @game is not none {
-    every seat, player in old @players {
-      @players[seat].presence
-        == if player.is_expected(now) { player.presence } else { Presence.dropped_out }
-    }
-  }
-
-  claim if old @game is some(was)
-      and (old @players).get(was.turn.seat) is some(player)
-      and player.presence is :cut_off(since)
-      and now - since >= 2m {
-    has_moved_on(old self, self)
-  }
-
-  if not @is_overdue(now) { return }
-  mover = @running_game().turn.seat
-  is_out_of_time = @is_out_of_time(now)
-  if is_out_of_time { @tell_everyone("{@names()[mover]} ran out of time.") }
-
-  // Waits end before the turn moves on, so that it never goes to a player who is about to drop out.
-  @end_overdue_waits(now)
-  if is_out_of_time or @players[mover].presence is :dropped_out { @skip_turn() }
-}
-
-fn Party.end_overdue_waits(edit self, now: MonotonicTime) {
-  claim identical(@game, old @game) and @turn_began == old @turn_began
-  claim @players.size == (old @players).size
-  claim every seat, player in old @players {
-    @players[seat].presence
-      == if player.is_expected(now) { player.presence } else { Presence.dropped_out }
-  }
-
-  for seat in 0..@players.size {
-    if @players[seat].is_overdue(now) { @drop_out(seat) }
-  }
-}
-
-// Whether the turn's clock has run out, and did so before any wait for its player.
-fn Party.is_out_of_time(self, now: MonotonicTime) -> Bool {
-  began = @turn_began else return false
-  overrun = now - began - turn_limit
-  if overrun < 0s { return false }
-  :cut_off(since) = @players[@running_game().turn.seat].presence else return true
-  overrun > now - since - wait_limit
 }
 
 fn Party.skip_turn(edit self) {
@@ -518,24 +340,8 @@ fn Party.check_started(self) {
 
 fn Party.running_game(self) -> edit Game { @game else panic("a game is running") }
 
-fn Party.look(self, seat: Seat) -> Text {
-  view = @running_game().view(seat)
-  "{display.house_map(view)}\n{display.surroundings(view, @narrator(seat))}"
-}
-
-// Says whose turn it is. Only that player is told how many actions are left, since counting them
-// would give away those that were taken out of sight.
-fn Party.prompt(self, listener: Seat) -> Text {
-  Turn { round, seat, actions_left } = @running_game().turn
-  warning = if round >= min_rounds { " (a car is pulling up)" } else { "" }
-  if listener != seat { return "Round {round}{warning}: {@names()[seat]}'s turn." }
-  "Round {round}{warning}: your turn, with {actions_left.with_noun("action", "actions")} left."
-}
-
 fn Party.seat_of(self, client: ClientId) -> Seat {
   @players.find_where(player => player.client() == client) else panic("the client is in this party")
 }
 
 fn Party.names(self) -> List<Text> { @players.map(player => capitalized(player.name)) }
-
-fn Party.narrator(self, listener: Seat) -> Narrator { Narrator { listener, names: @names() } }
