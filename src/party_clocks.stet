@@ -85,15 +85,3 @@ fn Party.is_out_of_time(self, now: MonotonicTime) -> Bool {
 spec fn Player.is_expected(self, now: MonotonicTime) -> Bool {
   @presence is :connected(_) | :computer(_) or (@presence is :cut_off(since) and now - since < 2m)
 }
-
-spec fn buys_no_time(before: Party, after: Party) -> Bool {
-  now = after.game else return true
-  was = before.game else return after.turn_began is not none
-  if now.turn.is_after(was.turn) {
-    return before.turn_began is none or after.turn_began is not none
-  }
-
-  after.turn_began == before.turn_began
-    and now.turn == Turn { ..was.turn, actions_left: now.turn.actions_left }
-    and now.turn.actions_left <= was.turn.actions_left
-}

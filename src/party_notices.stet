@@ -7,9 +7,6 @@ const presence_limit = rate_limit.WindowLimit { n: 30, per: 1m }
 
 pub data Message { to: ClientId, text: Text }
 
-// Returns what the players have to be sent, in order.
-pub fn Party.take_messages(edit self) -> List<Message> { replace(edit @outgoing, []) }
-
 fn Party.tell(edit self, seat: Seat, text: Str) {
   if @players[seat].client() is some(to) { @outgoing.push(Message { to, text }) }
 }

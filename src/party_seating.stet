@@ -114,19 +114,3 @@ fn Party.check_between_games(self) {
 }
 
 fn Party.has_name(self, name: Name) -> Bool { @players.any(player => player.name == name) }
-
-// Whether each person is one who was there before, or else the whole party has new word of them.
-spec fn announces_newcomers(before: Party, after: Party) -> Bool {
-  every person in after.players {
-    person.presence is :computer(_)
-      or before.players.any(was => was.name == person.name and was.key == person.key)
-      or every listener in after.players {
-        if listener.presence is :connected(client) {
-          any index in before.outgoing.size..after.outgoing.size {
-            after.outgoing[index].to == client
-              and after.outgoing[index].text == after.join_notice(person.name)
-          }
-        }
-      }
-  }
-}
