@@ -1,7 +1,8 @@
 // The rules and commands, as a player reads them.
 import ./command { max_line_size }
+import ./endings { ending_limit }
 import ./game { actions_per_turn, max_rounds, min_rounds }
-import ./party { ending_limit, talk_limit, turn_limit, wait_limit }
+import ./party { talk_limit, turn_limit, wait_limit }
 import ./senses { lurker_range }
 import ./world { max_carried, max_ferrets, min_ferrets, steps_per_run }
 

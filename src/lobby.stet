@@ -7,8 +7,9 @@ import random
 import shared_state { Queue, SharedState, Table, Tx, Visitor }
 import tasks
 import ./command { Command, Name, Refused, Speech }
+import ./endings { Ending, Recap }
 import ./help
-import ./party { ClientId, Ending, Party, Recap }
+import ./party { ClientId, Party }
 
 pub const max_outbox_size = 64 << 10  // A client that falls further behind is disconnected.
 const max_unattended = 1000           // How many games are kept with nobody connected.

@@ -10,6 +10,7 @@ import sha256
 import ./command { Move, Name, Refused, Report, Speech }
 import ./computer { Computer, Kind }
 import ./display
+import ./endings { Ending, Keyholder }
 import ./errand { Outlook }
 import ./game { Game, Turn, View, min_rounds }
 import ./narration { Narrator, capitalized }
@@ -17,8 +18,6 @@ import ./results
 import ./socks { Seat, Wish }
 import ./world { Action, FerretCount, max_ferrets, min_ferrets }
 import ./wrapping
-
-pub const ending_limit = 2m  // How long a key gets its game's ending.
 
 // Identifies a connection, and is never used again.
 pub type ClientId = distinct Int
@@ -39,28 +38,6 @@ fn Player.is_computer(self) -> Bool { @presence is :computer(_) }
 
 fn Player.client(self) -> ClientId? {
   if @presence is :connected(client) { client } else { none }
-}
-
-// How a game ended, for those who played in it. This can outlast the party.
-pub type Ending { party: Name, players: List<Player>, announcement: Text, at: MonotonicTime }
-
-// An ending, and the name under which its reader played.
-pub data Recap { announcement: Text, player: Name }
-
-pub fn Ending.recap_for(self, party: Name, key: Str, now: MonotonicTime) -> Recap? {
-  // It's given for two minutes, for just the keys of those who played.
-  claim (result is not none)
-    == (@party == party
-      and now - @at < 2m
-      and @players.any(each => each.key is some(own) and own == key))
-  claim if result is some(recap) {
-    recap.announcement == @announcement
-      and @players.any(each => each.name == recap.player and each.key is some(own) and own == key)
-  }
-
-  if @party != party or now - @at >= ending_limit { return none }
-  player = try @players.first_where(each => each.has_key(key))
-  Recap { announcement: @announcement, player: player.name }
 }
 
 pub type Party {
@@ -159,7 +136,7 @@ spec fn announces_newcomers(before: Party, after: Party) -> Bool {
 spec fn makes_no_false_ending(before: Party, after: Party) -> Bool {
   ending = after.ending else return true
   identical(after.ending, before.ending)
-    or (after.game is none and ending.party == before.name and every person in ending.players {
+    or (after.game is none and ending.party == before.name and every person in ending.keyholders {
       before.players.any(was => was.name == person.name and was.key == person.key)
     })
 }

@@ -174,7 +174,8 @@ fn Party.begin_turn(edit self) {
 fn Party.finish(edit self, announcement: Str) {
   // A deserted game only gets here by skipping every turn that was left, so it has no ending.
   if not @is_deserted() {
-    @ending = Ending { party: @name, players: @players, announcement, at: Clock.monotonic() }
+    keyholders = @players.filter_map(player => Keyholder { name: player.name, key: try player.key })
+    @ending = Ending { party: @name, keyholders, announcement, at: Clock.monotonic() }
   }
 
   @game = none
