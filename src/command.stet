@@ -4,7 +4,7 @@ import ./house { Cell, Hideout }
 import ./socks { Color, Side, Wish }
 import ./world { Action }
 
-pub const max_line_size = 256  // In bytes, without the line's ending.
+pub const max_command_size = 256  // The longest line that's obeyed, in bytes, less its ending.
 const max_name_size = 12
 
 // The name of a player or a party. Others read it, so it can't hold anything but a plain word.

@@ -1,5 +1,5 @@
 // The rules and commands, as a player reads them.
-import ./command { max_line_size }
+import ./command { max_command_size }
 import ./endings { ending_limit }
 import ./game { actions_per_turn, max_rounds, min_rounds }
 import ./party { talk_limit, turn_limit, wait_limit }
@@ -31,7 +31,7 @@ pub fn text() -> Text {
       say TEXT        talk to the other people in your party, {talk_limit.n} times a minute
       help, quit
 
-    A line can have up to {max_line_size} bytes, counting the command. A plain letter is one
+    A line can have up to {max_command_size} bytes, counting the command. A plain letter is one
     byte, and others are two to four.
 
     To get a game:

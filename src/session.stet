@@ -3,13 +3,15 @@ import net
 import shared_state
 import tasks
 import server/listener
-import ./command { Refused, Unknown, max_line_size }
+import ./command { Refused, Unknown, max_command_size }
 import ./lobby { Outbox, Shared }
 import ./party { ClientId }
 
-const max_forgiven_size = 4096  // A player's line up to this size doesn't end the connection.
-const max_remark_size = 2 * max_line_size  // This allows for the name before each piece.
-const idle_timeout = 1h  // A player may have a long wait for friends.
+// The longest line that's read from a player. One that's too long for a command is only refused.
+const max_player_line_size = 4096
+
+const max_remark_size = 2 * max_command_size  // This allows for the name before each piece.
+const idle_timeout = 1h                       // A player may have a long wait for friends.
 
 // A client with more than this waiting in its socket misses talk. A write has to wait at about
 // 256 KB, or sooner on some links, and the client's commands aren't read while it does.
@@ -45,7 +47,7 @@ pub fn handle_connection(edit connection: listener.Connection) {
     connection.mark_idle()
     is_player = shared_state.read(Shared, state => state.is_in_party(guest.id))
     line = connection.read_line_or(
-      if is_player { max_forgiven_size } else { max_line_size },
+      if is_player { max_player_line_size } else { max_command_size },
       lobby.output_signal(guest.id),
       () => shared_state.read(Shared, state => state.has_output(guest.id)),
     ) else continue
@@ -78,7 +80,7 @@ fn send_outbox(edit connection: listener.Connection, outbox: Outbox) {
 }
 
 fn run_line(id: ClientId, line: [u8]) {
-  if line.size > max_line_size { fail Refused { reason: too_long } }
+  if line.size > max_command_size { fail Refused { reason: too_long } }
   parsed = command.parse(line) else return
   shared_state.change(Shared, (state, tx) => state.run(edit tx, id, parsed))
 }
