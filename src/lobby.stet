@@ -9,35 +9,15 @@ import tasks
 import ./command { Command, Name, Refused, Speech }
 import ./endings { Ending, Recap }
 import ./help
+import ./outbox { Outbox }
 import ./party { ClientId, Party }
 
-pub const max_outbox_size = 64 << 10  // A client that falls further behind is disconnected.
-const max_unattended = 1000           // How many games are kept with nobody connected.
+const max_unattended = 1000  // How many games are kept with nobody connected.
 const max_endings = 1000
-pub const max_remarks = 100  // How many remarks an outbox holds.
 
 const output_added = tasks.Notify.new()
 
 pub shared port Shared = SharedState<Lobby>
-
-// What a client has yet to be sent. If `is_last` is set, its connection ends after that.
-// Other players' talk is kept apart from `text`, so that it can't use up the room for news.
-pub data Outbox { text: Text = "", remarks: List<Remark> = [], is_last: Bool = false }
-
-// All the lines of a remark, and the position in its outbox's text at which it was said.
-pub data Remark { text: Text, position: Size }
-
-// Returns the text, with each remark in its place.
-pub fn Outbox.with_remarks(self) -> Text {
-  var merged = "", position = 0
-  for remark in @remarks {
-    merged.add(@text[position..remark.position])
-    merged.add(remark.text)
-    position = remark.position
-  }
-
-  merged + @text[position..]
-}
 
 data Client { outbox: Outbox = Outbox {}, party: Name? = none }
 
@@ -79,10 +59,7 @@ pub fn Lobby.disconnect(edit self, edit tx: Tx, id: ClientId) {
 
 pub fn Lobby.is_in_party(self, id: ClientId) -> Bool { @clients.at(id).party is not none }
 
-pub fn Lobby.has_output(self, id: ClientId) -> Bool {
-  outbox = @clients.at(id).outbox
-  not outbox.text.is_empty() or not outbox.remarks.is_empty()
-}
+pub fn Lobby.has_output(self, id: ClientId) -> Bool { not @clients.at(id).outbox.is_empty() }
 
 pub fn Lobby.take_outbox(edit self, id: ClientId) -> Outbox {
   replace(edit @clients.at_to_edit(id).outbox, Outbox {})
@@ -90,11 +67,12 @@ pub fn Lobby.take_outbox(edit self, id: ClientId) -> Outbox {
 
 // Queues one or more lines for a client.
 pub fn Lobby.tell(edit self, edit tx: Tx, id: ClientId, text: Str) {
-  edit outbox = @clients.at_to_edit(id).outbox
-  if outbox.is_last { return }
-  outbox.is_last = outbox.text.size + text.size >= max_outbox_size
-  outbox.text.add(if outbox.is_last { "You fell too far behind.\n" } else { "{text}\n" })
-  tx.wake_all(output_signal(id))
+  if @clients.at_to_edit(id).outbox.add_news(text) { tx.wake_all(output_signal(id)) }
+}
+
+// Queues the lines of a remark, which the client may miss.
+fn Lobby.offer_remark(edit self, edit tx: Tx, id: ClientId, text: Str) {
+  if @clients.at_to_edit(id).outbox.offer_remark(text) { tx.wake_all(output_signal(id)) }
 }
 
 // Queues a last line for a client, whose connection then ends.
@@ -139,7 +117,7 @@ fn Lobby.say(edit self, edit tx: Tx, id: ClientId, speech: Speech) {
   claim every other: ClientId {
     if other != id and (old @clients).get(other) is some(was) {
       @clients.get(other) is some(now)
-        and now == Client { ..was, outbox: Outbox { ..was.outbox, remarks: now.outbox.remarks } }
+        and now == Client { ..was, outbox: Outbox { ..was.outbox, talk: now.outbox.talk } }
         and (now == was or (old self).is_in_party_of(other, id))
     }
   }
@@ -163,14 +141,6 @@ spec fn Lobby.is_in_party_of(self, id: ClientId, speaker: ClientId) -> Bool {
   @clients.get(speaker)?.party is some(name)
     and @parties.get(name) is some(party)
     and party.has_client(id)
-}
-
-// Queues the lines of a remark, unless the client is too far behind. Unlike news, it can be missed.
-fn Lobby.offer_remark(edit self, edit tx: Tx, id: ClientId, text: Str) {
-  edit outbox = @clients.at_to_edit(id).outbox
-  if outbox.is_last or outbox.remarks.size >= max_remarks { return }
-  outbox.remarks.push(Remark { text: "{text}\n", position: outbox.text.size })
-  tx.wake_all(output_signal(id))
 }
 
 // The player leaves at once, so that the end of the connection isn't taken for being cut off.

@@ -2,6 +2,7 @@ import unicode
 import ./command
 import ./helpers { ann, bob, cy }
 import ./narration { capitalized }
+import ./outbox { max_news_size, max_queued_remarks }
 
 test "a client that doesn't read is cut off, and its outbox stops growing" {
   var lobby = Lobby {}, tx = Tx.for_test()
@@ -9,8 +10,8 @@ test "a client that doesn't read is cut off, and its outbox stops growing" {
   for _ in 0..2000 { lobby.tell(edit tx, id, "x".repeat(99)) }
   outbox = lobby.take_outbox(id)
   expect outbox.is_last
-  expect outbox.text.ends_with("x\nYou fell too far behind.\n")
-  expect outbox.text.size < max_outbox_size + 100
+  expect outbox.news.ends_with("x\nYou fell too far behind.\n")
+  expect outbox.news.size < max_news_size + 100
 }
 
 fn Lobby.check_clocks(edit self, edit tx: Tx, name: Name, now: MonotonicTime) {
@@ -33,7 +34,7 @@ test "a connection that lost its seat can't move that ferret, or make it drop ou
   ids = List.filled_by(3, _ => lobby.connect())
   for i, id in ids { lobby.run(edit tx, id, :join("den", Name("ferret{i}"))) }
   lobby.run(edit tx, ids[0], :start)
-  openings = ids.map(id => lobby.take_outbox(id).text)
+  openings = ids.map(id => lobby.take_outbox(id).news)
   first = openings.find_where(text => text.contains("your turn")) else panic("someone goes first")
   key = (openings[first].cut_text("rejoin den ").1 else panic("no key")).cut('\n').0
 
@@ -44,7 +45,7 @@ test "a connection that lost its seat can't move that ferret, or make it drop ou
   }
 
   lobby.disconnect(edit tx, ids[first])
-  expect lobby.take_outbox(newcomer).text.ends_with("your turn, with 3 actions left.\n")
+  expect lobby.take_outbox(newcomer).news.ends_with("your turn, with 3 actions left.\n")
   expect lobby.run(edit tx, newcomer, :play(:wait)) succeeds
 }
 
@@ -61,7 +62,7 @@ fn Lobby.start_game(edit self, edit tx: Tx, name: Name = "den") -> List<(ClientI
   @run(edit tx, ids[0], :start)
   var seats = List<(ClientId, Text)>()
   for id in ids {
-    opening = @take_outbox(id).text
+    opening = @take_outbox(id).news
     seats.push((id, copy (opening.cut_text("rejoin {name} ").1 else panic("no key")).cut('\n').0))
   }
 
@@ -115,8 +116,8 @@ test "whatever the others do for a minute, it fills little of a player's outbox"
     _ = tasks.sleep(1s)
   }
 
-  news = shared_state.change(Shared, (state, _) => state.take_outbox(victim).text)
-  expect news.size < max_outbox_size / 8
+  news = shared_state.change(Shared, (state, _) => state.take_outbox(victim).news)
+  expect news.size < max_news_size / 8
 }
 
 test "a connection that has been sent its last line can do nothing more" {
@@ -129,7 +130,7 @@ test "a connection that has been sent its last line can do nothing more" {
     "taken over" => lobby.run(edit tx, lobby.connect(), :rejoin("den", key))
     "quit" => lobby.run(edit tx, id, :quit)
     "wrong key" => lobby.run(edit tx, id, :rejoin("den", "0"))
-    else => lobby.tell(edit tx, id, "x".repeat(max_outbox_size))
+    else => lobby.tell(edit tx, id, "x".repeat(max_news_size))
   }
 
   before = copy lobby
@@ -219,7 +220,7 @@ test "a game with only computer ferrets present is among the 1,000 that are kept
 test "a party is dropped if its game ends while its only person is being waited for" {
   var lobby = Lobby {}, tx = Tx.for_test()
   var id = lobby.start_alone(edit tx, "den")
-  key = copy (lobby.take_outbox(id).text.cut_text("rejoin den ").1 else panic("no key")).cut('\n').0
+  key = copy (lobby.take_outbox(id).news.cut_text("rejoin den ").1 else panic("no key")).cut('\n').0
   var turn_count = 0
   while lobby.parties.has("den") {
     id = lobby.connect()
@@ -246,7 +247,7 @@ test "no key fits a computer ferret's seat" {
 fn Lobby.type_line(edit self, client: Int, line: Str) -> List<Text> {
   var tx = Tx.for_test()
   @run(edit tx, ClientId(client), command.parse(line) else panic("it isn't blank"))
-  List.filled_by(3, each_client => @take_outbox(ClientId(each_client)).with_remarks())
+  List.filled_by(3, each_client => @take_outbox(ClientId(each_client)).into_text())
 }
 
 fn Lobby.reports(edit self) -> List<Text> {
@@ -286,13 +287,13 @@ test "computer ferrets don't talk, and take no notice of what's said" {
   while not news.contains("The humans are home!") {
     if turn_count < 3 {
       chatty.run(edit tx, id, :say("the red pair is in the piano"))
-      expect chatty.take_outbox(id).text == "You say: the red pair is in the piano\n"
+      expect chatty.take_outbox(id).news == "You say: the red pair is in the piano\n"
     }
 
     quiet.run(edit tx, id, :play(:wait))
     chatty.run(edit tx, id, :play(:wait))
-    news = quiet.take_outbox(id).text
-    expect chatty.take_outbox(id).text == news
+    news = quiet.take_outbox(id).news
+    expect chatty.take_outbox(id).news == news
     expect party.game_of(chatty.parties.at("den")) == party.game_of(quiet.parties.at("den"))
     turn_count += 1
   }
@@ -302,13 +303,13 @@ test "talk keeps its place among the news, and uses up none of the room for it" 
   var lobby = Lobby {}, tx = Tx.for_test()
   seats = lobby.start_game(edit tx)
   (speaker, listener) = (seats[0].0, seats[1].0)
-  news = "x".repeat(max_outbox_size / 2 - 2)
+  news = "x".repeat(max_news_size / 2 - 2)
   var talk = List<Text>()
   for round in 0..2 {
     for i in 0..if round == 0 { 1 } else { 1000 } {
       _ = tasks.sleep(4s)
       lobby.run(edit tx, speaker, :say(Speech(i.zero_pad(250))))
-      expect lobby.take_outbox(speaker).text == "You say: {i.zero_pad(250)}\n"
+      expect lobby.take_outbox(speaker).news == "You say: {i.zero_pad(250)}\n"
       talk.push(i.zero_pad(250))
     }
 
@@ -317,19 +318,19 @@ test "talk keeps its place among the news, and uses up none of the room for it" 
 
   outbox = lobby.take_outbox(listener)
   expect not outbox.is_last
-  name = outbox.with_remarks().cut(' ').0
-  heard = talk[..max_remarks].map(
+  name = outbox.into_text().cut(' ').0
+  heard = talk[..max_queued_remarks].map(
     speech => slow_pieces(speech).map(piece => "{name} says: {piece}\n").join("")
   )
-  expect outbox.with_remarks() == "{heard[0]}{news}\n{heard[1..].join("")}{news}\n"
+  expect outbox.into_text() == "{heard[0]}{news}\n{heard[1..].join("")}{news}\n"
 }
 
 test "no talk follows a connection's last line" {
   var lobby = Lobby {}, tx = Tx.for_test()
   seats = lobby.start_game(edit tx)
-  lobby.tell(edit tx, seats[1].0, "x".repeat(max_outbox_size))
+  lobby.tell(edit tx, seats[1].0, "x".repeat(max_news_size))
   lobby.run(edit tx, seats[0].0, :say("hello"))
-  expect lobby.take_outbox(seats[1].0).with_remarks() == "You fell too far behind.\n"
+  expect lobby.take_outbox(seats[1].0).into_text() == "You fell too far behind.\n"
 }
 
 // Whose key it is, and the last ending of a game of theirs, as the host of their party heard it.
@@ -352,13 +353,13 @@ fn Evening.attempt(edit self, id: ClientId, typed: Command) -> Bool {
 
 fn Evening.read_news(edit self) {
   for id, (party, name) in @guests {
-    rest = copy (@lobby.take_outbox(id).text.cut_text("rejoin {party} ").1 else continue)
+    rest = copy (@lobby.take_outbox(id).news.cut_text("rejoin {party} ").1 else continue)
     @holders.get_or_insert(rest.cut('\n').0, Holder { party, name, is_playing: true }).is_playing =
       true
   }
 
   for party, host in @hosts {
-    rest = copy (@lobby.take_outbox(host).text.cut_text("The humans are home!").1 else continue)
+    rest = copy (@lobby.take_outbox(host).news.cut_text("The humans are home!").1 else continue)
     for _, edit holder in @holders {
       if holder.party != party or not holder.is_playing { continue }
       holder.is_playing = false
@@ -384,11 +385,11 @@ fn Evening.try_key(edit self, name: Name, key: Text) -> Text {
   if has_seat {
     @guests[id] = (name, holder.name)
     opening = if holder.is_playing { "" } else { due }
-    expect reply.text.starts_with("{opening}{capitalized(holder.name)} is back.\n")
+    expect reply.news.starts_with("{opening}{capitalized(holder.name)} is back.\n")
   } else if due.is_empty() {
-    expect reply.text == "That key doesn't fit any seat.\n"
+    expect reply.news == "That key doesn't fit any seat.\n"
   } else {
-    expect reply.text == "{due}That game is over. To play again, type: join {name} {holder.name}\n"
+    expect reply.news == "{due}That game is over. To play again, type: join {name} {holder.name}\n"
   }
 
   "{has_seat} {holder.is_playing} {due.is_empty()}"
@@ -477,7 +478,7 @@ test "whatever they do, the others hear just 20 of a player's remarks in any min
 
         expect refusal
           == if is_due { none } else { some("You're talking too fast. Wait a moment.") }
-        expect lobby.take_outbox(listener).remarks.size == if is_due { 1 } else { 0 }
+        expect lobby.take_outbox(listener).talk.size == if is_due { 1 } else { 0 }
         if is_due { heard.push((speaker, now)) }
       }
       :pause(seconds) => _ = tasks.sleep(1s * seconds)
@@ -533,7 +534,7 @@ test "whatever is said, it comes in the longest pieces that fit a row under the 
   lobby.run(edit tx, listener, :join("den", "ann"))
   _ = lobby.take_outbox(listener)
   lobby.run(edit tx, speaker, :say(Speech(speech)))
-  rows = lobby.take_outbox(listener).with_remarks().lines()
+  rows = lobby.take_outbox(listener).into_text().lines()
   expect rows.all(row => unicode.display_width(row) < 80)
   expect rows.map(row => "{row}") == slow_pieces(speech).map(piece => "Wolfeschlege says: {piece}")
 }

@@ -4,7 +4,8 @@ import shared_state
 import tasks
 import server/listener
 import ./command { Refused, Unknown, max_command_size }
-import ./lobby { Outbox, Shared }
+import ./lobby { Shared }
+import ./outbox { Outbox, max_news_size, max_queued_remarks }
 import ./party { ClientId }
 
 // The longest line that's read from a player. One that's too long for a command is only refused.
@@ -12,10 +13,6 @@ const max_player_line_size = 4096
 
 const max_remark_size = 2 * max_command_size  // This allows for the name before each piece.
 const idle_timeout = 1h                       // A player may have a long wait for friends.
-
-// A client with more than this waiting in its socket misses talk. A write has to wait at about
-// 256 KB, or sooner on some links, and the client's commands aren't read while it does.
-const max_backlog_for_talk = 192 << 10
 
 const greeting = "Welcome to Ferrets Under the Sofa. Type help, or join PARTY NAME to play.\n"
 const too_long = "That line is too long."
@@ -25,7 +22,7 @@ pub const options: listener.Options = listener.Options {
   read_timeout: 1m,
   shutdown_timeout: 4s,
   files_per_connection: 0,
-  memory_per_connection: 2 * (lobby.max_outbox_size + lobby.max_remarks * max_remark_size),
+  memory_per_connection: 2 * (max_news_size + max_queued_remarks * max_remark_size),
   limits: tasks.Limits { cpu: :per_slice(10s), memory: 4 << 20 },
 }
 
@@ -39,10 +36,12 @@ fn disconnect(id: ClientId) {
 pub fn handle_connection(edit connection: listener.Connection) {
   guest = Guest { id: shared_state.change(Shared, (state, _) => state.connect()) }
   connection.send(greeting)
+  var may_hold_talk = false
   loop {
     outbox = shared_state.change(Shared, (state, _) => state.take_outbox(guest.id))
-    send_outbox(edit connection, outbox)
-    if outbox.is_last { return }
+    is_last = outbox.is_last
+    send_outbox(edit connection, outbox, edit may_hold_talk)
+    if is_last { return }
 
     connection.mark_idle()
     is_player = shared_state.read(Shared, state => state.is_in_party(guest.id))
@@ -61,22 +60,22 @@ pub fn handle_connection(edit connection: listener.Connection) {
   }
 }
 
-// Others decide how much talk there is, so a socket that's full of it isn't this client's fault.
-// The write timeout is lifted from when talk is sent until the socket is found empty.
-fn send_outbox(edit connection: listener.Connection, outbox: Outbox) {
-  if outbox.remarks.is_empty() and connection.write_timeout is none {
-    return connection.send(outbox.text)
+// `may_hold_talk` is true from when talk is sent until the socket is found empty.
+fn send_outbox(
+  edit connection: listener.Connection,
+  take outbox: Outbox,
+  edit may_hold_talk: Bool,
+) {
+  if outbox.has_talk() or may_hold_talk {
+    connection.flush()  // The backlog doesn't count what the connection is holding back.
+    backlog = Net.unacked_bytes(connection.socket)
+    outbox.drop_talk_if_behind(backlog)
+    may_hold_talk = outbox.has_talk() or (may_hold_talk and backlog > 0)
   }
 
-  connection.flush()  // The backlog doesn't count what the connection is holding back.
-  backlog = Net.unacked_bytes(connection.socket)
-  if backlog == 0 { connection.write_timeout = none }
-  if outbox.remarks.is_empty() or backlog > max_backlog_for_talk {
-    return connection.send(outbox.text)
-  }
-
-  connection.write_timeout = idle_timeout
-  connection.send(outbox.with_remarks())
+  // Others decide how much talk there is, so a socket that's full of it isn't this client's fault.
+  connection.write_timeout = if may_hold_talk { idle_timeout } else { none }
+  connection.send(outbox.into_text())
 }
 
 fn run_line(id: ClientId, line: [u8]) {
