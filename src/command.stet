@@ -14,7 +14,7 @@ fn is_name_byte(byte: u8) -> Bool { byte is 'a'..='z' | '0'..='9' }
 
 // What a player says. Others read it, so it can't hold anything that could end its line, or write
 // over the speaker's name. The test of its characters implies that of its bytes, which proofs use.
-pub type Speech = Text
+pub type Remark = Text
   where not it.is_empty()
     and it == it.trim_chars(" ")
     and it.bytes.all(byte => byte >= ' ')
@@ -28,7 +28,7 @@ pub type Command =
   | start
   | show(Report)
   | play(Move)
-  | say(Speech)
+  | say(Remark)
   | help
   | quit
 
@@ -80,7 +80,7 @@ pub fn parse(line: [u8]) -> Command? fails Unknown | Refused {
     "sniff" => alone(verb, rest, :play(:act(:sniff)))
     "lurk" => alone(verb, rest, :play(:act(:lurk)))
     "wait" => alone(verb, rest, :play(:wait))
-    "say" => :say(parse_speech(line.trim_start()[verb.size..]))
+    "say" => :say(parse_remark(line.trim_start()[verb.size..]))
     "help" => alone(verb, rest, :help)
     "quit" => alone(verb, rest, :quit)
     else => fail Unknown {}
@@ -99,10 +99,10 @@ fn parse_name(word: Str) -> Name {
   Name.of(word) else fail Refused { reason: "A name is 1 to {max_name_size} letters or digits." }
 }
 
-fn parse_speech(typed: [u8]) -> Speech {
+fn parse_remark(typed: [u8]) -> Remark {
   trimmed = typed.trim_chars(" ")
   if trimmed.is_empty() { fail usage("say hello") }
-  if trimmed.utf8() is some(text) and Speech.of(text) is some(speech) { return speech }
+  if trimmed.utf8() is some(text) and Remark.of(text) is some(remark) { return remark }
   fail Refused { reason: "Say it in plain text." }
 }
 

@@ -38,7 +38,7 @@ test "no line makes the parser panic" (verb: u8, rest: List<u8>) {
 
 test "what's said is kept as it was typed, but for the spaces at either end" {
   text = each("x", "Où est  MY sock?", "say quit", "\u{a0}靴下\u{3000}", "👩\u{200d}🌾 \u{fffd}")
-  expect parse("{each("say ", "SAY   ", " \tSay ")}{text}{each("", "  ")}") == :say(Speech(text))
+  expect parse("{each("say ", "SAY   ", " \tSay ")}{text}{each("", "  ")}") == :say(Remark(text))
 }
 
 expect parse(each("say", "say ", " SAY    ")) fails Refused {

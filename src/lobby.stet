@@ -6,7 +6,7 @@
 import random
 import shared_state { Queue, SharedState, Table, Tx, Visitor }
 import tasks
-import ./command { Command, Name, Refused, Speech }
+import ./command { Command, Name, Refused, Remark }
 import ./endings { Ending, Recap }
 import ./help
 import ./outbox { Outbox }
@@ -103,13 +103,13 @@ pub fn Lobby.run(edit self, edit tx: Tx, id: ClientId, command: Command) fails R
     }
     :show(report) => @tell(edit tx, id, @parties.at(@party_name(id)).report(id, report))
     :play(move) => @change_party(edit tx, @party_name(id), party => party.play(id, move))
-    :say(speech) => @say(edit tx, id, speech)
+    :say(remark) => @say(edit tx, id, remark)
     :help => @tell(edit tx, id, help.text())
     :quit => @quit(edit tx, id)
   }
 }
 
-fn Lobby.say(edit self, edit tx: Tx, id: ClientId, speech: Speech) {
+fn Lobby.say(edit self, edit tx: Tx, id: ClientId, remark: Remark) {
   claim has_only_counted_remark(old self, self, id)
 
   // Nobody outside the speaker's party is sent anything. Nobody else's news is touched, or is any
@@ -122,15 +122,18 @@ fn Lobby.say(edit self, edit tx: Tx, id: ClientId, speech: Speech) {
     }
   }
 
-  talk = @parties.at_to_edit(@party_name(id)).pass_on(id, speech)
-  @tell(edit tx, id, "You say: {speech}")
-  for listener in talk.listeners { @offer_remark(edit tx, listener, talk.lines.join("\n")) }
+  edit party = @parties.at_to_edit(@party_name(id))
+  party.count_remark(id)
+  lines = party.quote(id, remark).join("\n")
+  listeners = party.listeners_of(id)
+  @tell(edit tx, id, "You say: {remark}")
+  for listener in listeners { @offer_remark(edit tx, listener, lines) }
 }
 
 spec fn has_only_counted_remark(before: Lobby, after: Lobby, speaker: ClientId) -> Bool {
   every name: Name {
     if before.parties.get(name) is some(was) {
-      after.parties.get(name) is some(now) and party.differ_only_in_remarks(was, now, speaker)
+      after.parties.get(name) is some(now) and party.differ_only_in_allowance(was, now, speaker)
     } else {
       not after.parties.has(name)
     }

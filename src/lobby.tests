@@ -308,7 +308,7 @@ test "talk keeps its place among the news, and uses up none of the room for it" 
   for round in 0..2 {
     for i in 0..if round == 0 { 1 } else { 1000 } {
       _ = tasks.sleep(4s)
-      lobby.run(edit tx, speaker, :say(Speech(i.zero_pad(250))))
+      lobby.run(edit tx, speaker, :say(Remark(i.zero_pad(250))))
       expect lobby.take_outbox(speaker).news == "You say: {i.zero_pad(250)}\n"
       talk.push(i.zero_pad(250))
     }
@@ -320,7 +320,7 @@ test "talk keeps its place among the news, and uses up none of the room for it" 
   expect not outbox.is_last
   name = outbox.into_text().cut(' ').0
   heard = talk[..max_queued_remarks].map(
-    speech => slow_pieces(speech).map(piece => "{name} says: {piece}\n").join("")
+    remark => slow_pieces(remark).map(piece => "{name} says: {piece}\n").join("")
   )
   expect outbox.into_text() == "{heard[0]}{news}\n{heard[1..].join("")}{news}\n"
 }
@@ -503,8 +503,8 @@ test "whatever they do, the others hear just 20 of a player's remarks in any min
 }
 
 // Finds a remark's pieces by trying every size for each, from the longest down.
-fn slow_pieces(speech: Str) -> List<Text> {
-  var pieces = List<Text>(), rest = speech.char_list()
+fn slow_pieces(remark: Str) -> List<Text> {
+  var pieces = List<Text>(), rest = remark.char_list()
   while not rest.is_empty() {
     fitting = List
       .filled_by(rest.size, i => i + 1)
@@ -527,14 +527,14 @@ test "whatever is said, it comes in the longest pieces that fit a row under the 
 ) {
   letters = ["x", " ", " ", "é", "\u{a0}", "袜", "\u{3000}", "🧦"]
   typed = runs.map(((kind, size)) => letters[Int(kind) % letters.size].repeat(size)).join("")
-  speech = "a{typed}".first_bytes(252).trim()
+  remark = "a{typed}".first_bytes(252).trim()
   var lobby = Lobby {}, tx = Tx.for_test()
   (speaker, listener) = (lobby.connect(), lobby.connect())
   lobby.run(edit tx, speaker, :join("den", "wolfeschlege"))
   lobby.run(edit tx, listener, :join("den", "ann"))
   _ = lobby.take_outbox(listener)
-  lobby.run(edit tx, speaker, :say(Speech(speech)))
+  lobby.run(edit tx, speaker, :say(Remark(remark)))
   rows = lobby.take_outbox(listener).into_text().lines()
   expect rows.all(row => unicode.display_width(row) < 80)
-  expect rows.map(row => "{row}") == slow_pieces(speech).map(piece => "Wolfeschlege says: {piece}")
+  expect rows.map(row => "{row}") == slow_pieces(remark).map(piece => "Wolfeschlege says: {piece}")
 }

@@ -1059,8 +1059,8 @@ test "of two who join at once when one notice is left, one gets in" with scenari
 }
 
 // Has Bob say something, and expects Ann to get it in just these pieces.
-fn expect_pieces(speech: Str, pieces: [Text]) {
-  expect send("bob", "say {speech}\n") == "You say: {speech}\n"
+fn expect_pieces(remark: Str, pieces: [Text]) {
+  expect send("bob", "say {remark}\n") == "You say: {remark}\n"
   expect receive("ann") == pieces.map(piece => "Bob says: {piece}\n").join("")
 }
 

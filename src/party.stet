@@ -7,7 +7,7 @@ import codec
 import random
 import rate_limit
 import sha256
-import ./command { Move, Name, Refused, Report, Speech }
+import ./command { Move, Name, Refused, Report, Remark }
 import ./computer { Computer, Kind }
 import ./display
 import ./endings { Ending, Keyholder }
@@ -31,7 +31,7 @@ data Player {
   name: Name,
   presence: Presence,
   key: Text?,
-  remarks: rate_limit.Window = rate_limit.Window.new(),
+  talk_allowance: rate_limit.Window = rate_limit.Window.new(),
 }
 
 fn Player.is_computer(self) -> Bool { @presence is :computer(_) }
@@ -48,7 +48,7 @@ pub type Party {
   turn_began: MonotonicTime? = none,
   outgoing: List<Message> = [],
   ending: Ending? = none,
-  presence_notices: rate_limit.Window = rate_limit.Window.new(),
+  notice_allowance: rate_limit.Window = rate_limit.Window.new(),
 }
   // Nobody can buy time. The clock runs throughout a game, and only a later turn restarts it.
   // A private helper that's excepted is still covered through its callers.

@@ -25,7 +25,7 @@ fn Party.tell_of_presence(edit self, text: Str, cause: ClientId? = none) {
 }
 
 fn Party.try_take_notice(edit self) -> Bool {
-  @presence_notices.try_take(presence_limit, Clock.monotonic()) is :allowed
+  @notice_allowance.try_take(presence_limit, Clock.monotonic()) is :allowed
 }
 
 fn Party.join_notice(self, name: Name) -> Text { "{capitalized(name)} joins. {@roll_call()}" }

@@ -1,22 +1,22 @@
 // Breaks a remark into pieces, so that a terminal doesn't wrap it into a row that looks like news.
-import ./command { Speech }
+import ./command { Remark }
 
 // With the longest name and " says: " before it, a piece fills at most 79 columns.
 const max_piece_size = 60
 
 // Each piece is as long as it can be, and ends with a word if any ends there.
-pub fn pieces(speech: Speech) -> List<Text> {
+pub fn pieces(remark: Remark) -> List<Text> {
   claim every piece in result { piece.size <= 60 and piece.bytes.all(byte => byte >= ' ') }
 
   // Only spaces are dropped, and only from a long remark.
-  claim without_spaces(result.join("").bytes) == without_spaces(speech.bytes)
-  claim if speech.size <= 60 { result == [speech] }
+  claim without_spaces(result.join("").bytes) == without_spaces(remark.bytes)
+  claim if remark.size <= 60 { result == [remark] }
 
-  var found = List<Text>(), rest: Str = speech
+  var found = List<Text>(), rest: Str = remark
   while rest.size > max_piece_size {
     invariant rest.bytes.all(byte => byte >= ' ')
     invariant without_spaces(found.join("").bytes) + without_spaces(rest.bytes)
-      == without_spaces(speech.bytes)
+      == without_spaces(remark.bytes)
 
     (words, tail) = rest.first_bytes(max_piece_size + 1).cut_last(' ')
     piece = if tail is none { rest.first_bytes(max_piece_size) } else { words.trim_end() }
