@@ -4,16 +4,16 @@
 // The listener's limit on connections bounds all this, apart from the games with nobody connected
 // and the endings.
 import random
-import shared_state { Queue, SharedState, Table, Tx, Visitor }
+import shared_state { SharedState, Table, Tx, Visitor }
 import tasks
 import ./command { Command, Name, Refused, Remark }
-import ./endings { Ending, Recap }
+import ./endings { Endings }
 import ./help
 import ./outbox { Outbox }
 import ./party { ClientId, Party }
+import ./socks { Seat }
 
 const max_unattended = 1000  // How many games are kept with nobody connected.
-const max_endings = 1000
 
 const output_added = tasks.Notify.new()
 
@@ -24,9 +24,9 @@ data Client { outbox: Outbox = Outbox {}, party: Name? = none }
 pub type Lobby {
   clients: Table<ClientId, Client> = Table(),
   parties: Table<Name, Party> = Table(),
-  endings: Queue<Ending> = Queue(),  // The oldest is first. Some may be too old to give out.
+  endings: Endings = Endings(),
   connection_count: Int = 0,
-  unattended_count: Int = 0,  // Only change_party keeps this in step with `parties`.
+  unattended_count: Int = 0,  // Only keep_or_drop keeps this in step with `parties`.
 }
 
 fn Lobby.visit_tables(edit self, edit visitor: Visitor) {
@@ -153,45 +153,34 @@ fn Lobby.quit(edit self, edit tx: Tx, id: ClientId) {
   @change_party(edit tx, name, party => party.leave(id))
 }
 
+// What a key gets depends on whether it fits a seat, and on whether it has an ending to hear:
+//
+//              an ending                              no ending
+//   a seat     the ending, and then the seat          the seat
+//   no seat    the ending, and how to join again      a closed connection
 fn Lobby.rejoin(edit self, edit tx: Tx, id: ClientId, name: Name, key: Str) {
   @check_not_in_party(id)  // This comes first, so that a wrong key can't cost a player their seat.
-  recap = @latest_recap(name, key, Clock.monotonic())
-  seat = @parties.get(name)?.seat_for_key(key) else {
-    Recap { announcement, player } =
-      recap else return @dismiss(edit tx, id, "That key doesn't fit any seat.")
+  seat = @parties.get(name)?.seat_for_key(key)
 
-    advice = "That game is over. To play again, type: join {name} {player}"
-    return @tell(edit tx, id, "{announcement}\n{advice}")
+  // A player who has a seat in a new game isn't told of the last one.
+  is_playing = seat is not none and @parties.at(name).is_playing()
+  recap = if is_playing { none } else { @endings.latest_recap(name, key, Clock.monotonic()) }
+  if recap is some(last) { @tell(edit tx, id, last.announcement) }
+
+  match (seat, recap) {
+    (some(own), _) => @take_seat(edit tx, id, name, own)
+    (none, some(last)) =>
+      @tell(edit tx, id, "That game is over. To play again, type: join {name} {last.player}")
+    (none, none) => @dismiss(edit tx, id, "That key doesn't fit any seat.")
   }
+}
 
-  if recap is some(last) and not @parties.at(name).is_playing() {
-    @tell(edit tx, id, last.announcement)
-  }
-
+// Gives a client a seat in a party, and dismisses any connection that had it.
+fn Lobby.take_seat(edit self, edit tx: Tx, id: ClientId, name: Name, seat: Seat) {
   @enter(id, name)
   previous = @change_party(edit tx, name, party => party.rejoin(id, seat)) else return
   @clients.at_to_edit(previous).party = none
   @dismiss(edit tx, previous, "Your ferret has been taken over by a new connection.")
-}
-
-fn Lobby.latest_recap(self, name: Name, key: Str, now: MonotonicTime) -> Recap? {
-  // It comes from the latest ending that the key fits, and is none only if it fits none.
-  claim every index in 0..@endings.size() {
-    if @endings.get(index)?.recap_for(name, key, now) is not none {
-      any later in index..@endings.size() {
-        result is not none and result == @endings.get(later)?.recap_for(name, key, now)
-      }
-    }
-  }
-
-  claim result is none
-    or any index in 0..@endings.size() { result == @endings.get(index)?.recap_for(name, key, now) }
-
-  for index in reverse 0..@endings.size() {
-    if @endings.get(index)?.recap_for(name, key, now) is some(recap) { return recap }
-  }
-
-  none
 }
 
 fn Lobby.enter(edit self, id: ClientId, name: Name) {
@@ -207,8 +196,7 @@ fn Lobby.party_name(self, id: ClientId) -> Name {
   @clients.at(id).party else fail Refused { reason: "First type: join PARTY NAME" }
 }
 
-// Changes a party, plays any turns that then fall to its computer ferrets, delivers what it has to
-// say, keeps any ending, and drops the party if it isn't to be kept.
+// Every change to a party's seats or its game goes through here, so that none is left unsettled.
 fn Lobby.change_party<R: Owned, E>(
   edit self,
   edit tx: Tx,
@@ -222,21 +210,29 @@ fn Lobby.change_party<R: Owned, E>(
   was_unattended = party.is_unattended()
   outcome = change(edit party)
   party.play_computer_turns()
-  messages = party.take_messages()
-  if party.take_ending() is some(ending) {
-    if @endings.size() >= max_endings { @endings.pop_front() }
-    @endings.push_back(ending)
-  }
+  @collect_news(edit tx, name)
+  @keep_or_drop(name, was_unattended)
+  outcome
+}
 
+// Delivers what a party has to say, and keeps the ending of a game that has just ended.
+fn Lobby.collect_news(edit self, edit tx: Tx, name: Name) {
+  edit party = @parties.at_to_edit(name)
+  messages = party.take_messages()
+  if party.take_ending() is some(ending) { @endings.keep(ending) }
+  for message in messages { @tell(edit tx, message.to, message.text) }
+}
+
+// Drops a party that's deserted, or that has nobody connected when there's no room for another
+// such.
+fn Lobby.keep_or_drop(edit self, name: Name, was_unattended: Bool) {
+  party = @parties.at(name)
   if was_unattended { @unattended_count -= 1 }
   if party.is_unattended() and @unattended_count < max_unattended {
     @unattended_count += 1
   } else if party.is_unattended() or party.is_deserted() {
     @parties.remove(name)
   }
-
-  for message in messages { @tell(edit tx, message.to, message.text) }
-  outcome
 }
 
 // Keeps every game moving, until it's canceled.

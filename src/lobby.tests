@@ -233,8 +233,8 @@ test "a party is dropped if its game ends while its only person is being waited 
   }
 
   expect 10 <= turn_count <= 13 and lobby.unattended_count == 0
-  expect lobby.latest_recap("den", key, Clock.monotonic() + 2m - 1ms)?.player == "ann"
-  expect lobby.latest_recap("den", key, Clock.monotonic() + 2m) is none
+  expect lobby.endings.latest_recap("den", key, Clock.monotonic() + 2m - 1ms)?.player == "ann"
+  expect lobby.endings.latest_recap("den", key, Clock.monotonic() + 2m) is none
 }
 
 test "no key fits a computer ferret's seat" {
@@ -447,7 +447,7 @@ test "a game that everyone has left has no ending, with or without computer ferr
   }
 
   for id in ids { lobby.run(edit tx, id, :quit) }
-  expect lobby.parties.is_empty() and lobby.endings.is_empty()
+  expect lobby.parties.is_empty() and lobby.endings.kept.is_empty()
 }
 
 type Burst = Int where 1 <= it <= 25
