@@ -1,9 +1,9 @@
 import random
 import ./game { Game }
-import ./helpers { ann, at, bob, left, right }
+import ./helpers { ann, anns_sofa, any_sock, at, bob, game_with, left, right, sofa_squares }
 import ./score
-import ./socks { Place, Seat, Wish }
-import ./world { Deed, Ferret, World }
+import ./socks { Seat, Wish }
+import ./world { Deed, World }
 
 // A game, and the computer ferrets in it. Any other seat has a person who only waits.
 type Table { game: Game, computers: Map<Seat, Computer> }
@@ -50,10 +50,8 @@ const bandit = bob
 
 // Ann, Bandit and Cy begin on the named squares. Only Bandit is a computer ferret.
 fn table_with(kind: Kind, squares: [Str], socks: [(Sock, Str)], luck: Int = 0) -> Table {
-  ferrets = squares.map(name => Ferret { at: at(name) })
-  places = Map.of(socks, ((sock, name)) => (sock, Place.floor(at(name))))
   Table {
-    game: Game(World(ferrets, places), last_round: 10),
+    game: game_with(squares, socks, last_round: 10),
     computers: Map.of_pairs([(bandit, Computer(kind, luck))]),
   }
 }
@@ -61,7 +59,7 @@ fn table_with(kind: Kind, squares: [Str], socks: [(Sock, Str)], luck: Int = 0) -
 test "a computer ferret finds a pair wherever it lies, and brings it to one stash" {
   corners = each(("a2", "m9"), ("h3", "a9"), ("m2", "e1"))
   socks = [(left(:red), corners.0), (right(:red), corners.1)]
-  var table = table_with(each(Kind.all), ["d5", "h5", "c3"], socks)
+  var table = table_with(each(Kind.all), sofa_squares, socks)
   expect score.score(table.play_out(), bandit).pairs == 1
 }
 
@@ -132,9 +130,6 @@ test "over 300 games with a person who only waits, two average at least 3.5 pair
 
   expect pair_count >= 1050
 }
-
-const any_sock = Wish {}
-const anns_sofa = Stash { owner: ann, hideout: :sofa }
 
 // Bandit is about to begin his turn in round 3 at the sofa, carrying the right red. Ann has stashed
 // the left red there, while he was either in sight of it or behind the sofa. A blue pair is near.

@@ -1,19 +1,13 @@
 import ./game { Game }
-import ./helpers { ann, at, bob, cy, left, right }
-import ./socks { Place, Seat, Wish }
-import ./world { Action, Ferret, World }
+import ./helpers { ann, at, bob, cy, game_with, left, right, sofa_game }
+import ./socks { Seat, Wish }
+import ./world { Action }
 
 fn narrator(listener: Seat) -> Narrator { Narrator { listener, names: ["Ann", "Bob", "Cy"] } }
 
 // Ann has stashed a sock under the sofa while Bob watched. Cy and a sock are behind the sofa.
 fn after_stash() -> Game {
-  ferrets = ["d5", "h5", "c3"].map(name => Ferret { at: at(name) })
-  places = Map.of_pairs([
-    (left(:red), Place.floor(at("d5"))),
-    (right(:red), Place.floor(at("a5"))),
-    (left(:blue), Place.floor(at("d3"))),
-  ])
-  var game = Game(World(ferrets, places), last_round: 3)
+  var game = sofa_game([(right(:red), "a5"), (left(:blue), "d3")])
   _ = game.act(ann, :pick_up(Wish {}))
   _ = game.act(ann, :stash(Wish {}))
   game
@@ -103,9 +97,7 @@ test "a sock that stays in view was last seen when the ferret left, and not when
 
 // Ann is at the sofa, carrying a sock. Cy can see her, and Bob is behind the sofa. It's her turn.
 fn before_stash() -> Game {
-  ferrets = ["d5", "c3", "h5"].map(name => Ferret { at: at(name) })
-  places = Map.of_pairs([(left(:red), Place.floor(at("d5")))])
-  var game = Game(World(ferrets, places), last_round: 9)
+  var game = game_with(["d5", "c3", "h5"], [(left(:red), "d5")], last_round: 9)
   _ = game.act(ann, :pick_up(Wish {}))
   game
 }

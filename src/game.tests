@@ -1,15 +1,6 @@
-import ./helpers { ann, at, bob, cy, left }
+import ./helpers { ann, any_sock, at, bob, cy, in_anns_sofa, left, sofa_game }
 import ./house
-import ./socks { Place, Stash, Wish }
-
-const any_sock = Wish {}
-const in_anns_sofa = Place.stashed(Stash { owner: ann, hideout: :sofa })
-
-// Ann is at the sofa, on top of a sock. Bob can see her, and Cy is behind the sofa.
-fn sofa_game() -> Game {
-  ferrets = ["d5", "h5", "c3"].map(name => Ferret { at: at(name) })
-  Game(World(ferrets, Map.of_pairs([(left(:red), Place.floor(at("d5")))])), last_round: 3)
-}
+import ./socks { Place }
 
 // Plays a whole turn.
 fn Game.play(edit self, seat: Seat, actions: [Action]) {

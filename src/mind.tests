@@ -1,7 +1,4 @@
-import ./helpers { ann, at, bob, cy, left, right }
-
-const anns_sofa = Stash { owner: ann, hideout: :sofa }
-const in_anns_sofa = Place.stashed(anns_sofa)
+import ./helpers { ann, anns_sofa, at, bob, cy, in_anns_sofa, left, right }
 
 // The mind of a ferret that saw Ann stash a sock in round 2, and saw Cy watching.
 fn after_watching_ann() -> Mind {

@@ -1,7 +1,5 @@
-import ./helpers { ann, at, bob, cy, left, right }
+import ./helpers { ann, anns_sofa, at, bob, cy, left, right }
 import ./world { Deed }
-
-const anns_sofa = Stash { owner: ann, hideout: :sofa }
 
 fn told_to(listener: Seat, observation: Observation) -> Text {
   Narrator { listener, names: ["Ann", "Bob", "Cy", "Di"] }.narrate(observation)

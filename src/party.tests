@@ -1,18 +1,15 @@
 import tasks
-import ./helpers { ann, at, bob, cy, left, right }
+import ./helpers { ann, at, bob, cy, game_with, left, right, sofa_game, sofa_squares }
 import ./house { Cell }
 import ./senses { Observation }
-import ./socks { Color, Place, Stash }
+import ./socks { Color, Stash }
 import ./world { Deed, Ferret, World }
 
 // A short game. Ann is at the sofa with the red socks at her feet and beside her. Bob can
 // see her, and Cy is behind the sofa. A player's client has the number of that player's seat.
 pub fn sofa_party(last_round: Int = 2) -> Party {
-  var party = Party("den")
-  for seat, name in ["ann", "bob", "cy"] { party.join(ClientId(seat), Name(name)) }
-  ferrets = ["d5", "h5", "c3"].map(name => Ferret { at: at(name) })
-  places = Map.of_pairs([(left(:red), Place.floor(at("d5"))), (right(:red), Place.floor(at("c5")))])
-  party.begin(Game(World(ferrets, places), last_round))
+  var party = waiting_party(3)
+  party.begin(sofa_game([(right(:red), "c5")], last_round))
   _ = party.take_messages()
   party
 }
@@ -607,7 +604,7 @@ fn steps_after_tuck(verb: Str, luck: Int) -> List<Step> {
   var rng = random.new(luck)
   var places = copy World.scatter(3, edit rng).places
   places[left(:red)] = :floor(at("d5"))
-  ferrets = ["d5", "h5", "c3"].map(name => Ferret { at: at(name) })
+  ferrets = sofa_squares.map(name => Ferret { at: at(name) })
   kinds = [Kind.sly, Kind.all[luck % 2]]
   var party = solo_party(kinds, Game(World(ferrets, places), last_round: 13), luck)
   var steps = party.play_round(["take left red", "{verb} left red"])
@@ -681,9 +678,7 @@ test "computer ferrets remember nothing of the last game, and have a random plac
 }
 
 test "a party's computer ferrets have new luck in each game" {
-  ferrets = ["h5", "d5", "m9"].map(name => Ferret { at: at(name) })
-  places = Map.of([left(:red), right(:red)], sock => (sock, Place.floor(at("d5"))))
-  dealt = Game(World(ferrets, places), last_round: 1)
+  dealt = game_with(["h5", "d5", "m9"], [(left(:red), "d5"), (right(:red), "d5")], last_round: 1)
   var party = solo_party([:sly, :gentle], dealt, luck: 0), rng = random.new(1), pretense_count = 0
   for _ in 0..100 {
     actions = party.play_round([]).filter(step => step.seat == 1).map(step => step.action)

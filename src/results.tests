@@ -1,8 +1,7 @@
-import ./helpers { ann, bob, cy, left, right }
+import ./helpers { bob, cy, in_anns_sofa, left, right }
 import ./socks { Place }
 
 test "a tie is shared, and a pair in the mouth is shown but doesn't score" {
-  in_anns_sofa = Place.stashed(Stash { owner: ann, hideout: :sofa })
   in_cys_bed = Place.stashed(Stash { owner: cy, hideout: :bed })
   places = Map.of_pairs([
     (left(:red), in_anns_sofa),

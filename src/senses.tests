@@ -1,6 +1,5 @@
-import ./helpers { ann, at, bob, cy, left, right }
+import ./helpers { ann, anns_sofa, at, bob, cy, left, right }
 
-const anns_sofa = Stash { owner: ann, hideout: :sofa }
 const stashing = Deed.stashed(left(:red), anns_sofa)
 
 fn standing(name: Str) -> Ferret { Ferret { at: at(name) } }

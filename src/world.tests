@@ -1,6 +1,4 @@
-import ./helpers { ann, at, bob, left, right }
-
-const anns_sofa = Stash { owner: ann, hideout: :sofa }
+import ./helpers { ann, anns_sofa, at, bob, left, right }
 
 // Ann and Bob are both at the sofa.
 fn at_sofa(places: [(Sock, Place)]) -> World {
