@@ -1,4 +1,4 @@
-// Short ways to set up a position in a test.
+// Short ways for a test to set up a position, and to pick things out of the news.
 import ./game { Game }
 import ./house { Cell }
 import ./socks { Color, Place, Sock, Stash, Wish }
@@ -31,4 +31,18 @@ pub const sofa_squares = ["d5", "h5", "c3"]
 // The ferrets are on `sofa_squares`, and the left red sock is at Ann's feet.
 pub fn sofa_game(other_socks: [(Sock, Str)] = [], last_round: Int = 3) -> Game {
   game_with(sofa_squares, [(left(:red), "d5")] + other_socks, last_round)
+}
+
+// Returns the text from just after the first `start`, up to the next `end`.
+pub fn between(text: Str, start: Str, end: Str) -> Text {
+  rest = text.cut_text(start).1 else panic("no \"{start}\" in: {text}")
+  rest.cut_text(end).0
+}
+
+// Returns the key that a player was given as a game of that party began.
+pub fn key_in(news: Str, party: Str = "den") -> Text { between(news, "rejoin {party} ", "\n") }
+
+// Returns the lines from "The humans are home!" to the one on who won.
+pub fn ending_in(news: Str) -> Text {
+  "The humans are home!{between(news, "The humans are home!", "Here now: ")}"
 }

@@ -1,8 +1,17 @@
-import unicode
 import ./command
-import ./helpers { ann, bob, cy }
+import ./helpers { ann, bob, cy, ending_in, key_in }
 import ./narration { capitalized }
 import ./outbox { max_news_size, max_queued_remarks }
+import ./wrapping { slow_pieces }
+
+pub fn empty_lobby() -> Lobby { Lobby {} }
+
+// Has three people join a party, and returns their connections.
+fn Lobby.gather(edit self, edit tx: Tx, name: Name) -> List<ClientId> {
+  ids = List.filled_by(3, _ => @connect())
+  for i, id in ids { @run(edit tx, id, :join(name, Name("ferret{i}"))) }
+  ids
+}
 
 test "a client that doesn't read is cut off, and its outbox stops growing" {
   var lobby = Lobby {}, tx = Tx.for_test()
@@ -20,8 +29,7 @@ fn Lobby.check_clocks(edit self, edit tx: Tx, name: Name, now: MonotonicTime) {
 
 test "nothing is left once everyone has gone and any wait is over, even if a cleanup runs twice" {
   var lobby = Lobby {}, tx = Tx.for_test()
-  ids = List.filled_by(3, _ => lobby.connect())
-  for i, id in ids { lobby.run(edit tx, id, :join("den", Name("ferret{i}"))) }
+  ids = lobby.gather(edit tx, "den")
   has_started = each(false, true)
   if has_started { lobby.run(edit tx, ids[0], :start) }
   for id in ids + ids { lobby.disconnect(edit tx, id) }
@@ -31,20 +39,12 @@ test "nothing is left once everyone has gone and any wait is over, even if a cle
 
 test "a connection that lost its seat can't move that ferret, or make it drop out" {
   var lobby = Lobby {}, tx = Tx.for_test()
-  ids = List.filled_by(3, _ => lobby.connect())
-  for i, id in ids { lobby.run(edit tx, id, :join("den", Name("ferret{i}"))) }
-  lobby.run(edit tx, ids[0], :start)
-  openings = ids.map(id => lobby.take_outbox(id).news)
-  first = openings.find_where(text => text.contains("your turn")) else panic("someone goes first")
-  key = (openings[first].cut_text("rejoin den ").1 else panic("no key")).cut('\n').0
-
+  (first, key) = lobby.start_game(edit tx)[0]
   newcomer = lobby.connect()
   lobby.run(edit tx, newcomer, :rejoin("den", key))
-  expect lobby.run(edit tx, ids[first], each(Command.play(:wait), :show(:look))) fails Refused {
-    ..,
-  }
+  expect lobby.run(edit tx, first, each(Command.play(:wait), :show(:look))) fails Refused { .. }
 
-  lobby.disconnect(edit tx, ids[first])
+  lobby.disconnect(edit tx, first)
   expect lobby.take_outbox(newcomer).news.ends_with("your turn, with 3 actions left.\n")
   expect lobby.run(edit tx, newcomer, :play(:wait)) succeeds
 }
@@ -57,15 +57,9 @@ test "a turn that was found overdue is let be if its party has since left" with 
 // Starts a game, and returns each player's connection and key, in the order of play. Their outboxes
 // are left empty.
 fn Lobby.start_game(edit self, edit tx: Tx, name: Name = "den") -> List<(ClientId, Text)> {
-  ids = List.filled_by(3, _ => @connect())
-  for i, id in ids { @run(edit tx, id, :join(name, Name("ferret{i}"))) }
+  ids = @gather(edit tx, name)
   @run(edit tx, ids[0], :start)
-  var seats = List<(ClientId, Text)>()
-  for id in ids {
-    opening = @take_outbox(id).news
-    seats.push((id, copy (opening.cut_text("rejoin {name} ").1 else panic("no key")).cut('\n').0))
-  }
-
+  seats = ids.map(id => (id, key_in(@take_outbox(id).news, name)))
   seats.sorted_by(((_, key)) => @parties.at(name).seat_for_key(key) else panic("a key fits"))
 }
 
@@ -220,7 +214,7 @@ test "a game with only computer ferrets present is among the 1,000 that are kept
 test "a party is dropped if its game ends while its only person is being waited for" {
   var lobby = Lobby {}, tx = Tx.for_test()
   var id = lobby.start_alone(edit tx, "den")
-  key = copy (lobby.take_outbox(id).news.cut_text("rejoin den ").1 else panic("no key")).cut('\n').0
+  key = key_in(lobby.take_outbox(id).news)
   var turn_count = 0
   while lobby.parties.has("den") {
     id = lobby.connect()
@@ -353,17 +347,20 @@ fn Evening.attempt(edit self, id: ClientId, typed: Command) -> Bool {
 
 fn Evening.read_news(edit self) {
   for id, (party, name) in @guests {
-    rest = copy (@lobby.take_outbox(id).news.cut_text("rejoin {party} ").1 else continue)
-    @holders.get_or_insert(rest.cut('\n').0, Holder { party, name, is_playing: true }).is_playing =
-      true
+    news = @lobby.take_outbox(id).news
+    if news.contains("rejoin {party} ") {
+      key = key_in(news, party)
+      @holders.get_or_insert(key, Holder { party, name, is_playing: true }).is_playing = true
+    }
   }
 
   for party, host in @hosts {
-    rest = copy (@lobby.take_outbox(host).news.cut_text("The humans are home!").1 else continue)
+    news = @lobby.take_outbox(host).news
+    if not news.contains("The humans are home!") { continue }
     for _, edit holder in @holders {
       if holder.party != party or not holder.is_playing { continue }
       holder.is_playing = false
-      holder.ending = ("The humans are home!{rest.cut_text("Here now").0}", Clock.monotonic())
+      holder.ending = (ending_in(news), Clock.monotonic())
     }
   }
 }
@@ -500,41 +497,4 @@ test "whatever they do, the others hear just 20 of a player's remarks in any min
       }
     }
   }
-}
-
-// Finds a remark's pieces by trying every size for each, from the longest down.
-fn slow_pieces(remark: Str) -> List<Text> {
-  var pieces = List<Text>(), rest = remark.char_list()
-  while not rest.is_empty() {
-    fitting = List
-      .filled_by(rest.size, i => i + 1)
-      .filter(count => rest[..count].sum(c => c.utf8_size()) <= 60)
-    word_ends =
-      fitting.filter(count => rest[count - 1] != ' ' and (count == rest.size or rest[count] == ' '))
-    count = word_ends.last() else fitting.last() else panic("a character fits")
-    pieces.push(rest[..count].map(c => "{c}").join(""))
-    rest.remove_range(0, count)
-    while rest.first() == ' ' { rest.remove(0) }
-  }
-
-  pieces
-}
-
-type RunSize = Int where 1 <= it <= 70
-
-test "whatever is said, it comes in the longest pieces that fit a row under the speaker's name" (
-  runs: List<(u8, RunSize)>,
-) {
-  letters = ["x", " ", " ", "é", "\u{a0}", "袜", "\u{3000}", "🧦"]
-  typed = runs.map(((kind, size)) => letters[Int(kind) % letters.size].repeat(size)).join("")
-  remark = "a{typed}".first_bytes(252).trim()
-  var lobby = Lobby {}, tx = Tx.for_test()
-  (speaker, listener) = (lobby.connect(), lobby.connect())
-  lobby.run(edit tx, speaker, :join("den", "wolfeschlege"))
-  lobby.run(edit tx, listener, :join("den", "ann"))
-  _ = lobby.take_outbox(listener)
-  lobby.run(edit tx, speaker, :say(Remark(remark)))
-  rows = lobby.take_outbox(listener).into_text().lines()
-  expect rows.all(row => unicode.display_width(row) < 80)
-  expect rows.map(row => "{row}") == slow_pieces(remark).map(piece => "Wolfeschlege says: {piece}")
 }
