@@ -4,6 +4,8 @@ import ./narration { capitalized }
 import ./outbox { max_news_size, max_queued_remarks }
 import ./wrapping { slow_pieces }
 
+// --- Helpers that several subjects share ---
+
 pub fn empty_lobby() -> Lobby { Lobby {} }
 
 // Has three people join a party, and returns their connections.
@@ -11,47 +13,6 @@ fn Lobby.gather(edit self, edit tx: Tx, name: Name) -> List<ClientId> {
   ids = List.filled_by(3, _ => @connect())
   for i, id in ids { @run(edit tx, id, :join(name, Name("ferret{i}"))) }
   ids
-}
-
-test "a client that doesn't read is cut off, and its outbox stops growing" {
-  var lobby = Lobby {}, tx = Tx.for_test()
-  id = lobby.connect()
-  for _ in 0..2000 { lobby.tell(edit tx, id, "x".repeat(99)) }
-  outbox = lobby.take_outbox(id)
-  expect outbox.is_last
-  expect outbox.news.ends_with("x\nYou fell too far behind.\n")
-  expect outbox.news.size < max_news_size + 100
-}
-
-fn Lobby.check_clocks(edit self, edit tx: Tx, name: Name, now: MonotonicTime) {
-  @change_party(edit tx, name, party => party.enforce_time_limits(now))
-}
-
-test "nothing is left once everyone has gone and any wait is over, even if a cleanup runs twice" {
-  var lobby = Lobby {}, tx = Tx.for_test()
-  ids = lobby.gather(edit tx, "den")
-  has_started = each(false, true)
-  if has_started { lobby.run(edit tx, ids[0], :start) }
-  for id in ids + ids { lobby.disconnect(edit tx, id) }
-  if has_started { lobby.check_clocks(edit tx, "den", Clock.monotonic() + 2m) }
-  expect lobby.clients.is_empty() and lobby.parties.is_empty() and lobby.unattended_count == 0
-}
-
-test "a connection that lost its seat can't move that ferret, or make it drop out" {
-  var lobby = Lobby {}, tx = Tx.for_test()
-  (first, key) = lobby.start_game(edit tx)[0]
-  newcomer = lobby.connect()
-  lobby.run(edit tx, newcomer, :rejoin("den", key))
-  expect lobby.run(edit tx, first, each(Command.play(:wait), :show(:look))) fails Refused { .. }
-
-  lobby.disconnect(edit tx, first)
-  expect lobby.take_outbox(newcomer).news.ends_with("your turn, with 3 actions left.\n")
-  expect lobby.run(edit tx, newcomer, :play(:wait)) succeeds
-}
-
-test "a turn that was found overdue is let be if its party has since left" with Shared = new() {
-  enforce_on_party("den", Clock.monotonic())
-  expect shared_state.read(Shared, state => state.parties.is_empty())
 }
 
 // Starts a game, and returns each player's connection and key, in the order of play. Their outboxes
@@ -63,16 +24,25 @@ fn Lobby.start_game(edit self, edit tx: Tx, name: Name = "den") -> List<(ClientI
   seats.sorted_by(((_, key)) => @parties.at(name).seat_for_key(key) else panic("a key fits"))
 }
 
-test "a player who keeps rejoining can't get the others disconnected" {
-  var lobby = Lobby {}, tx = Tx.for_test()
-  seats = lobby.start_game(edit tx)
-  for _ in 0..1000 {
-    id = lobby.connect()
-    lobby.run(edit tx, id, :rejoin("den", seats[2].1))
-    lobby.disconnect(edit tx, id)
+// Starts a game of one person and two computer ferrets.
+fn Lobby.start_alone(edit self, edit tx: Tx, name: Name) -> ClientId {
+  id = @connect()
+  for typed in [Command.join(name, "ann"), :invite(:sly), :invite(:gentle), :start] {
+    @run(edit tx, id, typed)
   }
 
-  expect not lobby.take_outbox(seats[0].0).is_last
+  id
+}
+
+// Starts a game whose players are all cut off, and returns the first one's key.
+fn Lobby.abandon_game(edit self, edit tx: Tx, name: Name) -> Text {
+  seats = @start_game(edit tx, name)
+  for (id, _) in seats { @disconnect(edit tx, id) }
+  seats[0].1
+}
+
+fn Lobby.check_clocks(edit self, edit tx: Tx, name: Name, now: MonotonicTime) {
+  @change_party(edit tx, name, party => party.enforce_time_limits(now))
 }
 
 // Has a random one of the `crowd` send a line, or hang up and connect again.
@@ -87,6 +57,30 @@ fn stir(edit crowd: List<ClientId>, lines: [Text], edit rng: random.Rng) {
     typed = command.parse(lines[rng.below(lines.size)]) else panic("no line is blank")
     shared_state.change(Shared, (state, tx) => state.run(edit tx, id, typed)) catch _ {}
   }
+}
+
+// --- Outboxes and floods ---
+
+test "a client that doesn't read is cut off, and its outbox stops growing" {
+  var lobby = Lobby {}, tx = Tx.for_test()
+  id = lobby.connect()
+  for _ in 0..2000 { lobby.tell(edit tx, id, "x".repeat(99)) }
+  outbox = lobby.take_outbox(id)
+  expect outbox.is_last
+  expect outbox.news.ends_with("x\nYou fell too far behind.\n")
+  expect outbox.news.size < max_news_size + 100
+}
+
+test "a player who keeps rejoining can't get the others disconnected" {
+  var lobby = Lobby {}, tx = Tx.for_test()
+  seats = lobby.start_game(edit tx)
+  for _ in 0..1000 {
+    id = lobby.connect()
+    lobby.run(edit tx, id, :rejoin("den", seats[2].1))
+    lobby.disconnect(edit tx, id)
+  }
+
+  expect not lobby.take_outbox(seats[0].0).is_last
 }
 
 test "whatever the others do for a minute, it fills little of a player's outbox"
@@ -135,11 +129,21 @@ test "a connection that has been sent its last line can do nothing more" {
   expect lobby.clients.keys().all(client => lobby.clients.at(client) == before.clients.at(client))
 }
 
-// Starts a game whose players are all cut off, and returns the first one's key.
-fn Lobby.abandon_game(edit self, edit tx: Tx, name: Name) -> Text {
-  seats = @start_game(edit tx, name)
-  for (id, _) in seats { @disconnect(edit tx, id) }
-  seats[0].1
+// --- Which parties are kept ---
+
+test "nothing is left once everyone has gone and any wait is over, even if a cleanup runs twice" {
+  var lobby = Lobby {}, tx = Tx.for_test()
+  ids = lobby.gather(edit tx, "den")
+  has_started = each(false, true)
+  if has_started { lobby.run(edit tx, ids[0], :start) }
+  for id in ids + ids { lobby.disconnect(edit tx, id) }
+  if has_started { lobby.check_clocks(edit tx, "den", Clock.monotonic() + 2m) }
+  expect lobby.clients.is_empty() and lobby.parties.is_empty() and lobby.unattended_count == 0
+}
+
+test "a turn that was found overdue is let be if its party has since left" with Shared = new() {
+  enforce_on_party("den", Clock.monotonic())
+  expect shared_state.read(Shared, state => state.parties.is_empty())
 }
 
 test "one game too many with nobody connected is dropped, until another makes room" {
@@ -191,16 +195,6 @@ test "the games with nobody connected are counted right, whatever happens" with 
   expect counts_seen.size >= 3
 }
 
-// Starts a game of one person and two computer ferrets.
-fn Lobby.start_alone(edit self, edit tx: Tx, name: Name) -> ClientId {
-  id = @connect()
-  for typed in [Command.join(name, "ann"), :invite(:sly), :invite(:gentle), :start] {
-    @run(edit tx, id, typed)
-  }
-
-  id
-}
-
 test "a game with only computer ferrets present is among the 1,000 that are kept" {
   var lobby = Lobby {}, tx = Tx.for_test()
   lobby.unattended_count = 999
@@ -231,100 +225,36 @@ test "a party is dropped if its game ends while its only person is being waited 
   expect lobby.endings.latest_recap("den", key, Clock.monotonic() + 2m) is none
 }
 
+// --- Keys and endings ---
+
+test "a connection that lost its seat can't move that ferret, or make it drop out" {
+  var lobby = Lobby {}, tx = Tx.for_test()
+  (first, key) = lobby.start_game(edit tx)[0]
+  newcomer = lobby.connect()
+  lobby.run(edit tx, newcomer, :rejoin("den", key))
+  expect lobby.run(edit tx, first, each(Command.play(:wait), :show(:look))) fails Refused { .. }
+
+  lobby.disconnect(edit tx, first)
+  expect lobby.take_outbox(newcomer).news.ends_with("your turn, with 3 actions left.\n")
+  expect lobby.run(edit tx, newcomer, :play(:wait)) succeeds
+}
+
 test "no key fits a computer ferret's seat" {
   var lobby = Lobby {}, tx = Tx.for_test()
   _ = lobby.start_alone(edit tx, "den")
   expect lobby.parties.at("den").seat_for_key(each("", "none", "bandit", "0".repeat(32))) is none
 }
 
-// Has a client send a line, and returns what the first three clients are then sent.
-fn Lobby.type_line(edit self, client: Int, line: Str) -> List<Text> {
-  var tx = Tx.for_test()
-  @run(edit tx, ClientId(client), command.parse(line) else panic("it isn't blank"))
-  List.filled_by(3, each_client => @take_outbox(ClientId(each_client)).into_text())
-}
-
-fn Lobby.reports(edit self) -> List<Text> {
-  [ann, bob, cy].map(
-    client => ["look", "socks", "stashes"].map(line => @type_line(client, line)[client]).join("")
-  )
-}
-
-test "a lurker behind furniture is heard, and talking changes nobody's reports" {
-  var lobby = Lobby {}
-  lobby.parties.put("den", party.sofa_party())
-  for client in [ann, bob, cy] { lobby.clients.put(ClientId(client), Client { party: "den" }) }
-  for (client, line) in [(ann, "wait"), (bob, "go i7"), (bob, "lurk"), (cy, "wait")] {
-    _ = lobby.type_line(client, line)
-  }
-
-  before = lobby.reports()
-  expect before[bob].contains("You're lurking at i7, carrying nothing.\nYou see nobody.\n")
-  expect before[ann].contains("your turn, with 3 actions left.\n")
-  expect lobby.type_line(bob, "say I saw that")
-    == ["Bob says: I saw that\n", "You say: I saw that\n", "Bob says: I saw that\n"]
-  expect lobby.type_line(ann, "say wait")
-    == ["You say: wait\n", "Ann says: wait\n", "Ann says: wait\n"]
-  expect lobby.reports() == before
-}
-
-test "computer ferrets don't talk, and take no notice of what's said" {
-  var quiet = Lobby {}, tx = Tx.for_test(), rng = random.new(each(0..10))
-  id = quiet.connect()
-  for typed in [Command.join("den", "ann"), :invite(:sly), :invite(each(:sly, :gentle))] {
-    quiet.run(edit tx, id, typed)
-  }
-
-  quiet.change_party(edit tx, "den", den => den.start(edit rng))
-  _ = quiet.take_outbox(id)
-  var chatty = copy quiet, news = "", turn_count = 0
-  while not news.contains("The humans are home!") {
-    if turn_count < 3 {
-      chatty.run(edit tx, id, :say("the red pair is in the piano"))
-      expect chatty.take_outbox(id).news == "You say: the red pair is in the piano\n"
-    }
-
-    quiet.run(edit tx, id, :play(:wait))
-    chatty.run(edit tx, id, :play(:wait))
-    news = quiet.take_outbox(id).news
-    expect chatty.take_outbox(id).news == news
-    expect party.game_of(chatty.parties.at("den")) == party.game_of(quiet.parties.at("den"))
-    turn_count += 1
-  }
-}
-
-test "talk keeps its place among the news, and uses up none of the room for it" {
+test "a game that everyone has left has no ending, with or without computer ferrets" {
   var lobby = Lobby {}, tx = Tx.for_test()
-  seats = lobby.start_game(edit tx)
-  (speaker, listener) = (seats[0].0, seats[1].0)
-  news = "x".repeat(max_news_size / 2 - 2)
-  var talk = List<Text>()
-  for round in 0..2 {
-    for i in 0..if round == 0 { 1 } else { 1000 } {
-      _ = tasks.sleep(4s)
-      lobby.run(edit tx, speaker, :say(Remark(i.zero_pad(250))))
-      expect lobby.take_outbox(speaker).news == "You say: {i.zero_pad(250)}\n"
-      talk.push(i.zero_pad(250))
-    }
-
-    lobby.tell(edit tx, listener, news)
+  ids = if each(false, true) {
+    [lobby.start_alone(edit tx, "den")]
+  } else {
+    lobby.start_game(edit tx).map(((id, _)) => id)
   }
 
-  outbox = lobby.take_outbox(listener)
-  expect not outbox.is_last
-  name = outbox.into_text().cut(' ').0
-  heard = talk[..max_queued_remarks].map(
-    remark => slow_pieces(remark).map(piece => "{name} says: {piece}\n").join("")
-  )
-  expect outbox.into_text() == "{heard[0]}{news}\n{heard[1..].join("")}{news}\n"
-}
-
-test "no talk follows a connection's last line" {
-  var lobby = Lobby {}, tx = Tx.for_test()
-  seats = lobby.start_game(edit tx)
-  lobby.tell(edit tx, seats[1].0, "x".repeat(max_news_size))
-  lobby.run(edit tx, seats[0].0, :say("hello"))
-  expect lobby.take_outbox(seats[1].0).into_text() == "You fell too far behind.\n"
+  for id in ids { lobby.run(edit tx, id, :quit) }
+  expect lobby.parties.is_empty() and lobby.endings.kept.is_empty()
 }
 
 // Whose key it is, and the last ending of a game of theirs, as the host of their party heard it.
@@ -435,16 +365,96 @@ test "however players come and go, a key gets the last ending of its own games, 
   expect kinds.size == 7  // Every mix, but that a player in a game has no seat and yet an ending.
 }
 
-test "a game that everyone has left has no ending, with or without computer ferrets" {
-  var lobby = Lobby {}, tx = Tx.for_test()
-  ids = if each(false, true) {
-    [lobby.start_alone(edit tx, "den")]
-  } else {
-    lobby.start_game(edit tx).map(((id, _)) => id)
+// --- Talk ---
+
+// Has a client send a line, and returns what the first three clients are then sent.
+fn Lobby.type_line(edit self, client: Int, line: Str) -> List<Text> {
+  var tx = Tx.for_test()
+  @run(edit tx, ClientId(client), command.parse(line) else panic("it isn't blank"))
+  List.filled_by(3, each_client => @take_outbox(ClientId(each_client)).into_text())
+}
+
+fn Lobby.reports(edit self) -> List<Text> {
+  [ann, bob, cy].map(
+    client => ["look", "socks", "stashes"].map(line => @type_line(client, line)[client]).join("")
+  )
+}
+
+test "a lurker behind furniture is heard, and talking changes nobody's reports" {
+  var lobby = Lobby {}
+  lobby.parties.put("den", party.sofa_party())
+  for client in [ann, bob, cy] { lobby.clients.put(ClientId(client), Client { party: "den" }) }
+  for (client, line) in [(ann, "wait"), (bob, "go i7"), (bob, "lurk"), (cy, "wait")] {
+    _ = lobby.type_line(client, line)
   }
 
-  for id in ids { lobby.run(edit tx, id, :quit) }
-  expect lobby.parties.is_empty() and lobby.endings.kept.is_empty()
+  before = lobby.reports()
+  expect before[bob].contains("You're lurking at i7, carrying nothing.\nYou see nobody.\n")
+  expect before[ann].contains("your turn, with 3 actions left.\n")
+  expect lobby.type_line(bob, "say I saw that")
+    == ["Bob says: I saw that\n", "You say: I saw that\n", "Bob says: I saw that\n"]
+  expect lobby.type_line(ann, "say wait")
+    == ["You say: wait\n", "Ann says: wait\n", "Ann says: wait\n"]
+  expect lobby.reports() == before
+}
+
+test "computer ferrets don't talk, and take no notice of what's said" {
+  var quiet = Lobby {}, tx = Tx.for_test(), rng = random.new(each(0..10))
+  id = quiet.connect()
+  for typed in [Command.join("den", "ann"), :invite(:sly), :invite(each(:sly, :gentle))] {
+    quiet.run(edit tx, id, typed)
+  }
+
+  quiet.change_party(edit tx, "den", den => den.start(edit rng))
+  _ = quiet.take_outbox(id)
+  var chatty = copy quiet, news = "", turn_count = 0
+  while not news.contains("The humans are home!") {
+    if turn_count < 3 {
+      chatty.run(edit tx, id, :say("the red pair is in the piano"))
+      expect chatty.take_outbox(id).news == "You say: the red pair is in the piano\n"
+    }
+
+    quiet.run(edit tx, id, :play(:wait))
+    chatty.run(edit tx, id, :play(:wait))
+    news = quiet.take_outbox(id).news
+    expect chatty.take_outbox(id).news == news
+    expect party.game_of(chatty.parties.at("den")) == party.game_of(quiet.parties.at("den"))
+    turn_count += 1
+  }
+}
+
+test "talk keeps its place among the news, and uses up none of the room for it" {
+  var lobby = Lobby {}, tx = Tx.for_test()
+  seats = lobby.start_game(edit tx)
+  (speaker, listener) = (seats[0].0, seats[1].0)
+  news = "x".repeat(max_news_size / 2 - 2)
+  var talk = List<Text>()
+  for round in 0..2 {
+    for i in 0..if round == 0 { 1 } else { 1000 } {
+      _ = tasks.sleep(4s)
+      lobby.run(edit tx, speaker, :say(Remark(i.zero_pad(250))))
+      expect lobby.take_outbox(speaker).news == "You say: {i.zero_pad(250)}\n"
+      talk.push(i.zero_pad(250))
+    }
+
+    lobby.tell(edit tx, listener, news)
+  }
+
+  outbox = lobby.take_outbox(listener)
+  expect not outbox.is_last
+  name = outbox.into_text().cut(' ').0
+  heard = talk[..max_queued_remarks].map(
+    remark => slow_pieces(remark).map(piece => "{name} says: {piece}\n").join("")
+  )
+  expect outbox.into_text() == "{heard[0]}{news}\n{heard[1..].join("")}{news}\n"
+}
+
+test "no talk follows a connection's last line" {
+  var lobby = Lobby {}, tx = Tx.for_test()
+  seats = lobby.start_game(edit tx)
+  lobby.tell(edit tx, seats[1].0, "x".repeat(max_news_size))
+  lobby.run(edit tx, seats[0].0, :say("hello"))
+  expect lobby.take_outbox(seats[1].0).into_text() == "You fell too far behind.\n"
 }
 
 type Burst = Int where 1 <= it <= 25
