@@ -2,6 +2,7 @@
 // race can be repeated. A player's connection has that player's name.
 import tasks
 import server/scenarios { checkpoint, close, send_sigterm, wait, write_bytes }
+import ./helpers { between, ending_in, key_in }
 import ./narration { capitalized }
 
 fn with_server(scenario: fn()) {
@@ -140,24 +141,24 @@ test "a shutdown doesn't wait for an idle player" with scenarios {
 
 const players = ["ann", "bob", "cy"]
 
-// Starts a game, and returns the players in the order of play, each with the line that rejoins.
-fn start_game_with_keys() -> List<(Text, Text)> {
+// A game that has just begun. Its players, and the lines that rejoin them, are in the order of
+// play.
+data Match { names: List<Text>, rejoins: List<Text>, began: MonotonicTime }
+
+fn start_game() -> Match {
   for name in players { _ = join(name) }
   openings =
     Map.of(players, name => ("{name}", send(name, if name == "ann" { "start\n" } else { "" })))
-  order = between(openings.get("ann") else "", "The order of play is ", '.')
-  order.split(',').map(shown => {
-    name = shown.trim().lower_ascii()
-    opening = openings.get(name) else panic("{name} isn't a player")
-    (name, "{between(opening, "connect again and type: ", '\n')}\n")
-  })
+  order = between(openings["ann"], "The order of play is ", ".")
+  names = order.split(',').map(shown => shown.trim().lower_ascii())
+  Match { names, rejoins: names.map(name => rejoin_in(openings[name])), began: Clock.monotonic() }
 }
 
-fn start_game() -> List<Text> { start_game_with_keys().map(((name, _)) => name) }
+// Returns the line that a player was told to type after being cut off.
+fn rejoin_in(news: Str) -> Text { "{between(news, "connect again and type: ", "\n")}\n" }
 
-fn between(text: Str, start: Str, end: Char) -> Text {
-  rest = text.cut_text(start).1 else panic("no {start} in {text}")
-  rest.cut_text("{end}").0
+fn Match.rejoin_of(self, name: Str) -> Text {
+  @rejoins[@names.find_where(each => each == name) else panic("{name} isn't playing")]
 }
 
 const too_few = "A game takes at least 3 ferrets. Type invite to add a computer ferret.\n"
@@ -183,7 +184,7 @@ test "when everyone acts at once, just one game starts" with scenarios {
 
 test "only the player whose turn it is can move, and anyone can look" with scenarios {
   with_server(() => {
-    order = start_game()
+    order = start_game().names
     expect send(order[1], "lurk\n") == "It isn't your turn.\n"
     expect send(order[1], "look\n").contains("@ you")
     expect send(order[1], "stashes\n") == "You know of no stashes.\n"
@@ -194,7 +195,7 @@ test "only the player whose turn it is can move, and anyone can look" with scena
 
 test "a game that everyone has left frees its party's name when the waits end" with scenarios {
   with_server(() => {
-    game = start_match()
+    game = start_game()
     game.wait_until(10s)
     for name in game.names { close(name) }
     expect receive("di").starts_with("Welcome")
@@ -208,7 +209,7 @@ test "a game that everyone has left frees its party's name when the waits end" w
 
 test "a turn ends after two minutes, however much the player types" with scenarios {
   with_server(() => {
-    order = start_game()
+    order = start_game().names
     wait(100s)
     expect send(order[0], "look\ngo a3\n").contains("your turn")
     expect not receive(order[1]).contains("ran out of time")
@@ -222,18 +223,18 @@ test "a turn ends after two minutes, however much the player types" with scenari
 
 test "a rejoin doesn't restart the turn's two minutes" with scenarios {
   with_server(() => {
-    seats = start_game_with_keys()
+    game = start_game()
     wait(100s)
-    expect send("new", seats[each(0, 2)].1).contains("@ you")
-    expect not receive(seats[1].0).contains("ran out of time")
+    expect send("new", game.rejoins[each(0, 2)]).contains("@ you")
+    expect not receive(game.names[1]).contains("ran out of time")
     wait(20s)
-    expect receive(seats[1].0).ends_with("Round 1: your turn, with 3 actions left.\n")
+    expect receive(game.names[1]).ends_with("Round 1: your turn, with 3 actions left.\n")
   })
 }
 
 test "a player has two whole minutes, however long the last one took" with scenarios {
   with_server(() => {
-    order = start_game()
+    order = start_game().names
     wait(100s)
     _ = send(order[0], each("wait\n", "lurk\n", "quit\n"))
     wait(116s)
@@ -259,24 +260,25 @@ test "a game ends even if nobody moves, and then the clock stops" with scenarios
 
 test "a player who is cut off can come back to the same ferret" with scenarios {
   with_server(() => {
-    seats = start_game_with_keys()
-    (second, rejoin) = seats[1]
+    game = start_game()
+    (second, rejoin) = (game.names[1], game.rejoins[1])
     memory = send(second, "socks\n")
     close(second)
-    expect receive(seats[0].0) == cut_off_notice(second)
+    expect receive(game.names[0]) == cut_off_notice(second)
     expect send("new", rejoin).contains("@ you")
     expect send("new", "socks\n") == memory
-    _ = send(seats[0].0, "wait\n")
+    _ = send(game.names[0], "wait\n")
     expect receive("new").ends_with("Round 1: your turn, with 3 actions left.\n")
   })
 }
 
 test "each player has a long key that fits just their own seat" with scenarios {
   with_server(() => {
-    seats = start_game_with_keys()
-    expect Set.of(seats.map(((_, rejoin)) => rejoin)).size == 3
-    for (name, rejoin) in seats {
-      expect between(rejoin, "rejoin den ", '\n').size == 32
+    game = start_game()
+    expect Set.of(game.rejoins).size == 3
+    for name in game.names {
+      rejoin = game.rejoin_of(name)
+      expect key_in(rejoin).size == 32
       expect send("new {name}", rejoin).lower_ascii().contains("\n{name} is back.\n")
     }
   })
@@ -284,16 +286,16 @@ test "each player has a long key that fits just their own seat" with scenarios {
 
 test "a player can't take a second seat" with scenarios {
   with_server(() => {
-    seats = start_game_with_keys()
-    expect send(seats[1].0, seats[each(0, 1)].1) == "You're already in a party.\n"
-    expect receive(seats[0].0) == ""
-    expect send(seats[0].0, "lurk\n").starts_with("You slink")
+    game = start_game()
+    expect send(game.names[1], game.rejoins[each(0, 1)]) == "You're already in a party.\n"
+    expect receive(game.names[0]) == ""
+    expect send(game.names[0], "lurk\n").starts_with("You slink")
   })
 }
 
 test "a wrong key changes nothing for a player in a game" with scenarios {
   with_server(() => {
-    order = start_game()
+    order = start_game().names
     for party in ["den", "attic"] {
       expect send(order[0], "rejoin {party} 00\n") == "You're already in a party.\n"
     }
@@ -314,7 +316,7 @@ test "a wrong key changes nothing for a player who is waiting for a game" with s
 test "a player who stops reading is cut off, and holds up the game for just their turn"
     with scenarios {
   with_server(() => {
-    order = start_game()
+    order = start_game().names
     if each(false, true) {
       _ = send(order[1], "say Talk that has arrived is no excuse.\n")
     }
@@ -334,9 +336,9 @@ test "each game has its own deal and order of play" with scenarios {
   with_server(() => {
     var orders = Set<List<Text>>(), spots = Set<Text>()
     for _ in 0..12 {
-      order = start_game()
+      order = start_game().names
       orders.add(order)
-      spots.add(between(send(order[0], "look\n"), "You're at ", ','))
+      spots.add(between(send(order[0], "look\n"), "You're at ", ","))
       for name in order { close(name) }
       wait(122s)
     }
@@ -348,7 +350,8 @@ test "each game has its own deal and order of play" with scenarios {
 
 test "a wrong key gets no seat, and no second guess" with scenarios {
   with_server(() => {
-    (first, rejoin) = start_game_with_keys()[0]
+    game = start_game()
+    (first, rejoin) = (game.names[0], game.rejoins[0])
     wrong = each(
       "rejoin den {"0".repeat(32)}\n",
       "rejoin den 0\n",
@@ -365,7 +368,8 @@ test "a wrong key gets no seat, and no second guess" with scenarios {
 
 test "when several connections claim a seat at once, just one keeps it" with scenarios {
   with_server(() => {
-    (first, rejoin) = start_game_with_keys()[0]
+    game = start_game()
+    (first, rejoin) = (game.names[0], game.rejoins[0])
     replies = simulate(only: [], () => tasks.map_index(3, i => write_bytes("new{i}", rejoin, 1s)))
     expect write_bytes(first, "", 1s).is_closed()
     expect replies.count(reply => not reply.is_closed()) == 1
@@ -376,7 +380,8 @@ test "when several connections claim a seat at once, just one keeps it" with sce
 
 test "a connection that has lost its seat can't knock out the one that took it" with scenarios {
   with_server(() => {
-    (first, rejoin) = start_game_with_keys()[0]
+    game = start_game()
+    (first, rejoin) = (game.names[0], game.rejoins[0])
     _ = receive("new")
     _ = simulate(
       only: [],
@@ -396,18 +401,6 @@ fn dropout_notice(name: Str) -> Text {
 
 fn turn_notice(round: Int, name: Str) -> Text { "Round {round}: {capitalized(name)}'s turn.\n" }
 
-// A game that has just begun, with its players in the order of play.
-data Match { names: List<Text>, rejoins: List<Text>, began: MonotonicTime }
-
-fn start_match() -> Match {
-  seats = start_game_with_keys()
-  Match {
-    names: seats.map(((name, _)) => name),
-    rejoins: seats.map(((_, rejoin)) => rejoin),
-    began: Clock.monotonic(),
-  }
-}
-
 fn Match.wait_until(self, time: Duration) { wait(@began + time - Clock.monotonic()) }
 
 // Returns what arrives within a second or two of that time, and checks that nothing came earlier.
@@ -420,7 +413,7 @@ fn Match.news_at(self, time: Duration, connection: Str) -> Text {
 
 test "a player who is cut off keeps the turn, and the actions that were left" with scenarios {
   with_server(() => {
-    game = start_match()
+    game = start_game()
     is_at_sofa = send(game.names[0], "look\n").contains("(the sofa)")
     _ = send(game.names[0], if is_at_sofa { "go bed\n" } else { "go sofa\n" })
     for name in game.names[1..] { _ = receive(name) }
@@ -434,7 +427,7 @@ test "a player who is cut off keeps the turn, and the actions that were left" wi
 
 test "players who don't come back drop out after two minutes, and keep their keys" with scenarios {
   with_server(() => {
-    game = start_match()
+    game = start_game()
     [first, second, third] = game.names else panic("there are three")
     game.wait_until(1s)
     close(second)
@@ -451,7 +444,7 @@ test "players who don't come back drop out after two minutes, and keep their key
 
 test "being cut off again starts a new wait, but not a new turn" with scenarios {
   with_server(() => {
-    game = start_match()
+    game = start_game()
     [first, second, third] = game.names else panic("there are three")
     game.wait_until(90s)
     close(first)
@@ -473,7 +466,7 @@ test "being cut off again starts a new wait, but not a new turn" with scenarios 
 
 test "a player who quits isn't waited for" with scenarios {
   with_server(() => {
-    [first, second, third] = start_game() else panic("there are three")
+    [first, second, third] = start_game().names else panic("there are three")
     expect send(first, "quit\n") == "Goodbye.\n"
     expect receive(third) == dropout_notice(first) + turn_notice(1, second)
     for name in [second, third] { _ = send(name, "quit\n") }
@@ -483,7 +476,7 @@ test "a player who quits isn't waited for" with scenarios {
 
 test "a player whose connection the server ends is waited for too" with scenarios {
   with_server(() => {
-    order = start_game()
+    order = start_game().names
     _ = send(order[0], each("{"x".repeat(4097)}\n", "loo"))
     wait(65s)
     expect receive(order[1]) == cut_off_notice(order[0])
@@ -492,7 +485,7 @@ test "a player whose connection the server ends is waited for too" with scenario
 
 test "a takeover starts no wait" with scenarios {
   with_server(() => {
-    game = start_match()
+    game = start_game()
     _ = send("new", game.rejoins[2])
     wait(130s)
     news = receive(game.names[0])
@@ -503,9 +496,7 @@ test "a takeover starts no wait" with scenarios {
 test "a takeover closes the old connection, and the others hear only that the player is back"
     with scenarios {
   with_server(() => {
-    (_, rejoin) =
-      start_game_with_keys().first_where(((name, _)) => name == "ann") else panic("Ann is playing")
-
+    rejoin = start_game().rejoin_of("ann")
     _ = send("new", rejoin)
     goodbye = write_bytes("ann", "", 1s)
     expect goodbye.bytes() == "Your ferret has been taken over by a new connection.\n"
@@ -516,7 +507,7 @@ test "a takeover closes the old connection, and the others hear only that the pl
 
 test "a game goes on with nobody connected" with scenarios {
   with_server(() => {
-    game = start_match()
+    game = start_game()
     memory = send(game.names[2], "socks\n")
     (cut_off_at, back_at, mover) = each((10s, 60s, 0), (30s, 140s, 1))
     game.wait_until(cut_off_at)
@@ -530,7 +521,7 @@ test "a game goes on with nobody connected" with scenarios {
 
 test "when everyone is cut off and rejoins at once, the game is as it was" with scenarios {
   with_server(() => {
-    game = start_match()
+    game = start_game()
     looks = game.names.map(name => send(name, "look\n"))
     _ = simulate(only: [], () => tasks.map_index(3, seat => {
       close(game.names[seat])
@@ -627,7 +618,7 @@ test "a person plays a whole game with four computer ferrets, who stay for the n
     expect 10 <= turn_count <= 13
     for name in ["Ann", "Bandit", "Noodle", "Pickle", "Slinky"] {
       expect news.contains("\n{name}: ")
-      expect between(news, "Here now: ", '.')
+      expect between(news, "Here now: ", ".")
         .contains(if name == "Ann" { name } else { "{name} (sly)" })
     }
 
@@ -660,12 +651,12 @@ test "invite gentle brings a ferret that plays no tricks, and invite sly one tha
 test "computer ferrets wait for a person who is cut off, and play on if time runs out"
     with scenarios {
   with_server(() => {
-    rejoin = between(start_alone(2), "connect again and type: ", '\n')
+    rejoin = rejoin_in(start_alone(2))
     wait(10s)
     close("ann")
     (away, round) = each((50s, 1), (115s, 2))
     wait(away)
-    expect send("new", "{rejoin}\n").ends_with("Round {round}: your turn, with 3 actions left.\n")
+    expect send("new", rejoin).ends_with("Round {round}: your turn, with 3 actions left.\n")
   })
 }
 
@@ -728,7 +719,7 @@ test "talk arrives as it was typed, up to the limit on a line" with scenarios {
 
 test "talking doesn't put off the end of a turn" with scenarios {
   with_server(() => {
-    game = start_match()
+    game = start_game()
     [first, second, _] = game.names else panic("there are three")
     game.wait_until(110s)
     expect send(first, "say one moment\n") == "You say: one moment\n"
@@ -768,9 +759,7 @@ test "saying nothing is refused, and so is a stranger's talk" with scenarios {
 
 test "a player who is away misses talk, and can talk on rejoining" with scenarios {
   with_server(() => {
-    (_, rejoin) =
-      start_game_with_keys().first_where(((name, _)) => name == "cy") else panic("Cy is playing")
-
+    rejoin = start_game().rejoin_of("cy")
     look = send("cy", "look\n")
     close("cy")
     for name in ["ann", "bob", "new"] { _ = receive(name) }
@@ -879,7 +868,7 @@ test "a long remark is refused, and its speaker stays in the party" with scenari
 
 test "a long line on a player's turn costs no action, and cuts nobody off" with scenarios {
   with_server(() => {
-    order = start_game()
+    order = start_game().names
     before = reports(order[0])
     expect send(order[0], "{each("say x", "wait", "").pad_end(257)}\n") == too_long
     expect receive(order[1]) == "" and receive(order[2]) == ""
@@ -916,12 +905,6 @@ const no_seat = "That key doesn't fit any seat.\n"
 
 fn game_over(name: Str) -> Text { "That game is over. To play again, type: join den {name}\n" }
 
-// Returns the lines from "The humans are home!" to the one on who won.
-fn ending_in(news: Str) -> Text {
-  rest = news.cut_text("The humans are home!").1 else panic("no ending in {news}")
-  "The humans are home!{rest.cut_text("Here now: ").0}"
-}
-
 // Has everyone wait until the game ends, and returns its ending. `after_first_turn` runs after each
 // turn of the first player.
 fn Match.play_out(self, after_first_turn: fn()) -> Text {
@@ -941,7 +924,7 @@ fn Match.play_out(self, after_first_turn: fn()) -> Text {
 
 test "a player who was cut off as the game ended has two minutes to get its ending" with scenarios {
   with_server(() => {
-    game = start_match()
+    game = start_game()
     [first, second, third] = game.names else panic("there are three")
     ending = game.play_out(() => close(first))
     ended_at = Clock.monotonic()
@@ -966,7 +949,7 @@ test "a player who was cut off as the game ended has two minutes to get its endi
 test "an ending outlasts its party, and doesn't keep the party's name in use" with scenarios {
   with_server(() => {
     var news = start_alone(2)
-    rejoin = "{between(news, "connect again and type: ", '\n')}\n"
+    rejoin = rejoin_in(news)
     while not news.contains("The humans are home!") { news = send("ann", "wait\n") }
     close("ann")
     for name in ["di", "new"] { _ = receive(name) }
@@ -979,7 +962,7 @@ test "an ending outlasts its party, and doesn't keep the party's name in use" wi
 test "a key that still fits a seat gets the ending first, unless a new game has begun"
     with scenarios {
   with_server(() => {
-    game = start_match()
+    game = start_game()
     ending = game.play_out(() => {})
     back = "{capitalized(game.names[0])} is back.\n"
     var expected =
@@ -1004,7 +987,7 @@ fn numbered(opening: Str, first: Int, last: Int) -> Text {
 
 test "a player has 20 remarks a minute, and rejoining doesn't renew them" with scenarios {
   with_server(() => {
-    game = start_match()
+    game = start_game()
     [first, second, _] = game.names else panic("there are three")
     says = "{capitalized(first)} says:"
     expect send(first, numbered("say", 1, 25)) == numbered("You say:", 1, 20) + too_fast.repeat(5)
