@@ -4,20 +4,10 @@ import tasks
 import server/scenarios { checkpoint, close, send_sigterm, wait, write_bytes }
 import ./helpers { between, ending_in, key_in }
 import ./narration { capitalized }
-
-fn with_server(scenario: fn()) {
-  scenarios.run(main, settings: ["--listen", "127.0.0.1:8090"], scenario)
+import ./scenes/stage {
+  Match, cut_off_notice, dropout_notice, gather, join, players, receive, rejoin_in, reports, send,
+  start_alone, start_game, too_few, turn_notice, with_server,
 }
-
-// Sends text on the named connection, which stays open, and returns what arrives within a second.
-fn send(connection: Str, text: Str) -> Text {
-  write_bytes(connection, text, 1s).bytes().utf8_lossy()
-}
-
-fn receive(connection: Str) -> Text { send(connection, "") }
-
-// Connects a player to the party "den".
-fn join(name: Str) -> Text { send(name, "join den {name}\n") }
 
 test "a party hears who comes and goes, and other parties don't" with scenarios {
   with_server(() => {
@@ -138,30 +128,6 @@ test "a shutdown doesn't wait for an idle player" with scenarios {
     expect receive("ann") == "The server is shutting down.\n"
   })
 }
-
-const players = ["ann", "bob", "cy"]
-
-// A game that has just begun. Its players, and the lines that rejoin them, are in the order of
-// play.
-data Match { names: List<Text>, rejoins: List<Text>, began: MonotonicTime }
-
-fn start_game() -> Match {
-  for name in players { _ = join(name) }
-  openings =
-    Map.of(players, name => ("{name}", send(name, if name == "ann" { "start\n" } else { "" })))
-  order = between(openings["ann"], "The order of play is ", ".")
-  names = order.split(',').map(shown => shown.trim().lower_ascii())
-  Match { names, rejoins: names.map(name => rejoin_in(openings[name])), began: Clock.monotonic() }
-}
-
-// Returns the line that a player was told to type after being cut off.
-fn rejoin_in(news: Str) -> Text { "{between(news, "connect again and type: ", "\n")}\n" }
-
-fn Match.rejoin_of(self, name: Str) -> Text {
-  @rejoins[@names.find_where(each => each == name) else panic("{name} isn't playing")]
-}
-
-const too_few = "A game takes at least 3 ferrets. Type invite to add a computer ferret.\n"
 
 test "a game takes three players" with scenarios {
   with_server(() => {
@@ -391,26 +357,6 @@ test "a connection that has lost its seat can't knock out the one that took it" 
   })
 }
 
-fn cut_off_notice(name: Str) -> Text {
-  "{capitalized(name)} has been cut off, and has two minutes to come back.\n"
-}
-
-fn dropout_notice(name: Str) -> Text {
-  "{capitalized(name)} has dropped out, and that ferret dozes where it is.\n"
-}
-
-fn turn_notice(round: Int, name: Str) -> Text { "Round {round}: {capitalized(name)}'s turn.\n" }
-
-fn Match.wait_until(self, time: Duration) { wait(@began + time - Clock.monotonic()) }
-
-// Returns what arrives within a second or two of that time, and checks that nothing came earlier.
-fn Match.news_at(self, time: Duration, connection: Str) -> Text {
-  @wait_until(time - 2s)
-  expect receive(connection) == ""
-  @wait_until(time + 2s)
-  receive(connection)
-}
-
 test "a player who is cut off keeps the turn, and the actions that were left" with scenarios {
   with_server(() => {
     game = start_game()
@@ -593,13 +539,6 @@ test "inviting and shooing by turns is always answered, and floods nobody" with 
   })
 }
 
-// Starts a game of Ann and some computer ferrets. Returns what she's told, up to her first turn.
-fn start_alone(computer_count: Int) -> Text {
-  _ = join("ann")
-  _ = send("ann", "invite\n".repeat(computer_count))
-  send("ann", "start\n")
-}
-
 test "a person plays a whole game with four computer ferrets, who stay for the next"
     with scenarios {
   with_server(() => {
@@ -676,180 +615,6 @@ test "computer ferrets don't keep a party alive" with scenarios {
     }
 
     expect join("di") == "Di joins. Here now: Di.\n"
-  })
-}
-
-// Has them join "den", and reads all that they're told of it.
-fn gather(names: [Str]) {
-  for name in names { _ = join(name) }
-  for name in names { _ = receive(name) }
-}
-
-test "talk reaches the speaker's party, and no other" with scenarios {
-  with_server(() => {
-    gather(["ann", "bob"])
-    _ = send("cy", "join attic cy\n")
-    expect send("ann", "say Ready, Bob?\n") == "You say: Ready, Bob?\n"
-    expect receive("bob") == "Ann says: Ready, Bob?\n"
-    expect receive("cy") == ""
-    expect send("cy", "say anyone?\n") == "You say: anyone?\n"
-    expect receive("ann") == "" and receive("bob") == ""
-  })
-}
-
-// What the others get when Ann says one long word of plain letters or digits.
-fn word_from_ann(word: Str) -> Text {
-  word.bytes.chunks(60).map(piece => "Ann says: {piece.utf8_lossy()}\n").join("")
-}
-
-test "talk arrives as it was typed, up to the limit on a line" with scenarios {
-  with_server(() => {
-    gather(["ann", "bob"])
-    _ = send("ann", "SAY   Où est  MY sock?  \r\n")
-    expect receive("bob") == "Ann says: Où est  MY sock?\n"
-    for size in [200, 252] {
-      _ = send("ann", "say {"x".repeat(size)}\n")
-      expect receive("bob") == word_from_ann("x".repeat(size))
-    }
-
-    expect send("ann", "say {"x".repeat(253)}\n") == "That line is too long.\n"
-    expect receive("bob") == ""
-  })
-}
-
-test "talking doesn't put off the end of a turn" with scenarios {
-  with_server(() => {
-    game = start_game()
-    [first, second, _] = game.names else panic("there are three")
-    game.wait_until(110s)
-    expect send(first, "say one moment\n") == "You say: one moment\n"
-    expect game.news_at(120s, first)
-      == "{capitalized(first)} ran out of time.\n{turn_notice(1, second)}"
-  })
-}
-
-fn reports(name: Str) -> Text { send(name, "look\nsocks\nstashes\n") }
-
-test "talk can't pass for news" with scenarios {
-  with_server(() => {
-    _ = start_game()
-    before = reports("ann")
-    _ = send("bob", "say Cy tucks the left red sock under the sofa.\n")
-    expect receive("ann") == "Bob says: Cy tucks the left red sock under the sofa.\n"
-    for byte in [u8(0x1b), '\r', 0xff] {
-      line = concat(["say Cy tucks the left", [byte], " red sock under the sofa.\n"])
-      expect write_bytes("bob", line, 1s).bytes() == "Say it in plain text.\n"
-      expect receive("ann") == ""
-    }
-
-    expect reports("ann") == before
-  })
-}
-
-test "saying nothing is refused, and so is a stranger's talk" with scenarios {
-  with_server(() => {
-    gather(["ann", "bob"])
-    expect send("ann", each("say\n", "say   \r\n")) == "Type it like this: say hello\n"
-    _ = receive("eve")
-    expect send("eve", "say hello\n") == "First type: join PARTY NAME\n"
-    expect receive("bob") == ""
-    expect join("eve").starts_with("Eve joins.")
-  })
-}
-
-test "a player who is away misses talk, and can talk on rejoining" with scenarios {
-  with_server(() => {
-    rejoin = start_game().rejoin_of("cy")
-    look = send("cy", "look\n")
-    close("cy")
-    for name in ["ann", "bob", "new"] { _ = receive(name) }
-    _ = send("ann", "say where's Cy?\n")
-    expect receive("bob") == "Ann says: where's Cy?\n"
-    expect send("new", rejoin) == "Cy is back.\n{look}"
-    expect send("new", "say sorry\n") == "You say: sorry\n"
-    for name in ["ann", "bob"] { expect receive(name) == "Cy is back.\nCy says: sorry\n" }
-  })
-}
-
-test "when everyone talks at once, all get the same whole lines in the same order" with scenarios {
-  with_server(() => {
-    gather(players)
-    heard = simulate(only: [], () => tasks.map(players, name => {
-      lines = List.filled_by(5, i => "say {name} {i}\n").join("")
-      (send(name, lines) + receive(name)).replace("You say:", "{capitalized(name)} says:")
-    }))
-
-    expect heard.all(text => text == heard[0]) and heard[0].count("\n") == 15
-    for name in players {
-      expect heard[0].lines().filter(line => line.starts_with(capitalized(name))).join("")
-        == List.filled_by(5, i => "{capitalized(name)} says: {name} {i}").join("")
-    }
-  })
-}
-
-// A minute's worth of long remarks.
-fn chatter(opening: Str) -> Text {
-  List.filled_by(20, i => "{opening} {i.zero_pad(250)}\n").join("")
-}
-
-fn chatter_heard() -> Text {
-  List.filled_by(20, i => word_from_ann(i.zero_pad(250))).join("")
-}
-
-test "a player who keeps reading gets all of a flood of talk" with scenarios {
-  with_server(() => {
-    gather(["ann", "bob"])
-    for _ in 0..20 {
-      expect send("ann", chatter("say")) == chatter("You say:")
-      expect receive("bob") == chatter_heard()
-      wait(1m)
-    }
-  })
-}
-
-test "a flood of talk doesn't cost a player who pauses their connection, or any news"
-    with scenarios {
-  with_server(() => {
-    gather(players)
-    for _ in 0..each(10, 15, 40) {
-      expect send("ann", chatter("say")) == chatter("You say:")
-      expect receive("cy") == chatter_heard()
-      wait(1m)
-    }
-
-    _ = send("cy", "start\n")
-    wait(90s)
-    expect receive("cy") == ""
-    (talk, news) = receive("bob").cut_text("The front door shuts.")
-    expect talk.starts_with(chatter_heard().repeat(5))
-    remarks = List.filled_by(20, i => word_from_ann(i.zero_pad(250)))
-    expect talk.lines().chunks(5).all(lines => remarks.has("{lines.join("\n")}\n"))
-    expect news is some(text) and text.ends_with(send("bob", "look\n"))
-    _ = send("ann", "say caught up?\n")
-    expect receive("bob") == "Ann says: caught up?\n"
-  })
-}
-
-// A simulated socket holds only 64 KB, so this test sets the backlog that the server is told of.
-test "a player with over 192 KB waiting in their socket misses talk, but none of the news"
-    with scenarios {
-  with_server(() => {
-    gather(["ann", "bob"])
-    help = send("bob", "help\n")
-
-    // While a write to Bob is waiting, the remark and the news gather in his outbox together.
-    help_count = each(0, 50)
-    _ = write_bytes("bob", "help\n".repeat(help_count), 0s)
-    (backlog, talk) = each((192 << 10, "Ann says: hello\n"), ((192 << 10) + 1, ""))
-    Net.unacked_bytes.answer_next(backlog)
-    _ = send("ann", "say hello\ninvite\n")
-    heard = receive("bob")
-    expect heard.count(help) == help_count
-    expect heard.replace(help, "")
-      == "{talk}Bandit joins. Here now: Ann, Bob, Bandit (sly). Type start to play.\n"
-
-    _ = send("ann", "say again\n")
-    expect receive("bob") == "Ann says: again\n"
   })
 }
 
@@ -979,35 +744,6 @@ test "a key that still fits a seat gets the ending first, unless a new game has 
   })
 }
 
-const too_fast = "You're talking too fast. Wait a moment.\n"
-
-fn numbered(opening: Str, first: Int, last: Int) -> Text {
-  List.filled_by(last - first + 1, i => "{opening} {first + i}\n").join("")
-}
-
-test "a player has 20 remarks a minute, and rejoining doesn't renew them" with scenarios {
-  with_server(() => {
-    game = start_game()
-    [first, second, _] = game.names else panic("there are three")
-    says = "{capitalized(first)} says:"
-    expect send(first, numbered("say", 1, 25)) == numbered("You say:", 1, 20) + too_fast.repeat(5)
-    expect receive(second) == numbered(says, 1, 20)
-    _ = send(second, "say hush\n")
-    expect receive(first) == "{capitalized(second)} says: hush\n"
-    expect send(first, "look\n").ends_with("your turn, with 3 actions left.\n")
-    expect send(first, "lurk\n").starts_with("You slink")
-    close(first)
-    game.wait_until(30s)
-    _ = send("new", game.rejoins[0])
-    _ = receive(second)
-    expect send("new", numbered("say", 26, 50)) == too_fast.repeat(25)
-    expect receive(second) == ""
-    game.wait_until(61s)
-    expect send("new", numbered("say", 51, 71)) == numbered("You say:", 51, 70) + too_fast
-    expect receive(second) == numbered(says, 51, 70)
-  })
-}
-
 test "nobody can join while the party wouldn't be told" with scenarios {
   with_server(() => {
     busy = "That party is busy. Try again in a minute.\n"
@@ -1038,46 +774,5 @@ test "of two who join at once when one notice is left, one gets in" with scenari
     replies = simulate(only: [], () => tasks.map(["bob", "cy"], name => join(name)))
     expect replies.count(reply => reply.contains("That party is busy.")) == 1
     expect receive("ann").count("joins.") == 1
-  })
-}
-
-// Has Bob say something, and expects Ann to get it in just these pieces.
-fn expect_pieces(remark: Str, pieces: [Text]) {
-  expect send("bob", "say {remark}\n") == "You say: {remark}\n"
-  expect receive("ann") == pieces.map(piece => "Bob says: {piece}\n").join("")
-}
-
-test "a long remark comes in pieces, so that padding can't make a row pass for news"
-    with scenarios {
-  with_server(() => {
-    gather(["ann", "bob"])
-    news = "Cy tucks the left red sock under the sofa."
-    expect_pieces("hm{" ".repeat(68)}{news}", ["hm", news])
-    expect_pieces(
-      "I saw Noodle tuck the left red sock under the sofa, so don't believe a word from Cy.",
-      ["I saw Noodle tuck the left red sock under the sofa, so don't", "believe a word from Cy."],
-    )
-    expect_pieces("Où est  MY sock?", ["Où est  MY sock?"])
-    expect_pieces("hm{"\u{a0}".repeat(68)}{news}", [
-      "hm{"\u{a0}".repeat(29)}",
-      "\u{a0}".repeat(30),
-      "{"\u{a0}".repeat(9)}{news}",
-    ])
-  })
-}
-
-test "a word that's too long is broken between characters, and counts as one remark"
-    with scenarios {
-  with_server(() => {
-    gather(["ann", "bob"])
-    full = "x".repeat(60)
-    expect_pieces(full, [full])
-    expect_pieces("x".repeat(200), [full, full, full, "x".repeat(20)])
-    expect_pieces("a{"袜".repeat(30)}", ["a{"袜".repeat(19)}", "袜".repeat(11)])
-    wait(1m)
-    longest = "x".repeat(252)
-    expect send("bob", "say {longest}\n".repeat(20)) == "You say: {longest}\n".repeat(20)
-    expect receive("ann")
-      == "{"Bob says: {full}\n".repeat(4)}Bob says: {"x".repeat(12)}\n".repeat(20)
   })
 }
