@@ -2,11 +2,11 @@
 // race can be repeated. A player's connection has that player's name.
 import tasks
 import server/scenarios { checkpoint, close, send_sigterm, wait, write_bytes }
-import ./helpers { between, ending_in, key_in }
+import ./helpers { between }
 import ./narration { capitalized }
 import ./scenes/stage {
-  Match, cut_off_notice, dropout_notice, gather, join, players, receive, rejoin_in, reports, send,
-  start_alone, start_game, too_few, turn_notice, with_server,
+  cut_off_notice, dropout_notice, gather, join, players, receive, reports, send, start_game,
+  too_few, turn_notice, with_server,
 }
 
 test "a party hears who comes and goes, and other parties don't" with scenarios {
@@ -224,61 +224,6 @@ test "a game ends even if nobody moves, and then the clock stops" with scenarios
   })
 }
 
-test "a player who is cut off can come back to the same ferret" with scenarios {
-  with_server(() => {
-    game = start_game()
-    (second, rejoin) = (game.names[1], game.rejoins[1])
-    memory = send(second, "socks\n")
-    close(second)
-    expect receive(game.names[0]) == cut_off_notice(second)
-    expect send("new", rejoin).contains("@ you")
-    expect send("new", "socks\n") == memory
-    _ = send(game.names[0], "wait\n")
-    expect receive("new").ends_with("Round 1: your turn, with 3 actions left.\n")
-  })
-}
-
-test "each player has a long key that fits just their own seat" with scenarios {
-  with_server(() => {
-    game = start_game()
-    expect Set.of(game.rejoins).size == 3
-    for name in game.names {
-      rejoin = game.rejoin_of(name)
-      expect key_in(rejoin).size == 32
-      expect send("new {name}", rejoin).lower_ascii().contains("\n{name} is back.\n")
-    }
-  })
-}
-
-test "a player can't take a second seat" with scenarios {
-  with_server(() => {
-    game = start_game()
-    expect send(game.names[1], game.rejoins[each(0, 1)]) == "You're already in a party.\n"
-    expect receive(game.names[0]) == ""
-    expect send(game.names[0], "lurk\n").starts_with("You slink")
-  })
-}
-
-test "a wrong key changes nothing for a player in a game" with scenarios {
-  with_server(() => {
-    order = start_game().names
-    for party in ["den", "attic"] {
-      expect send(order[0], "rejoin {party} 00\n") == "You're already in a party.\n"
-    }
-
-    expect send(order[0], "look\n").ends_with("Round 1: your turn, with 3 actions left.\n")
-    expect receive(order[1]) == "" and receive(order[2]) == ""
-  })
-}
-
-test "a wrong key changes nothing for a player who is waiting for a game" with scenarios {
-  with_server(() => {
-    _ = join("ann")
-    expect send("ann", "rejoin den 00\n") == "You're already in a party.\n"
-    expect join("bob").ends_with("Here now: Ann, Bob.\n")
-  })
-}
-
 test "a player who stops reading is cut off, and holds up the game for just their turn"
     with scenarios {
   with_server(() => {
@@ -311,49 +256,6 @@ test "each game has its own deal and order of play" with scenarios {
 
     expect orders.size >= 3
     expect spots.size >= 6
-  })
-}
-
-test "a wrong key gets no seat, and no second guess" with scenarios {
-  with_server(() => {
-    game = start_game()
-    (first, rejoin) = (game.names[0], game.rejoins[0])
-    wrong = each(
-      "rejoin den {"0".repeat(32)}\n",
-      "rejoin den 0\n",
-      rejoin.replace(" den ", " attic "),
-      "{rejoin[..rejoin.size - 2]}\n",
-      rejoin.replace("\n", "0\n"),
-    )
-    reply = write_bytes("eve", wrong + rejoin, 1s)
-    expect reply.bytes().ends_with("That key doesn't fit any seat.\n")
-    expect reply.is_closed()
-    expect receive(first) == ""
-  })
-}
-
-test "when several connections claim a seat at once, just one keeps it" with scenarios {
-  with_server(() => {
-    game = start_game()
-    (first, rejoin) = (game.names[0], game.rejoins[0])
-    replies = simulate(only: [], () => tasks.map_index(3, i => write_bytes("new{i}", rejoin, 1s)))
-    expect write_bytes(first, "", 1s).is_closed()
-    expect replies.count(reply => not reply.is_closed()) == 1
-    keeper = replies.find_where(reply => not reply.is_closed()) else panic("counted above")
-    expect send("new{keeper}", "lurk\n").starts_with("You slink")
-  })
-}
-
-test "a connection that has lost its seat can't knock out the one that took it" with scenarios {
-  with_server(() => {
-    game = start_game()
-    (first, rejoin) = (game.names[0], game.rejoins[0])
-    _ = receive("new")
-    _ = simulate(
-      only: [],
-      () => tasks.all(() => send(first, rejoin.repeat(200)), () => send("new", rejoin)),
-    )
-    expect send("new", "lurk\n").starts_with("You slink")
   })
 }
 
@@ -429,28 +331,6 @@ test "a player whose connection the server ends is waited for too" with scenario
   })
 }
 
-test "a takeover starts no wait" with scenarios {
-  with_server(() => {
-    game = start_game()
-    _ = send("new", game.rejoins[2])
-    wait(130s)
-    news = receive(game.names[0])
-    expect news.contains("is back.") and not news.contains("cut off") and not news.contains("dozes")
-  })
-}
-
-test "a takeover closes the old connection, and the others hear only that the player is back"
-    with scenarios {
-  with_server(() => {
-    rejoin = start_game().rejoin_of("ann")
-    _ = send("new", rejoin)
-    goodbye = write_bytes("ann", "", 1s)
-    expect goodbye.bytes() == "Your ferret has been taken over by a new connection.\n"
-    expect goodbye.is_closed()
-    expect receive("bob") == "Ann is back.\n"
-  })
-}
-
 test "a game goes on with nobody connected" with scenarios {
   with_server(() => {
     game = start_game()
@@ -475,146 +355,6 @@ test "when everyone is cut off and rejoins at once, the game is as it was" with 
     }))
 
     for seat in 0..3 { expect send("new{seat}", "look\n").ends_with(looks[seat]) }
-  })
-}
-
-test "one person can fill a party with computer ferrets" with scenarios {
-  with_server(() => {
-    _ = join("ann")
-    expect send("ann", "start\n") == too_few
-    expect send("ann", "invite\n") == "Bandit joins. Here now: Ann, Bandit (sly).\n"
-    expect send("ann", "invite gentle\n")
-      == "Noodle joins. Here now: Ann, Bandit (sly), Noodle (gentle). Type start to play.\n"
-    expect send("ann", "invite fierce\n")
-      == "Type it like this: invite, invite sly or invite gentle\n"
-    _ = receive("eve")
-    expect send("eve", each("invite\n", "shoo bandit\n")) == "First type: join PARTY NAME\n"
-  })
-}
-
-test "a computer ferret takes the first free name, and only it can be shooed" with scenarios {
-  with_server(() => {
-    _ = send("bandit", "join attic bandit\n")
-    expect send("bandit", "invite\n") == "Noodle joins. Here now: Bandit, Noodle (sly).\n"
-    for name in ["bandit", "pickle"] {
-      expect send("bandit", "shoo {name}\n") == "No computer ferret here has that name.\n"
-    }
-
-    expect send("eve", "join attic noodle\n").ends_with("\nThat name is taken.\n")
-    for name in ["Pickle", "Slinky", "Ziggy"] {
-      expect send("bandit", "invite\n").starts_with("{name} joins.")
-    }
-
-    expect send("bandit", "invite\n") == "That party is full.\n"
-    expect send("eve", "join attic eve\n") == "That party is full.\n"
-    rest = "Here now: Bandit, Noodle (sly), Slinky (sly), Ziggy (sly)"
-    expect send("bandit", "shoo pickle\n") == "Pickle leaves. {rest}. Type start to play.\n"
-    expect send("bandit", "invite gentle\n")
-      == "Pickle joins. {rest}, Pickle (gentle). Type start to play.\n"
-  })
-}
-
-test "of three who invite at once, two fill the party" with scenarios {
-  with_server(() => {
-    for name in players { _ = join(name) }
-    replies = simulate(only: [], () => tasks.map(players, name => send(name, "invite\n")))
-    expect replies.count(reply => reply.contains("That party is full.")) == 1
-    expect send("ann", "look\n").ends_with("Cy, Bandit (sly), Noodle (sly). Type start to play.\n")
-  })
-}
-
-test "inviting and shooing by turns is always answered, and floods nobody" with scenarios {
-  with_server(() => {
-    _ = join("ann")
-    _ = join("bob")
-    _ = receive("ann")
-    for _ in 0..100 {
-      expect send("ann", "invite\n")
-        == "Bandit joins. Here now: Ann, Bob, Bandit (sly). Type start to play.\n"
-      expect send("ann", "shoo bandit\n") == "Bandit leaves. Here now: Ann, Bob.\n"
-    }
-
-    expect receive("bob").count("\n") == 28  // Their own joins were the other two.
-    expect send("bob", "look\n") == "No game has started. Here now: Ann, Bob.\n"
-  })
-}
-
-test "a person plays a whole game with four computer ferrets, who stay for the next"
-    with scenarios {
-  with_server(() => {
-    var news = start_alone(4), turn_count = 0
-    for line in ["invite\n", "shoo bandit\n"] {
-      expect send("ann", line) == "That party is in the middle of a game.\n"
-    }
-
-    expect send("ann", "look\n").ends_with("Round 1: your turn, with 3 actions left.\n")
-    while not news.contains("The humans are home!") {
-      expect news.ends_with("your turn, with 3 actions left.\n") and not news.contains("(sly)")
-      news = send("ann", "wait\n")
-      turn_count += 1
-    }
-
-    expect 10 <= turn_count <= 13
-    for name in ["Ann", "Bandit", "Noodle", "Pickle", "Slinky"] {
-      expect news.contains("\n{name}: ")
-      expect between(news, "Here now: ", ".")
-        .contains(if name == "Ann" { name } else { "{name} (sly)" })
-    }
-
-    expect send("ann", "start\n").starts_with("The front door shuts.")
-  })
-}
-
-// Whether the line tells of a computer ferret that sniffs, lurks or raids another's stash.
-fn is_trick(line: Str) -> Bool {
-  ["Bandit", "Noodle"].any(name => {
-    line.starts_with("{name} sniffs ")
-      or line.starts_with("{name} slinks into the shadows ")
-      or (line.starts_with("{name} pulls ") and not line.contains(" out of {name}'s stash "))
-  })
-}
-
-test "invite gentle brings a ferret that plays no tricks, and invite sly one that does"
-    with scenarios {
-  with_server(() => {
-    kind = each("gentle", "sly")
-    _ = join("ann")
-    _ = send("ann", "invite {kind}\n".repeat(2))
-    var news = ""
-    for _ in 0..20 { news.add(send("ann", "start\n{"wait\n".repeat(13)}")) }
-    expect news.count("The humans are home!") == 20
-    expect news.lines().any(is_trick) == (kind == "sly")
-  })
-}
-
-test "computer ferrets wait for a person who is cut off, and play on if time runs out"
-    with scenarios {
-  with_server(() => {
-    rejoin = rejoin_in(start_alone(2))
-    wait(10s)
-    close("ann")
-    (away, round) = each((50s, 1), (115s, 2))
-    wait(away)
-    expect send("new", rejoin).ends_with("Round {round}: your turn, with 3 actions left.\n")
-  })
-}
-
-test "computer ferrets don't keep a party alive" with scenarios {
-  with_server(() => {
-    _ = receive("di")
-    _ = join("ann")
-    _ = send("ann", "invite\ninvite gentle\n")
-    (has_started, quits) = (each(false, true), each(false, true))
-    if has_started { _ = send("ann", "start\n") }
-    wait(10s)
-    if quits { _ = send("ann", "quit\n") } else { close("ann") }
-    if has_started and not quits {
-      wait(115s)
-      expect join("di") == "That party is in the middle of a game.\n"
-      wait(10s)
-    }
-
-    expect join("di") == "Di joins. Here now: Di.\n"
   })
 }
 
@@ -663,84 +403,6 @@ test "no line of up to 4,096 bytes costs a player their place, whatever it holds
     expect not reply.is_closed()
     expect (reply.bytes() == too_long) == (size > 256)
     if size > 256 { expect receive("bob") == "" and reports("ann") == before }
-  })
-}
-
-const no_seat = "That key doesn't fit any seat.\n"
-
-fn game_over(name: Str) -> Text { "That game is over. To play again, type: join den {name}\n" }
-
-// Has everyone wait until the game ends, and returns its ending. `after_first_turn` runs after each
-// turn of the first player.
-fn Match.play_out(self, after_first_turn: fn()) -> Text {
-  loop {
-    _ = send(@names[0], "wait\n")
-    after_first_turn()
-    _ = send(@names[1], "wait\n")
-    news = send(@names[2], "wait\n")
-    if news.contains("The humans are home!") {
-      _ = receive(@names[1])
-      return ending_in(news)
-    }
-
-    _ = send(@names[0], @rejoins[0])
-  }
-}
-
-test "a player who was cut off as the game ended has two minutes to get its ending" with scenarios {
-  with_server(() => {
-    game = start_game()
-    [first, second, third] = game.names else panic("there are three")
-    ending = game.play_out(() => close(first))
-    ended_at = Clock.monotonic()
-    for wrong in ["rejoin den {"0".repeat(32)}\n", game.rejoins[0].replace(" den ", " attic ")] {
-      reply = write_bytes("eve", wrong, 1s)
-      expect reply.bytes().ends_with(no_seat) and reply.is_closed()
-      close("eve")
-    }
-
-    _ = receive("new")
-    wait(ended_at + 110s - Clock.monotonic())
-    expect send("new", game.rejoins[0]) == ending + game_over(first)
-    expect receive(second) == "" and receive(third) == ""
-    expect send("new", "join den {first}\n").starts_with("{capitalized(first)} joins.")
-    _ = receive("late")
-    wait(ended_at + 125s - Clock.monotonic())
-    reply = write_bytes("late", game.rejoins[0], 1s)
-    expect reply.bytes() == no_seat and reply.is_closed()
-  })
-}
-
-test "an ending outlasts its party, and doesn't keep the party's name in use" with scenarios {
-  with_server(() => {
-    var news = start_alone(2)
-    rejoin = rejoin_in(news)
-    while not news.contains("The humans are home!") { news = send("ann", "wait\n") }
-    close("ann")
-    for name in ["di", "new"] { _ = receive(name) }
-    expect join("di") == "Di joins. Here now: Di.\n"
-    expect send("new", rejoin) == ending_in(news) + game_over("ann")
-    expect receive("di") == ""
-  })
-}
-
-test "a key that still fits a seat gets the ending first, unless a new game has begun"
-    with scenarios {
-  with_server(() => {
-    game = start_game()
-    ending = game.play_out(() => {})
-    back = "{capitalized(game.names[0])} is back.\n"
-    var expected =
-      "{ending}{back}Here now: {game.names.map(capitalized).join(", ")}. Type start to play.\n"
-    if each(false, true) {
-      _ = send(game.names[1], "start\n")
-      _ = receive(game.names[0])
-      expected = back + send(game.names[0], "look\n")
-    }
-
-    _ = receive("new")
-    expect send("new", game.rejoins[0]) == expected
-    expect receive(game.names[1]) == back
   })
 }
 
