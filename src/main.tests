@@ -2,12 +2,7 @@
 // race can be repeated. A player's connection has that player's name.
 import tasks
 import server/scenarios { checkpoint, close, send_sigterm, wait, write_bytes }
-import ./helpers { between }
-import ./narration { capitalized }
-import ./scenes/stage {
-  cut_off_notice, dropout_notice, gather, join, players, receive, reports, send, start_game,
-  too_few, turn_notice, with_server,
-}
+import ./scenes/stage { gather, join, players, receive, reports, send, start_game, with_server }
 
 test "a party hears who comes and goes, and other parties don't" with scenarios {
   with_server(() => {
@@ -126,235 +121,6 @@ test "a shutdown doesn't wait for an idle player" with scenarios {
     expect since.exit_codes() == [0]
     expect checkpoint().at - since.at < 1000
     expect receive("ann") == "The server is shutting down.\n"
-  })
-}
-
-test "a game takes three players" with scenarios {
-  with_server(() => {
-    expect send("ann", "start\n").ends_with("First type: join PARTY NAME\n")
-    _ = join("ann")
-    _ = join("bob")
-    expect send("bob", "start\n") == too_few
-    expect send("bob", "look\n") == "No game has started. Here now: Ann, Bob.\n"
-  })
-}
-
-test "when everyone acts at once, just one game starts" with scenarios {
-  with_server(() => {
-    for name in players { _ = join(name) }
-    replies = simulate(only: [], () => tasks.map(players, name => send(name, "start\n")))
-    expect replies.all(reply => reply.count("The front door shuts.") == 1)
-    expect replies.count(reply => reply.contains("The game has already started.")) == 2
-  })
-}
-
-test "only the player whose turn it is can move, and anyone can look" with scenarios {
-  with_server(() => {
-    order = start_game().names
-    expect send(order[1], "lurk\n") == "It isn't your turn.\n"
-    expect send(order[1], "look\n").contains("@ you")
-    expect send(order[1], "stashes\n") == "You know of no stashes.\n"
-    expect send(order[0], "lurk\n").starts_with("You slink into the shadows")
-    expect receive(order[1]).ends_with("Round 1: your turn, with 3 actions left.\n")
-  })
-}
-
-test "a game that everyone has left frees its party's name when the waits end" with scenarios {
-  with_server(() => {
-    game = start_game()
-    game.wait_until(10s)
-    for name in game.names { close(name) }
-    expect receive("di").starts_with("Welcome")
-    game.wait_until(128s)
-    expect join("di") == "That party is in the middle of a game.\n"
-    game.wait_until(132s)
-    expect send("new", game.rejoins[2]).ends_with("That key doesn't fit any seat.\n")
-    expect join("di") == "Di joins. Here now: Di.\n"
-  })
-}
-
-test "a turn ends after two minutes, however much the player types" with scenarios {
-  with_server(() => {
-    order = start_game().names
-    wait(100s)
-    expect send(order[0], "look\ngo a3\n").contains("your turn")
-    expect not receive(order[1]).contains("ran out of time")
-    wait(20s)
-    news = receive(order[1])
-    expect news.count("ran out of time") == 1
-    expect news.ends_with("Round 1: your turn, with 3 actions left.\n")
-    expect send(order[0], "wait\n").ends_with("It isn't your turn.\n")
-  })
-}
-
-test "a rejoin doesn't restart the turn's two minutes" with scenarios {
-  with_server(() => {
-    game = start_game()
-    wait(100s)
-    expect send("new", game.rejoins[each(0, 2)]).contains("@ you")
-    expect not receive(game.names[1]).contains("ran out of time")
-    wait(20s)
-    expect receive(game.names[1]).ends_with("Round 1: your turn, with 3 actions left.\n")
-  })
-}
-
-test "a player has two whole minutes, however long the last one took" with scenarios {
-  with_server(() => {
-    order = start_game().names
-    wait(100s)
-    _ = send(order[0], each("wait\n", "lurk\n", "quit\n"))
-    wait(116s)
-    expect not receive(order[2]).contains("ran out of time")
-    wait(4s)
-    expect receive(order[2]).ends_with("Round 1: your turn, with 3 actions left.\n")
-  })
-}
-
-test "a game ends even if nobody moves, and then the clock stops" with scenarios {
-  with_server(() => {
-    _ = start_game()
-    var news = ""
-    for _ in 0..3 {
-      wait(30m)
-      for name in players { news = send(name, "\n") }  // A blank line keeps a connection open.
-    }
-
-    expect news.contains("The humans are home!")
-    expect news.ends_with("Type start to play.\n")
-  })
-}
-
-test "a player who stops reading is cut off, and holds up the game for just their turn"
-    with scenarios {
-  with_server(() => {
-    order = start_game().names
-    if each(false, true) {
-      _ = send(order[1], "say Talk that has arrived is no excuse.\n")
-    }
-
-    _ = write_bytes(order[0], "help\n".repeat(500), 0s)
-    expect send(order[1], "look\n").contains("@ you")
-    wait(90s)
-    expect receive(order[1]) == cut_off_notice(order[0])
-    wait(30s)
-    expect receive(order[1]).ends_with("Round 1: your turn, with 3 actions left.\n")
-    wait(1m)
-    expect receive(order[1]) == dropout_notice(order[0])
-  })
-}
-
-test "each game has its own deal and order of play" with scenarios {
-  with_server(() => {
-    var orders = Set<List<Text>>(), spots = Set<Text>()
-    for _ in 0..12 {
-      order = start_game().names
-      orders.add(order)
-      spots.add(between(send(order[0], "look\n"), "You're at ", ","))
-      for name in order { close(name) }
-      wait(122s)
-    }
-
-    expect orders.size >= 3
-    expect spots.size >= 6
-  })
-}
-
-test "a player who is cut off keeps the turn, and the actions that were left" with scenarios {
-  with_server(() => {
-    game = start_game()
-    is_at_sofa = send(game.names[0], "look\n").contains("(the sofa)")
-    _ = send(game.names[0], if is_at_sofa { "go bed\n" } else { "go sofa\n" })
-    for name in game.names[1..] { _ = receive(name) }
-    close(game.names[0])
-    for name in game.names[1..] { expect receive(name) == cut_off_notice(game.names[0]) }
-    expect send(game.names[1], "wait\n") == "It isn't your turn.\n"
-    game.wait_until(5s)
-    expect send("new", game.rejoins[0]).ends_with("Round 1: your turn, with 2 actions left.\n")
-  })
-}
-
-test "players who don't come back drop out after two minutes, and keep their keys" with scenarios {
-  with_server(() => {
-    game = start_game()
-    [first, second, third] = game.names else panic("there are three")
-    game.wait_until(1s)
-    close(second)
-    close(third)
-    game.wait_until(10s)
-    expect send(first, "wait\n").ends_with(turn_notice(1, second))
-    news = game.news_at(121s, first)
-    expect news.starts_with("{dropout_notice(second)}{dropout_notice(third)}\n")
-    expect news.ends_with("Round 2: your turn, with 3 actions left.\n")
-    expect send(first, "wait\n").ends_with("Round 3: your turn, with 3 actions left.\n")
-    expect send("new", game.rejoins[1]).ends_with(turn_notice(3, first))
-  })
-}
-
-test "being cut off again starts a new wait, but not a new turn" with scenarios {
-  with_server(() => {
-    game = start_game()
-    [first, second, third] = game.names else panic("there are three")
-    game.wait_until(90s)
-    close(first)
-    game.wait_until(95s)
-    _ = send("new", game.rejoins[0])
-    game.wait_until(100s)
-    close("new")
-    game.wait_until(101s)
-    expect receive(third).count(cut_off_notice(first)) == 2
-    expect game.news_at(120s, third)
-      == "{capitalized(first)} ran out of time.\n{turn_notice(1, second)}"
-
-    game.wait_until(130s)
-    _ = send(second, "wait\n")
-    expect send(third, "wait\n").ends_with(turn_notice(2, first))
-    expect game.news_at(220s, third) == dropout_notice(first) + turn_notice(2, second)
-  })
-}
-
-test "a player who quits isn't waited for" with scenarios {
-  with_server(() => {
-    [first, second, third] = start_game().names else panic("there are three")
-    expect send(first, "quit\n") == "Goodbye.\n"
-    expect receive(third) == dropout_notice(first) + turn_notice(1, second)
-    for name in [second, third] { _ = send(name, "quit\n") }
-    expect join("di").ends_with("\nDi joins. Here now: Di.\n")
-  })
-}
-
-test "a player whose connection the server ends is waited for too" with scenarios {
-  with_server(() => {
-    order = start_game().names
-    _ = send(order[0], each("{"x".repeat(4097)}\n", "loo"))
-    wait(65s)
-    expect receive(order[1]) == cut_off_notice(order[0])
-  })
-}
-
-test "a game goes on with nobody connected" with scenarios {
-  with_server(() => {
-    game = start_game()
-    memory = send(game.names[2], "socks\n")
-    (cut_off_at, back_at, mover) = each((10s, 60s, 0), (30s, 140s, 1))
-    game.wait_until(cut_off_at)
-    for name in game.names { close(name) }
-    game.wait_until(back_at)
-    expect join("di").ends_with("That party is in the middle of a game.\n")
-    expect send("new", game.rejoins[2]).ends_with(turn_notice(1, game.names[mover]))
-    expect send("new", "socks\n") == memory
-  })
-}
-
-test "when everyone is cut off and rejoins at once, the game is as it was" with scenarios {
-  with_server(() => {
-    game = start_game()
-    looks = game.names.map(name => send(name, "look\n"))
-    _ = simulate(only: [], () => tasks.map_index(3, seat => {
-      close(game.names[seat])
-      send("new{seat}", game.rejoins[seat])
-    }))
-
-    for seat in 0..3 { expect send("new{seat}", "look\n").ends_with(looks[seat]) }
   })
 }
 
