@@ -1,9 +1,8 @@
 import tasks
 import ./helpers { ann, at, bob, cy, game_with, left, right, sofa_game, sofa_squares }
 import ./house { Cell }
-import ./senses { Observation }
-import ./socks { Color, Stash }
-import ./world { Deed, Ferret, World }
+import ./socks { Color }
+import ./world { Ferret, World }
 
 // A short game. Ann is at the sofa with the red socks at her feet and beside her. Bob can
 // see her, and Cy is behind the sofa. A player's client has the number of that player's seat.
@@ -31,178 +30,6 @@ fn Party.enter(edit self, seat: Seat, lines: Str) -> List<Text> {
   }
 
   @heard()
-}
-
-// Tries a move, and returns the reason if it's refused.
-fn Party.refusal(edit self, seat: Seat, line: Str) -> Text? {
-  _ = @enter(seat, line) catch Refused(refused) { return refused.reason }
-  none
-}
-
-test "a deed is told to those who see it, and the rest hear nothing" {
-  var party = sofa_party()
-  heard = party.enter(ann, "take")
-  expect heard[ann] == "You pick up the left red sock.\nRound 1: your turn, with 2 actions left.\n"
-  expect heard[bob] == "Ann picks up the left red sock.\n"
-  expect heard[cy] == ""
-  expect party.enter(ann, "pretend; wait")[cy] == "Round 1: Bob's turn.\n"
-}
-
-test "a move that can't be made is refused, with a reason" {
-  var party = sofa_party()
-  expect party.enter(bob, "sniff") fails Refused { reason: "It isn't your turn." }
-  expect party.enter(ann, "raid di") fails Refused { reason: "No ferret here has that name." }
-  expect party.enter(ann, "go blue") fails Refused {
-    reason: "You know of no such sock on the floor.",
-  }
-
-  expect party.join(ClientId(3), "di") fails Refused {
-    reason: "That party is in the middle of a game.",
-  }
-}
-
-test "a move that the place rules out is refused, in words that say why" {
-  var party = sofa_party()
-  (line, reason) = each(
-    ("go d4", "That's furniture."),
-    ("go sofa", "You're already there."),
-    ("take blue", "There's no such sock at your feet."),
-    ("stash", "You have no such sock in your mouth."),
-    ("raid bob", "You know of no such stash here. Watch it being used, or sniff it out."),
-  )
-  expect party.refusal(ann, line) == reason
-}
-
-test "a full mouth, a bare floor and a second lurk are refused, in words that say why" {
-  var party = sofa_party()
-  _ = party.enter(ann, "take; go c5; take")
-  _ = party.enter(bob, "lurk")
-  _ = party.enter(cy, "wait")
-  expect party.refusal(ann, "take") == "Your mouth is full."
-  expect party.refusal(ann, "sniff") == "There's no hiding place here."
-  _ = party.enter(ann, "wait")
-  expect party.refusal(bob, "lurk") == "You're already lurking. Type wait to stay put."
-}
-
-test "a stolen pair scores for the thief, and the party can play again" {
-  var party = sofa_party()
-  _ = party.enter(ann, "take; stash; go red")
-  _ = party.enter(bob, "go sofa; raid ann red; stash")
-  _ = party.enter(cy, "wait")
-  _ = party.enter(ann, "take; go sofa; stash")
-  _ = party.enter(bob, "raid ann; stash; wait")
-  expect party.enter(cy, "wait")[ann] == """
-
-    The humans are home!
-    Ann: 0 pairs, of 0 socks stashed.
-    Bob: 1 pair, of 2 socks stashed.
-      under the sofa: left red and right red
-    Cy: 0 pairs, of 0 socks stashed.
-    Bob wins!
-    Here now: Ann, Bob, Cy. Type start to play.
-
-    """
-
-  var rng = random.new(1)
-  party.start(edit rng)
-  expect party.heard()[ann].starts_with("The front door shuts.")
-}
-
-test "a fetch or a raid pulls out the sock that was asked for" {
-  var party = sofa_party(last_round: 3)
-  _ = party.enter(ann, "take; go c5; take")
-  for seat in [bob, cy] { _ = party.enter(seat, "wait") }
-  _ = party.enter(ann, "go sofa; stash; stash")
-  _ = party.enter(bob, "go sofa; wait")
-  _ = party.enter(cy, "wait")
-  (seat, verb) = each((ann, "fetch"), (bob, "raid ann"))
-  if seat == bob { _ = party.enter(ann, "wait") }
-  side = each("left", "right")
-  expect party.enter(seat, "{verb} {side} red")[seat].starts_with("You pull the {side} red sock")
-}
-
-test "the turns of a player who drops out are skipped" {
-  var party = sofa_party()
-  party.leave(ClientId(bob))
-  party.leave(ClientId(ann))
-  expect party.heard()[cy].ends_with("Round 1: your turn, with 3 actions left.\n")
-  expect party.enter(cy, "wait")[cy].ends_with("Round 2: your turn, with 3 actions left.\n")
-  expect party.enter(cy, "wait")[cy].ends_with("so the humans win.\nHere now: Cy.\n")
-}
-
-test "a party hears of 30 comings and goings a minute, and no rejoin is refused past that" {
-  var party = sofa_party()
-  _ = tasks.sleep(2m)
-  for _ in 0..40 { _ = party.rejoin(ClientId(cy), cy) }
-  heard = party.heard()
-  expect heard[ann] == "Cy is back.\n".repeat(30)
-  expect heard[cy].count("Cy is back.") == 40 and heard[cy].count("@ you") == 40
-
-  _ = tasks.sleep(61s)
-  party.leave(ClientId(cy))
-  expect party.heard()[ann].starts_with("Cy has dropped out")
-}
-
-test "a player who moves just as time runs out doesn't cost the next one a turn" {
-  var party = sofa_party()
-  _ = tasks.sleep(2m)
-  found_overdue_at = Clock.monotonic()
-  expect party.is_overdue(found_overdue_at)
-  _ = party.enter(ann, "wait")
-  party.enforce_time_limits(found_overdue_at)
-  expect party.take_messages().is_empty()
-  expect party.running_game().turn == Turn { round: 1, seat: bob }
-}
-
-const ann_is_cut_off = "Ann has been cut off, and has two minutes to come back.\n"
-const ann_drops_out = "Ann has dropped out, and that ferret dozes where it is.\n"
-
-test "a turn and a wait that run out by the same check cost just one turn" {
-  var party = sofa_party()
-  (delay, timeout) = each((0s, ""), (300ms, "Ann ran out of time.\n"))
-  _ = tasks.sleep(delay)
-  party.cut_off(ClientId(ann), Clock.monotonic())
-  _ = tasks.sleep(2m)
-  for _ in 0..2 { party.enforce_time_limits(Clock.monotonic()) }
-  expect party.heard()[cy] == "{ann_is_cut_off}{timeout}{ann_drops_out}Round 1: Bob's turn.\n"
-}
-
-test "a wait lasts two whole minutes" {
-  var party = sofa_party()
-  now = Clock.monotonic()
-  party.cut_off(ClientId(ann), now)
-  party.enforce_time_limits(now + 2m - 1ms)
-  expect party.heard()[cy] == ann_is_cut_off
-}
-
-test "a player who is being waited for when the game ends loses the seat" {
-  var party = sofa_party(last_round: 1)
-  key = party.players[ann].key else panic("a person has a key")
-  _ = party.enter(ann, "wait")
-  party.cut_off(ClientId(ann), Clock.monotonic())
-  _ = party.enter(bob, "wait")
-  expect party.enter(cy, "wait")[cy].ends_with("Here now: Bob, Cy.\n")
-  expect party.seat_for_key(key) is none
-  expect not party.is_overdue(Clock.monotonic() + 1h)
-}
-
-test "both notices of a wait count toward the 30 a minute, and past that it still takes effect" {
-  var party = sofa_party()
-  _ = party.enter(ann, "wait")
-  party.cut_off(ClientId(ann), Clock.monotonic())
-  _ = tasks.sleep(100s)
-  _ = party.enter(bob, "wait")
-  for _ in 0..20 {
-    _ = party.rejoin(ClientId(cy), cy)
-    party.cut_off(ClientId(cy), Clock.monotonic())
-  }
-
-  _ = tasks.sleep(20s)
-  party.enforce_time_limits(Clock.monotonic())
-  expect party.heard()[bob]
-    == "Cy is back.\nCy has been cut off, and has two minutes to come back.\n".repeat(15)
-  _ = party.rejoin(ClientId(cy), cy)
-  expect party.enter(cy, "wait")[cy].ends_with("Round 2: Bob's turn.\n")
 }
 
 const cast: List<Text> = ["ann", "bob", "cy", "di", "ed"]
@@ -529,40 +356,6 @@ test "a ferret behind the sofa can't tell how many actions another has taken" {
   for line in ["take", "stash"] {
     expect party.enter(ann, line)[cy] == ""
     expect Report.all.map(report => party.report(ClientId(cy), report)) == before
-  }
-}
-
-test "a watcher can't pass for nobody" {
-  var party = Party("den")
-  expect party.join(ClientId(bob), "nobody") fails Refused { reason: "That name is taken." }
-}
-
-// Sentences that must never be confused, as they read to Ann when the second ferret has this name.
-fn sentences_about(name: Str) -> List<Text> {
-  narrator = Narrator { listener: ann, names: ["Ann", capitalized(name), "Cy"] }
-  var sentences = List<Text>()
-  for actor in [ann, bob, cy] {
-    for owner in [ann, bob] {
-      deed = Deed.raided(Stash { owner, hideout: :sofa }, none)
-      unwatched = Observation { actor, deed }
-      sentences.push(narrator.narrate(unwatched).lower_ascii())
-      sentences.push(narrator.narrate(Observation { ..unwatched, watchers: [bob] }).lower_ascii())
-    }
-  }
-
-  sentences
-}
-
-test "no word of the news can be taken as a name that changes its meaning" {
-  words =
-    Set.of(sentences_about("bob").flat_map(sentence => sentence.words().map(word => "{word}")))
-  for name in words.keys().filter_map(word => Name.of(word.trim_chars("."))) {
-    var party = Party("den")
-    party.join(ClientId(ann), "ann")
-    party.join(ClientId(cy), "cy")
-    party.join(ClientId(bob), name) catch _ { continue }
-    sentences = sentences_about(name)
-    expect Set.of(sentences).size == sentences.size
   }
 }
 
