@@ -1,8 +1,18 @@
+// The helpers that the tests of a party's parts share, and a referee for whole games.
 import tasks
-import ./helpers { ann, at, bob, cy, game_with, left, right, sofa_game, sofa_squares }
-import ./house { Cell }
+import ./helpers { ann, bob, cy, left, right, sofa_game }
+import ./house
 import ./socks { Color }
-import ./world { Ferret, World }
+import ./world { World }
+
+const cast: List<Text> = ["ann", "bob", "cy", "di", "ed"]
+
+fn waiting_party(count: FerretCount) -> Party {
+  var party = Party("den")
+  for seat in 0..count { party.join(ClientId(seat), Name(cast[seat])) }
+  _ = party.take_messages()
+  party
+}
 
 // A short game. Ann is at the sofa with the red socks at her feet and beside her. Bob can
 // see her, and Cy is behind the sofa. A player's client has the number of that player's seat.
@@ -32,23 +42,6 @@ fn Party.enter(edit self, seat: Seat, lines: Str) -> List<Text> {
   @heard()
 }
 
-const cast: List<Text> = ["ann", "bob", "cy", "di", "ed"]
-
-fn waiting_party(count: FerretCount) -> Party {
-  var party = Party("den")
-  for seat in 0..count { party.join(ClientId(seat), Name(cast[seat])) }
-  _ = party.take_messages()
-  party
-}
-
-// A long game, with the usual random deal.
-fn random_party(count: FerretCount, edit rng: random.Rng) -> Party {
-  var party = waiting_party(count)
-  party.begin(Game(World.scatter(count, edit rng), last_round: 1000))
-  _ = party.take_messages()
-  party
-}
-
 // Few hiding places are used, so that the ferrets keep running into each other's stashes.
 fn random_move(edit rng: random.Rng) -> Text {
   match rng.below(14) {
@@ -63,74 +56,6 @@ fn random_move(edit rng: random.Rng) -> Text {
     12 => "sniff"
     else => "lurk"
   }
-}
-
-// Plays a move for whoever's turn it is. Returns what each player is told, including a refusal and
-// every report that they could then ask for.
-fn Party.all_that_shows(edit self, line: Str) -> List<Text> {
-  mover = @running_game().turn.seat
-  var texts = @enter(mover, line) catch refused {
-    List.filled_by(max_ferrets, seat => if seat == mover { "{refused}" } else { "" })
-  }
-
-  for seat in 0..@players.size {
-    for report in Report.all { texts[seat].add(@report(ClientId(seat), report)) }
-  }
-
-  texts
-}
-
-// Plays on in two games that differ only in whether the current player's stash was real. The
-// stasher doesn't touch a sock again, and nobody searches that hiding place.
-fn expect_no_difference(party: Party, edit rng: random.Rng) {
-  stasher = party.running_game().turn.seat
-  spot = party.running_game().view(stasher).ferret.at
-  var real = copy party, pretended = copy party
-  var lines: (Text, Text) = ("stash", "pretend")
-  for _ in 0..15 {
-    shown = (real.all_that_shows(lines.0), pretended.all_that_shows(lines.1))
-    expect List
-      .filled_by(max_ferrets, seat => seat)
-      .all(seat => seat == stasher or shown.0[seat] == shown.1[seat])
-
-    mover = real.running_game().turn.seat
-    line = random_move(edit rng)
-    is_search = line == "sniff" or line.starts_with("raid")
-    tells = if mover == stasher {
-      not line.starts_with("go")
-    } else {
-      is_search and real.running_game().view(mover).ferret.at == spot
-    }
-
-    lines = if tells { ("wait", "wait") } else { (line, line) }
-  }
-}
-
-test "nothing that the others can read tells a pretended stash from a real one" {
-  var rng = random.new(each(0..3)), stash_count = 0
-  var party = random_party(each(3, 5), edit rng)
-  for _ in 0..1500 {
-    line = random_move(edit rng)
-    before = copy party
-    _ = party.enter(party.running_game().turn.seat, line) catch _ { continue }
-    if line == "stash" {
-      stash_count += 1
-      expect_no_difference(before, edit rng)
-    }
-  }
-
-  expect stash_count >= 3
-}
-
-test "a sniff that finds a stash empty reads to an onlooker like one that finds it full" {
-  var real = sofa_party(), pretended = sofa_party()
-  _ = real.enter(ann, "take; stash; wait")
-  _ = pretended.enter(ann, "take; pretend; wait")
-  for line in ["wait", "go sofa", "sniff"] {
-    expect real.all_that_shows(line)[bob] == pretended.all_that_shows(line)[bob]
-  }
-
-  expect pretended.report(ClientId(bob), :stashes).ends_with(": left red. Sniffed by Cy.")
 }
 
 // Works out every line that each player should be sent, from that player's own observations and
@@ -331,155 +256,4 @@ test "in a whole game, each player is sent just what they may know, and nothing 
   }
 
   expect party.game is none
-}
-
-test "nothing tells which round is the last, until the humans come home" {
-  (earlier, later) = each((10, 11), (11, 12), (12, 13))
-  var rng = random.new(earlier)
-  var short = waiting_party(3)
-  var long = copy short
-  start = World.scatter(3, edit rng)
-  short.begin(Game(start, earlier))
-  long.begin(Game(start, later))
-  while short.running_game().turn != Turn { round: earlier, seat: cy } {
-    line = random_move(edit rng)
-    expect short.all_that_shows(line) == long.all_that_shows(line)
-  }
-
-  expect short.enter(cy, "wait")[ann].contains("The humans are home!")
-  expect not long.enter(cy, "wait")[ann].contains("The humans are home!")
-}
-
-test "a ferret behind the sofa can't tell how many actions another has taken" {
-  var party = sofa_party()
-  before = Report.all.map(report => party.report(ClientId(cy), report))
-  for line in ["take", "stash"] {
-    expect party.enter(ann, line)[cy] == ""
-    expect Report.all.map(report => party.report(ClientId(cy), report)) == before
-  }
-}
-
-// Ann goes first, and then a computer ferret of each of those kinds.
-fn solo_party(kinds: [Kind], dealt: Game, luck: Int) -> Party {
-  var party = Party("den"), rng = random.new(luck)
-  party.join(ClientId(ann), "ann")
-  for kind in kinds { party.invite(ClientId(ann), kind) }
-  party.wake_computers(edit rng)
-  party.begin(dealt)
-  party
-}
-
-// A computer ferret's action, or none for a wait, and where it was taken.
-data Step { seat: Seat, spot: Cell, action: Action? }
-
-// Has Ann type these moves, which may be refused, and then wait. Returns what the others then do.
-fn Party.play_round(edit self, lines: [Text]) -> List<Step> {
-  for line in lines + ["wait"] {
-    if @running_game().turn.seat == ann {
-      _ = @enter(ann, line) catch _ { [] }
-    }
-  }
-
-  var steps = List<Step>()
-  while @is_computers_turn() {
-    var twin = copy self
-    view = @running_game().view(@running_game().turn.seat)
-    steps.push(Step { seat: view.seat, spot: view.ferret.at, action: twin.ask_computer() })
-    @play_computer_move()
-  }
-
-  steps
-}
-
-// What the computer ferrets do in a game in which Ann tucks a sock under the sofa, in Bandit's
-// sight.
-fn steps_after_tuck(verb: Str, luck: Int) -> List<Step> {
-  var rng = random.new(luck)
-  var places = copy World.scatter(3, edit rng).places
-  places[left(:red)] = :floor(at("d5"))
-  ferrets = sofa_squares.map(name => Ferret { at: at(name) })
-  kinds = [Kind.sly, Kind.all[luck % 2]]
-  var party = solo_party(kinds, Game(World(ferrets, places), last_round: 13), luck)
-  var steps = party.play_round(["take left red", "{verb} left red"])
-  while party.game is not none { steps.append(party.play_round([])) }
-  steps
-}
-
-test "computer ferrets can't tell a pretended stash from a real one until they search it" {
-  var fooled_count = 0
-  for luck in 0..40 {
-    (real, pretended) = (steps_after_tuck("stash", luck), steps_after_tuck("pretend", luck))
-    search = real.find_where(
-      step => step.spot == at("d5") and step.action is some(:sniff | :raid(helpers.ann, _))
-    )
-    expect if search is some(last) {
-      real[..=last] == pretended[..=last]
-    } else {
-      real == pretended
-    }
-
-    raid_count =
-      pretended.count(step => step.seat == 1 and step.action is some(:raid(helpers.ann, _)))
-    expect raid_count <= 1
-    fooled_count += raid_count
-  }
-
-  expect fooled_count >= 10
-}
-
-test "computer ferrets play the same through round 10, whenever the humans are due" {
-  luck = each(0..10)
-  var rng = random.new(luck)
-  kinds = List.filled_by(2 + luck % 3, _ => Kind.all[rng.below(2)])
-  start = World.scatter(kinds.size + 1, edit rng)
-  var short = solo_party(kinds, Game(start, 10), luck)
-  var long = solo_party(kinds, Game(start, 13), luck)
-  for _ in 0..10 {
-    lines = List.filled_by(6, _ => random_move(edit rng))
-    expect short.play_round(lines) == long.play_round(lines)
-  }
-
-  expect short.game is none and long.game is not none
-}
-
-// Plays a game in which Ann only waits, and returns all that she's told.
-fn Party.play_idly(edit self, seed: Int) -> Text {
-  var rng = random.new(seed)
-  _ = @take_messages()
-  @start(edit rng)
-  loop {
-    @play_computer_turns()
-    if @game is none { return @heard()[ann] }
-    @play(ClientId(ann), :wait)
-  }
-}
-
-test "computer ferrets remember nothing of the last game, and have a random place in the order" {
-  var fresh = waiting_party(3), places = Set<Seat>()
-  for seat in [cy, bob] { fresh.leave(ClientId(seat)) }
-  for kind in Kind.all { fresh.invite(ClientId(ann), kind) }
-  var veterans = copy fresh
-  for seed in 0..10 {
-    var novices = Party { ..fresh, players: veterans.players }
-    expect veterans.play_idly(seed) == novices.play_idly(seed)
-    places.add(
-      veterans.players.find_where(player => player.name == "bandit") else panic("he stays")
-    )
-  }
-
-  expect places.size == 3
-}
-
-test "a party's computer ferrets have new luck in each game" {
-  dealt = game_with(["h5", "d5", "m9"], [(left(:red), "d5"), (right(:red), "d5")], last_round: 1)
-  var party = solo_party([:sly, :gentle], dealt, luck: 0), rng = random.new(1), pretense_count = 0
-  for _ in 0..100 {
-    actions = party.play_round([]).filter(step => step.seat == 1).map(step => step.action)
-    expect actions is [some(:pick_up(_)), some(:pick_up(_)), some(:pretend(_) | :stash(_))]
-    if actions[2] is some(:pretend(_)) { pretense_count += 1 }
-    party.wake_computers(edit rng)
-    party.begin(dealt)
-  }
-
-  expect 0 < pretense_count < 100
 }
