@@ -1,19 +1,14 @@
 // Checks that the built server keeps the endings of 1,000 games, and that the oldest goes first.
-//
-// This runs in an empty folder, with the program's path in PROGRAM and a free port in PORT.
-import exec
 import net
-import settings
+import ./harness
 
 const kept_count = 1000
 
 // Sends lines and then `quit` on a new connection, and returns all that arrives.
 fn visit(port: net.Port, lines: Str) -> Text {
-  socket = net.connect("127.0.0.1", port)
-  socket.add("{lines}quit\n".bytes)
-  var news = ""
-  while socket.next() is some(bytes) { news.add(bytes.utf8_lossy()) }
-  news
+  var client = harness.connect(port)
+  client.send("{lines}quit\n")
+  client.read_to_end()
 }
 
 fn between(text: Str, start: Str, end: Str) -> Text {
@@ -27,16 +22,10 @@ fn play(port: net.Port) -> (Text, Text) {
 }
 
 fn main() {
-  program = Env.get("PROGRAM") else panic("PROGRAM isn't set")
-  port = settings.port("PORT") else panic("PORT isn't set")
-  command = exec.any_program(program, ["--listen", "127.0.0.1:{port}"])
-  :started(server) = exec.start(command, exec.Start { output: :pipe, error: :inherit })
-    else panic("the server didn't start")
-  if Exec.stream(server, :output)?.next() is none { panic("the server didn't start") }
-
-  games = List.filled_by(kept_count + 1, _ => play(port))
+  server = harness.start_server()
+  games = List.filled_by(kept_count + 1, _ => play(server.port))
   for index, (rejoin, ending) in games {
-    reply = visit(port, "{rejoin}\n")
+    reply = visit(server.port, "{rejoin}\n")
     expected = if index == 0 {
       "That key doesn't fit any seat.\n"
     } else {
@@ -46,5 +35,5 @@ fn main() {
     if not reply.ends_with(expected) { panic("the key of game {index} got: {reply}") }
   }
 
-  if exec.stop(server, :term, 10s) is not :exited(0) { panic("the server didn't stop cleanly") }
+  server.stop()
 }

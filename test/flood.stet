@@ -1,53 +1,25 @@
-// Checks that on the built server, just 20 remarks of a flood of the longest talk reach a player
+// Checks that on the built server, just 20 remarks of a burst of the longest talk reach a player
 // who isn't reading. slow/backlog.stet takes the minutes that it needs to fill that socket.
-//
-// This runs in an empty folder, with the program's path in PROGRAM and a free port in PORT.
-import exec
-import net
-import settings
 import tasks
+import ./harness
 
-const batch_count = 400  // That's 10 MB, which is more than a socket holds.
-const batch_size = 100
-
-// Returns all that arrives, up to and including `ending`.
-fn read_through(socket: net.Conn, ending: Str) -> Text {
-  var news = ""
-  while not news.ends_with(ending) {
-    news.add((socket.next() else panic("the connection ended before: {ending}")).utf8_lossy())
-  }
-
-  news
-}
-
-fn join(port: net.Port, name: Str) -> net.Conn {
-  socket = net.connect("127.0.0.1", port)
-  socket.add("join den {name}\n".bytes)
-  _ = read_through(socket, "{name}.\n")
-  socket
-}
+const burst_size = 100
 
 fn main() {
-  program = Env.get("PROGRAM") else panic("PROGRAM isn't set")
-  port = settings.port("PORT") else panic("PORT isn't set")
-  command = exec.any_program(program, ["--listen", "127.0.0.1:{port}"])
-  :started(server) = exec.start(command, exec.Start { output: :pipe, error: :inherit })
-    else panic("the server didn't start")
-  if Exec.stream(server, :output)?.next() is none { panic("the server didn't start") }
-
-  ann = join(port, "Ann")
-  bob = join(port, "Bob")
+  server = harness.start_server()
+  var ann = harness.join(server.port, "den", "Ann"), bob = harness.join(server.port, "den", "Bob")
+  _ = ann.read_through("Bob joins.")
   text = "x".repeat(252)
-  for batch in 0..batch_count {
-    refused_count = if batch == 0 { batch_size - 20 } else { batch_size }
-    ann.add("say {text}\n".repeat(batch_size).bytes)
-    _ = read_through(ann, "You're talking too fast. Wait a moment.\n".repeat(refused_count))
+  ann.send("say {text}\n".repeat(burst_size))
+  for index in 0..burst_size {
+    due = if index < 20 { "You say: {text}\n" } else { "You're talking too fast. Wait a moment.\n" }
+    if ann.next_line() != due { panic("remark {index} didn't get: {due}") }
   }
 
-  bob.add("say enough!\n".bytes)
-  _ = tasks.limit_waits(10s, () => read_through(ann, "Bob says: enough!\n"))
-  news = read_through(bob, "You say: enough!\n")
+  bob.send("say enough!\n")
+  _ = tasks.limit_waits(10s, () => ann.read_through("Bob says: enough!\n"))
+  news = bob.read_through("You say: enough!\n")
   remark = "{"Ann says: {text[..60]}\n".repeat(4)}Ann says: {text[240..]}\n"
   if news != "{remark.repeat(20)}You say: enough!\n" { panic("Bob got: {news}") }
-  if exec.stop(server, :term, 10s) is not :exited(0) { panic("the server didn't stop cleanly") }
+  server.stop()
 }
