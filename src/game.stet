@@ -100,13 +100,14 @@ pub fn Game.new(take start: World, last_round: Int) -> Game {
     every stash: Stash { not first.knows(stash) }
   }
 
-  minds = start.ferrets.map(ferret => {
-    var mind = Mind()
-    mind.note_search(senses.search(start, :floor_seen_from(ferret.at)), 1)
-    mind
-  })
-
+  minds = start.ferrets.map(ferret => first_mind(start, ferret.at))
   Game { world: start, minds, last_round }
+}
+
+fn first_mind(start: World, here: Cell) -> Mind {
+  var mind = Mind()
+  mind.note_search(senses.search(start, :floor_seen_from(here)), 1)
+  mind
 }
 
 spec fn first_sighting(start: World, seat: Seat, sock: Sock) -> Sighting? {
@@ -281,40 +282,6 @@ fn Game.plan(self, actor: Seat, action: Action) -> Deed fails Refusal {
 pub spec fn Game.refusal_due(self, actor: Seat, action: Action) -> Refusal? {
   if actor != @turn.seat or @turn.round > @last_round { return :not_your_turn }
   refusals.refusal(actor, try @world.ferrets.get(actor), try @minds.get(actor), action)
-}
-
-// Plays a real stash and a pretended one from the same position, and compares all that an onlooker
-// could be shown. Nothing calls this, since it's here to be proved.
-pub fn is_pretense_perfect(game: Game, actor: Seat, wish: Wish, onlooker: Seat) -> ProofOnly<Bool> {
-  require onlooker != actor
-  claim result
-
-  var real = copy game, pretended = copy game
-  seen_real: List<Observation?>? = real.act(actor, :stash(wish)) catch _ { none }
-  seen_pretended: List<Observation?>? = pretended.act(actor, :pretend(wish)) catch _ { none }
-  prove identical(real.world.ferrets, pretended.world.ferrets)
-  prove real.turn == pretended.turn
-  prove (seen_real is none) == (seen_pretended is none)
-  prove if seen_real is some(a) and seen_pretended is some(b) and 0 <= onlooker < a.size {
-    identical(a[onlooker], b[onlooker])
-  }
-
-  prove if 0 <= onlooker < game.minds.size {
-    identical(real.minds[onlooker], pretended.minds[onlooker])
-  }
-
-  real_view = real.view(onlooker)
-  pretended_view = pretended.view(onlooker)
-  proof_only(
-    real.turn == pretended.turn
-      and identical(real_view, pretended_view)
-      and (real.is_over() or differ_only_in_secret(real, pretended, onlooker))
-      and match (seen_real, seen_pretended) {
-        (some(a), some(b)) => identical(a[onlooker], b[onlooker])
-        (none, none) => true
-        else => false
-      }
-  )
 }
 
 // Whether only time has passed. No ferret or sock differs, the humans are due at the same time, and

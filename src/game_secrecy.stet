@@ -1,4 +1,5 @@
-// Says what's hidden from a player, and proves that their view and refusals don't depend on it.
+// Says what's hidden from a player, and proves that their view and refusals don't depend on it, and
+// that they can't tell a pretended stash from a real one.
 part of game
 
 // Whether two games that are under way differ only in what's hidden from one player. That includes
@@ -35,4 +36,38 @@ pub proof fn view_keeps_secrets(a: Game, b: Game, seat: Seat) {
 pub proof fn refusal_keeps_secrets(a: Game, b: Game, seat: Seat) {
   require differ_only_in_secret(a, b, seat)
   claim every action: Action { a.refusal_due(seat, action) == b.refusal_due(seat, action) }
+}
+
+// Plays a real stash and a pretended one from the same position, and compares all that an onlooker
+// could be shown. Nothing calls this, since it's here to be proved.
+pub fn is_pretense_perfect(game: Game, actor: Seat, wish: Wish, onlooker: Seat) -> ProofOnly<Bool> {
+  require onlooker != actor
+  claim result
+
+  var real = copy game, pretended = copy game
+  seen_real: List<Observation?>? = real.act(actor, :stash(wish)) catch _ { none }
+  seen_pretended: List<Observation?>? = pretended.act(actor, :pretend(wish)) catch _ { none }
+  prove identical(real.world.ferrets, pretended.world.ferrets)
+  prove real.turn == pretended.turn
+  prove (seen_real is none) == (seen_pretended is none)
+  prove if seen_real is some(a) and seen_pretended is some(b) and 0 <= onlooker < a.size {
+    identical(a[onlooker], b[onlooker])
+  }
+
+  prove if 0 <= onlooker < game.minds.size {
+    identical(real.minds[onlooker], pretended.minds[onlooker])
+  }
+
+  real_view = real.view(onlooker)
+  pretended_view = pretended.view(onlooker)
+  proof_only(
+    real.turn == pretended.turn
+      and identical(real_view, pretended_view)
+      and (real.is_over() or differ_only_in_secret(real, pretended, onlooker))
+      and match (seen_real, seen_pretended) {
+        (some(a), some(b)) => identical(a[onlooker], b[onlooker])
+        (none, none) => true
+        else => false
+      }
+  )
 }

@@ -159,10 +159,13 @@ spec fn sighting_after_search(search: Search, round: Int, sock: Sock, was: Sight
 pub fn Mind.after(self, observed: Observation?, round: Int) -> Mind {
   claim forgets_nothing(self, result)
   claim match observed {
-    some(observation) =>
-      explains(observation, self, result) and records(observation, round, self, result)
+    some(observation) => records(observation, round, self, result)
     none => identical(result, self)
   }
+
+  // A remembered map changes only through something that the ferret witnessed or searched. This
+  // follows from `records`, but it's SPEC.md's own rule, and has to hold however that changes.
+  claim if observed is some(observation) { explains(observation, self, result) }
 
   var next = copy self
   if observed is some(observation) { next.notice(observation, round) }
@@ -212,7 +215,6 @@ pub spec fn differ_only_in_round(before: Mind, after: Mind, seat: Seat, here: Ce
 }
 
 fn Mind.notice(edit self, observation: Observation, round: Int) {
-  claim explains(observation, old self, self)
   claim records(observation, round, old self, self)
 
   if sock_shown(observation) is some((sock, place)) { @sightings[sock] = Sighting { place, round } }
@@ -269,14 +271,6 @@ fn sock_shown(observation: Observation) -> (Sock, Place)? {
 }
 
 pub fn Mind.note_search(edit self, search: Search, round: Int) {
-  claim every sock: Sock {
-    @sightings.get(sock) == (old @sightings).get(sock) or is_searched_for(sock, search, old self)
-  }
-
-  claim every stash: Stash {
-    @knows(stash) == (old self).knows(stash) or is_turned_up(stash, search)
-  }
-
   claim every sock: Sock {
     @sightings.get(sock) == sighting_after_search(search, round, sock, (old @sightings).get(sock))
   }
