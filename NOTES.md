@@ -45,10 +45,11 @@
 - A sniff doesn't find an empty stash.
 - A sniff that I see another ferret make is noted against each stash that I then know of in that
   hiding place, even an empty one, but not the sniffer's own. It teaches me nothing else.
-- A line of `stashes` ends with "Sniffed by", after any "Known to". Each list has a name once, in the
-  order in which they were first noted, and a ferret can be in both.
+- A line of `stashes` ends with "Sniffed by", after any "Known to". Each list has a name once, in
+  the order in which they were first noted, and a ferret can be in both.
 - A sock in a ferret's own mouth, or on the floor in its view, counts as seen in every round.
-- When a ferret looks where it remembers a sock and doesn't find it, the sighting is kept and marked.
+- When a ferret looks where it remembers a sock and doesn't find it, the sighting is kept and
+  marked.
 - Everyone is told whose turn it is, but not how many actions another ferret has taken.
 - From round 10 on, everyone is warned that a car is pulling up, whichever round is the last.
 
@@ -68,21 +69,22 @@
 ### Being away
 - During a game, a player is cut off when their connection ends in any way but `quit` or a takeover
   by their key. Each cut-off starts a new wait.
-- A player who quits, or isn't back when the wait ends, has dropped out, and loses even a turn that's
-  under way. The others are told of each cut-off and dropout.
+- A player who quits, or isn't back when the wait ends, has dropped out, and loses even a turn
+  that's under way. The others are told of each cut-off and dropout.
 - The others are told that a player ran out of time only if the turn runs out before the wait does.
   If both run out together, just that turn is lost.
 - An absent player's ferret still sees, and its stashes still score.
 
 ### Keys and endings
 - A key takes its seat back even from a live connection, which is told so and closed.
-- A stranger's wrong key closes the connection. Anyone in a party who tries a key, right or wrong, is
-  told "You're already in a party.", and nothing changes.
-- The key of anyone who played in a game, even one who quit, gets its ending, or the latest if there
-  are several. If the key still fits a seat, the usual rejoin follows, but a seat in a new game gets
-  only the rejoin. Otherwise the player is told how to join again, and the connection stays open, in
-  no party.
-- At most 1,000 endings are kept, and the oldest goes first. One doesn't keep its party's name in use.
+- A stranger's wrong key closes the connection. Anyone in a party who tries a key, right or wrong,
+  is told "You're already in a party.", and nothing changes.
+- For two minutes after a game ends, the key of anyone who played in it, even one who quit, gets its
+  ending, or the latest if there are several. If the key still fits a seat, the usual rejoin
+  follows, but a seat in a new game gets only the rejoin. Otherwise the player is told how to join
+  again, and the connection stays open, in no party.
+- At most 1,000 endings are kept, and the oldest goes first. One doesn't keep its party's name in
+  use.
 
 ### Computer ferrets
 - Anyone in a party can invite or shoo one. It takes the first of Bandit, Noodle, Pickle, Slinky and
@@ -90,8 +92,8 @@
 - It finishes its turn within a second. It has no key, and is never cut off.
 - In each game it has a random place in the order of play and new luck, and remembers nothing of the
   last.
-- It plays for itself, and treats people and computer ferrets alike. It doesn't keep going back for a
-  sock that it has found to be gone.
+- It plays for itself, and treats people and computer ferrets alike. It doesn't keep going back for
+  a sock that it has found to be gone.
 - It goes for a pair that it knows how to get, then explores, and takes odd socks last. It takes a
   sock only if it can stash it by the end of round 10, or after that within the same turn.
 - A sly ferret pretends only when it sees someone watching, has time to stash elsewhere, and doesn't
@@ -108,24 +110,24 @@
 - A remark past a player's allowance is refused, and nobody else hears it. Refused remarks don't
   count. Neither `rejoin` nor a new game renews the allowance, but someone who leaves between games
   and joins again is a new player.
-- What's said is the rest of the line as typed, less the spaces at either end. It has to be UTF-8 with
-  no control character, even a tab at either end. Unicode's line and paragraph separators, and its
-  marks that change the direction of text, count as control characters. So do the private-use
+- What's said is the rest of the line as typed, less the spaces at either end. It has to be UTF-8
+  with no control character, even a tab at either end. Unicode's line and paragraph separators, and
+  its marks that change the direction of text, count as control characters. So do the private-use
   characters U+10FE80 to U+10FEFF.
-- A piece of a long remark is as long as it can be within 60 bytes, and ends at the end of a word, or
-  between code points if no word ends there. Only spaces part words, and those at a break are dropped.
-  The pieces count as one remark, and "You say:" is one line.
-- A player misses whole remarks while more than 192 KB is waiting in their socket, or 100 remarks are
-  waiting to go into it, and nobody is told. They still get all of the game's news, and talk keeps
-  its place among it.
+- A piece of a long remark is as long as it can be within 60 bytes, and ends at the end of a word,
+  or between code points if no word ends there. Only spaces part words, and those at a break are
+  dropped. The pieces count as one remark, and "You say:" is one line.
+- A player misses whole remarks while more than 192 KB is waiting in their socket, or 100 remarks
+  are waiting to go into it, and nobody is told. They still get all of the game's news, and talk
+  keeps its place among it.
 
 ### Lines and connections
 - Commands and names ignore case. A name is 1 to 12 ASCII letters or digits, and can't be "you" or
   "nobody".
-- For anyone in a party, a line of 257 to 4,096 bytes gets "That line is too long.", and does nothing
-  else. A line's size leaves out its ending.
+- For anyone in a party, a line of 257 to 4,096 bytes gets "That line is too long.", and does
+  nothing else. A line's size leaves out its ending.
 - A connection is closed after an hour's silence, a minute's pause within a line, a line over 4,096
   bytes, a minute in which it accepts none of its news, or 64 KB of unsent news. Before joining, so
-  is one that sends an unknown command or a line over 256 bytes. Talk doesn't count toward the 64 KB,
-  and while talk may be what's filling the socket, the minute to accept news is an hour.
+  is one that sends an unknown command or a line over 256 bytes. Talk doesn't count toward the 64
+  KB, and while talk may be what's filling the socket, the minute to accept news is an hour.
 - The server exits with code 2 for a bad or missing option, and with code 1 if it can't listen.
