@@ -223,8 +223,7 @@ fn Lobby.collect_news(edit self, edit tx: Tx, name: Name) {
   for message in messages { @tell(edit tx, message.to, message.text) }
 }
 
-// Drops a party that's deserted, or that has nobody connected when there's no room for another
-// such.
+// Drops a party that's deserted, or that has nobody connected and would be one too many.
 fn Lobby.keep_or_drop(edit self, name: Name, was_unattended: Bool) {
   party = @parties.at(name)
   if was_unattended { @unattended_count -= 1 }
